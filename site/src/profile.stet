@@ -1,0 +1,77 @@
+// The readings that one cast took of one variable, and how well they cover a range of depths.
+
+// Depths are in whole meters, and the deepest trench is just under 11 km.
+pub type Depth = Int where 0 <= it <= 11_000
+
+// A stretch of the water column, with both of its ends.
+pub data Span { top: Depth, bottom: Depth } where top < bottom
+
+pub fn Span.size(self) -> Int { @bottom - @top }
+
+pub fn Span.has(self, depth: Int) -> Bool { @top <= depth <= @bottom }
+
+// What the quality checks made of a reading. Only a good one has passed them.
+pub type Flag = good | suspect | bad | unchecked
+
+pub data Reading { depth: Depth, value: F64, flag: Flag }
+
+// The readings are split once, here, so that no other code has to remember to look at a flag.
+pub type Profile { pub readonly good: List<Reading>, pub readonly flagged: List<Reading> }
+  claim every reading in @good { reading.flag == :good }
+  claim every lower in 0..@good.size {
+    every upper in 0..lower { @good[upper].depth <= @good[lower].depth }
+  }
+
+// The readings may come in any order.
+pub fn Profile.new(readings: [Reading]) -> Profile {
+  claim is_permutation(result.good, readings.filter(reading => reading.flag == :good))
+
+  var good = readings.filter(reading => reading.flag == :good)
+  good.sort_by(reading => reading.depth)
+  Profile { good, flagged: readings.filter(reading => reading.flag != :good) }
+}
+
+// The meter of water below this depth lies between two good readings that are close enough.
+pub spec fn Profile.bridges(self, depth: Int, max_gap: Int) -> Bool {
+  any upper in @good {
+    any lower in @good {
+      upper.depth <= depth < lower.depth and lower.depth - upper.depth <= max_gap
+    }
+  }
+}
+
+// This is what it means to cover a range: every meter of it is bridged.
+pub spec fn Profile.covers(self, range: Span, max_gap: Int) -> Bool {
+  every depth in range.top..range.bottom { @bridges(depth, max_gap) }
+}
+
+// Returns the widest gap between good readings that the range touches, or none if they don't reach
+// both of its ends. A gap that straddles an end counts in full, since a value at that end would be
+// interpolated across all of it.
+pub fn Profile.widest_gap(self, range: Span) -> Int? {
+  claim every max_gap: Int {
+    @covers(range, max_gap) == (result is some(gap) and gap <= max_gap)
+  }
+
+  if @good.is_empty() { return none }
+  if @good[0].depth > range.top or @good[@good.size - 1].depth < range.bottom { return none }
+  var widest = 0
+  for i in 1..@good.size {
+    invariant every max_gap: Int {
+      if @covers(range, max_gap) { widest <= max_gap }
+    }
+
+    invariant every depth in range.top..min(@good[i - 1].depth, range.bottom) {
+      @bridges(depth, widest)
+    }
+
+    (upper, lower) = (@good[i - 1].depth, @good[i].depth)
+    if upper < range.bottom and lower > range.top { widest = max(widest, lower - upper) }
+  }
+
+  widest
+}
+
+pub fn Profile.count_good(self, range: Span) -> Int {
+  @good.count(reading => range.has(reading.depth))
+}
