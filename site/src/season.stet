@@ -1,0 +1,70 @@
+// The months that a search asks for, and the years that they fall into.
+
+pub type Month = Int where 1 <= it <= 12
+
+pub const all_months: List<Month> = [1, 2, 3, 4, 5, 6, 7, 8, 9, 10, 11, 12]
+
+pub fn month_before(month: Month) -> Month {
+  if month == 1 { 12 } else { month - 1 }
+}
+
+pub fn month_after(month: Month) -> Month {
+  if month == 12 { 1 } else { month + 1 }
+}
+
+// A season is any set of months. It has no first or last, so there's nothing to go wrong at New
+// Year.
+pub type Season { chosen: [Bool; 12] }
+
+pub fn Season.new(months: [Month]) -> Season {
+  claim every month: Month { result.has(month) == months.has(month) }
+
+  var chosen = [false; 12]
+  for month in months { chosen[month - 1] = true }
+  Season { chosen }
+}
+
+pub fn Season.has(self, month: Month) -> Bool { @chosen[month - 1] }
+
+pub fn Season.months(self) -> List<Month> { all_months.filter(month => @has(month)) }
+
+pub fn Season.toggle(edit self, month: Month) {
+  claim every other: Month { (@has(other) != (old self).has(other)) == (other == month) }
+
+  @chosen[month - 1] = not @chosen[month - 1]
+}
+
+// Returns the month in which this season's year begins. That's January, unless the season runs
+// through New Year, and then it's the month in which that run begins.
+pub fn Season.year_start(self) -> Month {
+  claim if result > 1 { @has(1) and not @has(month_before(result)) }
+  claim if result > 1 {
+    every month: Month { month < result or @has(month) }
+  }
+
+  claim if result == 1 and @has(1) and @has(12) {
+    every month: Month { @has(month) }
+  }
+
+  if not @has(1) { return 1 }
+  for month in reverse 1..13 {
+    if not @has(month) { return month_after(month) }
+  }
+
+  1
+}
+
+// A year that begins in `start` is known by the calendar year in which it begins.
+pub fn year_from(start: Month, year: Int, month: Month) -> Int {
+  if month >= start { year } else { year - 1 }
+}
+
+// Two chosen months in a row are in the same year, even if they're December and January. All twelve
+// months have to be cut somewhere, so they're left out.
+pub proof fn season_is_never_split(season: Season, year: u16, month: Month, left_out: Month) {
+  require season.has(month) and season.has(month_after(month)) and not season.has(left_out)
+
+  spec start = season.year_start()
+  spec next_year = if month == 12 { year + 1 } else { year }
+  claim year_from(start, year, month) == year_from(start, next_year, month_after(month))
+}
