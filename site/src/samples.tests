@@ -1,6 +1,10 @@
 // Small hand-made values that several files' tests share.
+import time
+import ./cast { Cast, Variable }
 import ./profile { Depth, Flag, Profile, Reading, Span }
 import ./region { Latitude, Longitude, Position, Region }
+import ./search { Search }
+import ./season { Season }
 
 pub fn span(top: Depth, bottom: Depth) -> Span { Span { top, bottom } }
 
@@ -18,4 +22,37 @@ pub fn place(latitude: Int, longitude: Int) -> Position { Position { latitude, l
 
 pub fn box(west: Longitude, east: Longitude, south: Latitude, north: Latitude) -> Region {
   Region.between(west, east, south, north) else panic("south has to be below north")
+}
+
+// Winter oxygen from 100 to 200 m, on both sides of the date line.
+pub fn winter_search() -> Search {
+  Search {
+    region: box(170, -170, 0, 10),
+    season: Season([12, 1, 2]),
+    variables: [:oxygen],
+    range: span(100, 200),
+    max_gap: 50,
+  }
+}
+
+// With no arguments, this only just qualifies for the winter search.
+pub fn sample_cast(
+  name: Str = "A",
+  latitude: Int = 500,
+  longitude: Int = 17_500,
+  date: Str = "2020-01-15",
+  oxygen: List<Depth> = [100, 150, 200],
+  bad: List<Depth> = [],
+  lowered_to: Depth = 1000,
+) -> Cast {
+  var profiles = Map<Variable, Profile>()
+  profiles[:oxygen] = profile_at(oxygen, bad: bad)
+  Cast {
+    name,
+    ship: "Petrel",
+    position: place(latitude, longitude),
+    date: time.Date.parse(date) else panic("that isn't a date"),
+    lowered_to,
+    profiles,
+  }
 }
