@@ -1,0 +1,59 @@
+// Runs a search over a whole catalog.
+import ./cast { Cast }
+import ./search { Search, Verdict }
+import ./thinning { Match, Thinning, thin }
+
+// There's a verdict for each cast of the catalog. `kept` is what's listed, plotted and downloaded.
+pub data Findings { verdicts: List<Verdict>, kept: List<Match> }
+
+// The match is that of a qualifying cast, and has that cast's own figures.
+spec fn describes(found: Match, casts: [Cast], search: Search, thinning: Thinning) -> Bool {
+  cast = casts.get(found.index) else return false
+  search.accepts(cast)
+    and found.area_year == thinning.area_year(cast, search.season)
+    and search.widest_gap(cast) == found.widest_gap
+    and found.good_readings == search.count_good(cast)
+}
+
+pub fn find(casts: [Cast], search: Search, thinning: Thinning) -> Findings {
+  claim result.verdicts == casts.map(cast => search.judge(cast))
+
+  // Nothing is kept that doesn't qualify.
+  claim every kept in result.kept { describes(kept, casts, search, thinning) }
+
+  // Without thinning, nothing that qualifies is lost.
+  claim if not thinning.is_on {
+    every index in 0..casts.size {
+      if search.accepts(casts[index]) {
+        any kept in result.kept { kept.index == index }
+      }
+    }
+  }
+
+  // With it, an area and year that had a qualifying cast still has one.
+  claim every cast in casts {
+    if search.accepts(cast) {
+      any kept in result.kept {
+        thinning.area_year(casts[kept.index], search.season)
+          == thinning.area_year(cast, search.season)
+      }
+    }
+  }
+
+  verdicts = casts.map(cast => search.judge(cast))
+  var matches = List<Match>()
+  for index, cast in casts {
+    invariant every found in matches { describes(found, casts, search, thinning) }
+    invariant every seen in 0..index {
+      if search.accepts(casts[seen]) {
+        any found in matches { found.index == seen }
+      }
+    }
+
+    :qualifies(widest_gap) = verdicts[index] else continue
+    area_year = thinning.area_year(cast, search.season)
+    matches.push(Match { index, area_year, widest_gap, good_readings: search.count_good(cast) })
+  }
+
+  Findings { verdicts, kept: if thinning.is_on { thin(matches) } else { matches } }
+}

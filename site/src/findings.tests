@@ -1,0 +1,46 @@
+import ./samples { sample_cast, winter_search }
+
+fn names_kept(casts: [Cast], thinning: Thinning = Thinning { is_on: true }) -> List<Text> {
+  find(casts, winter_search(), thinning).kept.map(kept => casts[kept.index].name)
+}
+
+test "the narrowest gap wins, even against more readings" {
+  casts = [
+    sample_cast(name: "many", oxygen: [100, 101, 102, 103, 150, 200]),
+    sample_cast(name: "even", oxygen: [100, 130, 165, 200]),
+  ]
+  expect names_kept(casts) == ["even"]
+  expect names_kept(casts, thinning: Thinning {}) == ["many", "even"]
+}
+
+test "a tie goes to more good readings in the range, and then to the first" {
+  padded = sample_cast(name: "padded", oxygen: [0, 10, 100, 150, 200], bad: [110, 120])
+  expect names_kept([padded, sample_cast(name: "more", oxygen: [100, 110, 150, 200])]) == ["more"]
+  expect names_kept([sample_cast(name: "first"), padded]) == ["first"]
+}
+
+test "a finer cast that doesn't qualify can't push out one that does" {
+  summer = sample_cast(name: "summer", date: "2020-07-01", oxygen: [100, 125, 150, 175, 200])
+  expect names_kept([summer, sample_cast(name: "winter")]) == ["winter"]
+}
+
+test "a winter is one year, unless years go by the calendar" {
+  casts = [
+    sample_cast(name: "Dec 2019", date: "2019-12-31"),
+    sample_cast(name: "Jan 2020", date: "2020-01-01"),
+    sample_cast(name: "Dec 2020", date: "2020-12-01"),
+  ]
+  expect names_kept(casts) == ["Dec 2019", "Dec 2020"]
+  by_calendar = Thinning { is_on: true, years: :calendar }
+  expect names_kept(casts, thinning: by_calendar) == ["Dec 2019", "Jan 2020"]
+}
+
+test "the date line divides areas as any other grid line does" {
+  casts = [17_499, 17_500, 17_999, -18_000, -17_501, -17_500].map(
+    longitude => sample_cast(name: "{longitude}", longitude: longitude)
+  )
+  expect names_kept(casts) == ["17499", "17500", "-18000", "-17500"]
+  expect names_kept(casts, thinning: Thinning { is_on: true, area_size: 10 }) == ["17499", "-18000"]
+}
+
+expect names_kept([]) == []

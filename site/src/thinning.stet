@@ -1,0 +1,77 @@
+// Thinning keeps the best qualifying cast of each area and year.
+import ./cast { Cast }
+import ./region { Position, per_degree }
+import ./season { Month, Season, year_from }
+
+// These all divide 90, so no area straddles the equator, a pole or the date line.
+pub type AreaSize = Int where it == 1 or it == 2 or it == 5 or it == 10
+
+pub const area_sizes: List<AreaSize> = [1, 2, 5, 10]
+
+// By season, a winter that runs through New Year is one year. By the calendar it's two.
+pub type Years = season | calendar
+
+pub data Thinning { is_on: Bool = false, area_size: AreaSize = 5, years: Years = :season }
+
+pub fn Thinning.year_start(self, months: Season) -> Month {
+  if @years == :season { months.year_start() } else { 1 }
+}
+
+// A square of the grid, known by its southwest corner in degrees.
+pub data Area { south: Int, west: Int }
+
+// An area has its south and west edges. The North Pole goes with the row below it.
+pub fn area_of(place: Position, size: AreaSize) -> Area {
+  claim result.south % size == 0 and result.west % size == 0 and result.south < 90
+  claim result.west * 100 <= place.longitude < (result.west + size) * 100
+  claim result.south * 100 <= min(place.latitude, 8999) < (result.south + size) * 100
+
+  Area {
+    south: min(place.latitude, 8999).floor_div(size * per_degree) * size,
+    west: place.longitude.floor_div(size * per_degree) * size,
+  }
+}
+
+pub data AreaYear { area: Area, year: Int }
+
+pub fn Thinning.area_year(self, cast: Cast, months: Season) -> AreaYear {
+  AreaYear {
+    area: area_of(cast.position, @area_size),
+    year: year_from(@year_start(months), cast.date.year, cast.date.month),
+  }
+}
+
+// A qualifying cast, known by its index in the catalog.
+pub data Match { index: Size, area_year: AreaYear, widest_gap: Int, good_readings: Int }
+
+// The narrower gap wins, and then the greater number of good readings.
+pub fn Match.beats(self, other: Match) -> Bool {
+  if @widest_gap != other.widest_gap { return @widest_gap < other.widest_gap }
+  @good_readings > other.good_readings
+}
+
+// If two casts tie, the one that comes first is kept.
+pub fn thin(matches: [Match]) -> List<Match> {
+  // No area and year is emptied, and no cast is dropped for a worse one.
+  claim every given in matches {
+    any kept in result { kept.area_year == given.area_year and not given.beats(kept) }
+  }
+
+  claim every kept in result { matches.has(kept) }
+  claim every later in 0..result.size {
+    every earlier in 0..later { result[earlier].area_year != result[later].area_year }
+  }
+
+  var best = Map<AreaYear, Match>()
+  for at, challenger in matches {
+    invariant every area_year, holder in best { holder.area_year == area_year }
+    invariant every seen in matches[..at] {
+      best.get(seen.area_year) is some(holder) and not seen.beats(holder)
+    }
+
+    if best.get(challenger.area_year) is some(holder) and not challenger.beats(holder) { continue }
+    best[challenger.area_year] = challenger
+  }
+
+  best.values()
+}
