@@ -29,7 +29,7 @@ pub fn is_ashore(point: Point) -> Bool {
 fn surrounds(outline: [Point], point: Point) -> Bool {
   var is_inside = false
   for i, from in outline {
-    to = outline[(i + 1) % outline.size]
+    to = outline[if i == 0 { outline.size - 1 } else { i - 1 }]
     if (from.north > point.north) == (to.north > point.north) { continue }
     share = (point.north - from.north) / (to.north - from.north)
     if point.east < from.east + share * (to.east - from.east) { is_inside = not is_inside }
