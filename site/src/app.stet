@@ -1,7 +1,32 @@
-import ./cruises
-
-live casts = cruises.make_casts(1872, 6000)
+import icons { Icon }
+import ./examples
+import ./finder
+import ./views/summary { FunnelSteps, Headline }
 
 view Page() {
-  <main class="flow"><h1>"{@casts.size.with_commas()} casts"</h1></main>
+  <div class="page">
+    <Masthead/>
+    <main>
+      <header class="section-head"><Headline/></header>
+      <section class="chart-room dark" aria-label="Map"><FunnelSteps/></section>
+    </main>
+  </div>
+}
+
+view Masthead() {
+  <header class="masthead dark">
+    <h1><Icon name={icons.anchor}/>"Ocean Profiles Worth Downloading"</h1>
+    <span class="badge">"Made-up data"</span>
+    <div class="examples" role="group" aria-label="Example searches">
+      for example in examples.all {
+        <button
+          class="ghost small"
+          aria-pressed={finder.asked == example.search}
+          on.click={finder.ask(example.search)}
+        >
+          {example.title}
+        </button>
+      }
+    </div>
+  </header>
 }

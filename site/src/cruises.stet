@@ -41,6 +41,9 @@ data Cruise {
   trouble: F64,
 }
 
+// The page's catalog. Its seed is the year in which the Challenger sailed.
+pub fn catalog() -> List<Cast> { make_casts(1872, 6000) }
+
 // The casts are in order of date.
 pub fn make_casts(seed: Int, count: Size) -> List<Cast> {
   var rng = random.new(seed), casts = List<Cast>(), number = 100

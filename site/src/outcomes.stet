@@ -1,0 +1,59 @@
+// What became of each cast, and the totals that the page shows.
+import ./findings { Findings }
+import ./search { Verdict }
+
+// These are in order of how far the cast got.
+pub table Outcome | label: Str {
+  elsewhere       | "Outside the region"
+  out_of_season   | "Out of season"
+  unlisted        | "Not measured, or too shallow"
+  falls_short     | "Falls short"
+  gappy           | "Gap too wide"
+  thinned         | "Thinned out"
+  kept            | "Qualifies"
+}
+
+pub fn Outcome.got_as_far_as(self, other: Outcome) -> Bool { Int(self) >= Int(other) }
+
+// There's one for each cast of the catalog.
+pub fn outcomes_of(found: Findings) -> List<Outcome> {
+  var outcomes = found.verdicts.map(unless_kept)
+  for kept in found.kept { outcomes[kept.index] = :kept }
+  outcomes
+}
+
+fn unless_kept(verdict: Verdict) -> Outcome {
+  match verdict {
+    :elsewhere => :elsewhere
+    :out_of_season => :out_of_season
+    :unlisted => :unlisted
+    :falls_short => :falls_short
+    :gappy(_) => :gappy
+    :qualifies(_) => :thinned
+  }
+}
+
+// How many casts are left after each test.
+pub data Funnel {
+  in_region: Int,
+  in_season: Int,
+  listed: Int,
+  spanning: Int,
+  qualifying: Int,
+  kept: Int,
+}
+
+pub fn Funnel.new(outcomes: [Outcome]) -> Funnel {
+  Funnel {
+    in_region: count_from(outcomes, :out_of_season),
+    in_season: count_from(outcomes, :unlisted),
+    listed: count_from(outcomes, :falls_short),
+    spanning: count_from(outcomes, :gappy),
+    qualifying: count_from(outcomes, :thinned),
+    kept: count_from(outcomes, :kept),
+  }
+}
+
+fn count_from(outcomes: [Outcome], least: Outcome) -> Int {
+  outcomes.count(outcome => outcome.got_as_far_as(least))
+}

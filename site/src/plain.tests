@@ -1,0 +1,67 @@
+// A slow and obvious finder, which shares no rule with the real one. Tests take their answers from
+// it.
+import ./cast { Cast, Variable }
+import ./profile { Reading }
+
+// The defaults are those of the search that the page opens on.
+pub data Wish {
+  west: Int = 155,
+  east: Int = -155,
+  south: Int = 28,
+  north: Int = 53,
+  months: List<Int> = [12, 1, 2],
+  variables: List<Variable> = [:oxygen, :temperature],
+  top: Int = 100,
+  bottom: Int = 900,
+  max_gap: Int = 100,
+}
+
+pub fn good_readings(cast: Cast, variable: Variable) -> List<Reading> {
+  profile = cast.profiles.get(variable) else return []
+  (profile.flagged + profile.good).filter(it => it.flag == :good).sorted_by(it => it.depth)
+}
+
+// Climbs down the good readings as down a ladder, with no step longer than `reach`.
+pub fn Wish.can_climb(self, cast: Cast, reach: Int) -> Bool {
+  @variables.all(variable => {
+    depths = good_readings(cast, variable).map(it => Int(it.depth))
+    var at = depths.filter(depth => depth <= @top).max() else return false
+    while at < @bottom {
+      at = depths.filter(depth => at < depth <= at + reach).max() else return false
+    }
+
+    true
+  })
+}
+
+fn Wish.is_inside(self, cast: Cast) -> Bool {
+  east = if @east > @west { @east } else { @east + 360 }
+  spellings = [cast.position.longitude, cast.position.longitude + 36_000]
+  spellings.any(it => @west * 100 <= it <= east * 100)
+    and @south * 100 <= cast.position.latitude <= @north * 100
+}
+
+pub fn Wish.listed(self, casts: [Cast]) -> List<Cast> {
+  casts.filter(
+    cast => @is_inside(cast)
+      and @months.has(cast.date.month)
+      and cast.lowered_to >= @bottom
+      and @variables.all(it => cast.profiles.has(it))
+  )
+}
+
+pub fn Wish.qualifying(self, casts: [Cast]) -> List<Cast> {
+  @listed(casts).filter(cast => @can_climb(cast, @max_gap))
+}
+
+// The five figures of the page's funnel.
+pub fn Wish.funnel(self, casts: [Cast]) -> List<Text> {
+  counts = [
+    casts.count(cast => @is_inside(cast)),
+    casts.count(cast => @is_inside(cast) and @months.has(cast.date.month)),
+    @listed(casts).size,
+    @listed(casts).count(cast => @can_climb(cast, 11_000)),
+    @qualifying(casts).size,
+  ]
+  counts.map(count => count.with_commas())
+}

@@ -1,0 +1,74 @@
+// How places, seasons and depths are written on the page.
+import time
+import ./cast { Variable }
+import ./profile { Span }
+import ./region { Position, Region, wrap }
+import ./search { Search }
+import ./season { Month, Season, month_after, month_before }
+
+const month_names: List<Text> = [
+  "Jan", "Feb", "Mar", "Apr", "May", "Jun", "Jul", "Aug", "Sep", "Oct", "Nov", "Dec",
+]
+
+pub fn month(number: Month) -> Text { month_names[number - 1] }
+
+pub fn date(day: time.Date) -> Text { "{day.day} {month(day.month)} {day.year}" }
+
+// Names each run of months, as in "Jun, Nov–Feb".
+pub fn months(chosen: Season) -> Text {
+  if chosen.months().is_empty() { return "No months" }
+  firsts = chosen.months().filter(first => not chosen.has(month_before(first)))
+  if firsts.is_empty() { return "All year" }
+  firsts.map(first => run_from(chosen, first)).join(", ")
+}
+
+fn run_from(chosen: Season, first: Month) -> Text {
+  var last = first
+  while chosen.has(month_after(last)) { last = month_after(last) }
+  if last == first { month(first) } else { "{month(first)}–{month(last)}" }
+}
+
+// A year that doesn't begin in January is written as 2019–20.
+pub fn year(number: Int, start: Month) -> Text {
+  if start == 1 { "{number}" } else { "{number}–{((number + 1) % 100).zero_pad(2)}" }
+}
+
+pub fn latitude(degrees: Int) -> Text {
+  if degrees == 0 { "0°" } else if degrees > 0 { "{degrees}°N" } else { "{-degrees}°S" }
+}
+
+pub fn longitude(degrees: Int) -> Text {
+  east = wrap(degrees)
+  if east == 0 or east == -180 { "{-east}°" } else if east > 0 { "{east}°E" } else { "{-east}°W" }
+}
+
+pub fn position(place: Position) -> Text {
+  north = "{place.degrees_north().abs().to_fixed(2)}°{if place.latitude < 0 { "S" } else { "N" }}"
+  east = "{place.degrees_east().abs().to_fixed(2)}°{if place.longitude < 0 { "W" } else { "E" }}"
+  "{north} {east}"
+}
+
+pub fn bounds(box: Region) -> Text {
+  across = if box.width == 360 {
+    "all longitudes"
+  } else {
+    "{longitude(box.west)} to {longitude(box.east())}"
+  }
+
+  "{latitude(box.south)} to {latitude(box.north)}, {across}"
+}
+
+pub fn meters(depth: Int) -> Text { "{depth.with_commas()} m" }
+
+pub fn depths(span: Span) -> Text { "{span.top.with_commas()}–{meters(span.bottom)}" }
+
+pub fn casts(count: Int) -> Text {
+  if count == 1 { "1 cast" } else { "{count.with_commas()} casts" }
+}
+
+pub fn value(variable: Variable, amount: F64) -> Text { amount.to_fixed(variable.places) }
+
+pub fn question(asked: Search) -> Text {
+  names = asked.variables.map(variable => Text(variable.label)).join(" + ")
+  "{names} · {depths(asked.range)} · {months(asked.season)} · {bounds(asked.region)}"
+}

@@ -1,0 +1,14 @@
+import ./samples { box, place }
+import ./season { all_months }
+
+test "a run of months reads straight through New Year" {
+  expect months(Season([1, 2, 11, 12])) == "Nov–Feb"
+  expect months(Season([1, 6, 12])) == "Jun, Dec–Jan"
+  expect months(Season(all_months)) == "All year"
+  expect months(Season([])) == "No months"
+}
+
+expect year(1999, 12) == "1999–00" and year(1999, 1) == "1999"
+expect bounds(box(170, -170, -5, 0)) == "5°S to 0°, 170°E to 170°W"
+expect bounds(box(0, 180, 5, 10)) == "5°N to 10°N, 0° to 180°"
+expect position(place(-5, -17_950)) == "0.05°S 179.50°W"
