@@ -21,6 +21,10 @@
 
 h3, legend { color: var(--muted-foreground); font-size: 0.75rem; font-weight: 700; letter-spacing: 0.03em }
 
+fieldset { display: grid; grid-template-columns: minmax(0, 1fr); gap: 0.5rem }
+label.input { display: flex; align-items: center; color: var(--muted-foreground); font-weight: 400; white-space: nowrap }
+label.input input { width: 100%; min-width: 0; color: var(--foreground); font-weight: 600; text-align: right }
+
 .page { display: grid; grid-template-columns: 18.5rem minmax(0, 1fr); align-items: start }
 
 .masthead {

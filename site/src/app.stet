@@ -1,11 +1,13 @@
 import icons { Icon }
 import ./examples
 import ./finder
+import ./views/controls { Controls }
 import ./views/summary { FunnelSteps, Headline }
 
 view Page() {
   <div class="page">
     <Masthead/>
+    <Controls/>
     <main>
       <header class="section-head"><Headline/></header>
       <section class="chart-room dark" aria-label="Map"><FunnelSteps/></section>

@@ -1,0 +1,154 @@
+// The side panel, where she says what she needs.
+import widgets/range_slider { Range }
+import ../cast { Variable }
+import ../cruises { deepest }
+import ../finder
+import ../profile { Span }
+import ./month_dial { MonthDial }
+
+type Top = Int where 0 <= it < deepest, "Enter whole meters from 0 to 1999."
+type Bottom = Int where 0 < it <= deepest, "Enter whole meters from 1 to 2000."
+
+const depth_step = 10
+
+// The gap slider has a stop, and a bar above it, for each of these.
+const gap_stops = List.filled_by(30, i => 10 * (i + 1))
+
+pub view Controls() {
+  <aside aria-label="Search">
+    <MonthDial/>
+    <Variables/>
+    <DepthRange/>
+    <GapLimit/>
+  </aside>
+}
+
+view Variables() {
+  <fieldset>
+    <legend>"Variables, at least one"</legend>
+    <div class="pair">
+      for variable in Variable.all {
+        <label>
+          <input
+            type="checkbox"
+            checked={finder.asked.variables.has(variable)}
+            disabled={finder.asked.variables == [variable]}
+            on.change={finder.toggle_variable(variable)}
+          />
+          {variable.label}
+        </label>
+      }
+    </div>
+  </fieldset>
+}
+
+view DepthRange() {
+  live top: Top = finder.asked.range.top
+  live bottom: Bottom = finder.asked.range.bottom
+  live stops = Range {
+    low: @top / depth_step * depth_step,
+    high: @bottom.ceil_div(depth_step) * depth_step,
+  }
+
+  var thumbs = @stops
+
+  task follow_search {
+    restart on @stops
+
+    @thumbs = @stops
+  }
+
+  // A depth that was typed between two stops is kept until its own thumb moves.
+  fn slide() {
+    low = if @thumbs.low == @stops.low { @top } else { @thumbs.low }
+    high = if @thumbs.high == @stops.high { @bottom } else { @thumbs.high }
+    if low < high { finder.set_range(Span { top: low, bottom: high }) } else { @thumbs = @stops }
+  }
+
+  <fieldset>
+    <legend>"Depth range"</legend>
+    <div class="pair">
+      <label class="input">
+        "From"
+        <input inputmode="numeric" aria-label="From depth" value={@top} on.change={set_top(value)}/>
+        "m"
+      </label>
+      <label class="input">
+        "To"
+        <input
+          inputmode="numeric"
+          aria-label="To depth"
+          value={@bottom}
+          on.change={set_bottom(value)}
+        />
+        "m"
+      </label>
+    </div>
+    <range_slider.Slider
+      aria-label="Depth range"
+      low_label="Shallow end"
+      high_label="Deep end"
+      max={deepest}
+      step={depth_step}
+      value={edit @thumbs}
+      on.input={slide()}
+    />
+  </fieldset>
+}
+
+// An end that's typed past the other takes it along, so that they can be typed in either order.
+fn set_top(top: Top) {
+  range = finder.asked.range
+  finder.set_range(Span {
+    top,
+    bottom: if top < range.bottom { range.bottom } else { min(deepest, top + range.size()) },
+  })
+}
+
+fn set_bottom(bottom: Bottom) {
+  range = finder.asked.range
+  finder.set_range(Span {
+    top: if range.top < bottom { range.top } else { max(0, bottom - range.size()) },
+    bottom,
+  })
+}
+
+view GapLimit() {
+  live max_gap = finder.asked.max_gap
+
+  <fieldset>
+    <legend>"Largest gap between good readings"</legend>
+    <label class="input">
+      "At most"
+      <input
+        inputmode="numeric"
+        aria-label="Largest gap"
+        value={@max_gap}
+        on.change={finder.set_max_gap(value)}
+      />
+      "m"
+    </label>
+    <div>
+      <div class="yields" role="img" aria-label="How many casts qualify at each limit">
+        for stop in gap_stops {
+          count = finder.limits_needed.count(needed => needed <= stop)
+          <div
+            title="{stop} m: {count}"
+            class.allowed={stop <= @max_gap}
+            style.height="{100 * count / max(1, finder.limits_needed.size)}%"
+          ></div>
+        }
+      </div>
+      <input
+        type="range"
+        aria-label="Largest gap slider"
+        min="10"
+        max="300"
+        step="10"
+        value={@max_gap}
+        on.input={finder.set_max_gap(value)}
+      />
+      <small class="muted">"The bars show how many casts each limit keeps."</small>
+    </div>
+  </fieldset>
+}

@@ -1,0 +1,23 @@
+// What a search would find if one of its settings were different.
+import ./cast { Cast }
+import ./search { Search, Verdict }
+import ./season { Season, all_months }
+
+// Returns how many casts would qualify in each month, from January on.
+pub fn count_by_month(casts: [Cast], asked: Search) -> List<Int> {
+  all_year = Search { ..asked, season: Season(all_months) }
+  var counts = List.filled(12, 0)
+  for cast in casts {
+    if all_year.judge(cast) is :qualifies(_) { counts[cast.date.month - 1] += 1 }
+  }
+
+  counts
+}
+
+// Returns the limit on gaps that each cast needs, leaving out those that no limit would save.
+pub fn limits_needed(verdicts: [Verdict]) -> List<Int> {
+  verdicts.filter_map(verdict => match verdict {
+    :gappy(gap) | :qualifies(gap) => some(gap)
+    else => none
+  })
+}
