@@ -1,12 +1,13 @@
 @import "stet/look";
 
-@palette { color: #0b7f86 }
+@palette { color: #0b7f86; gray: cool }
 
 /* This sheet has the frame and the shared colors. Each view's own styles are beside it. */
 :root {
   --font-size: 14px;
   --serif: "Iowan Old Style", "Palatino Linotype", Charter, Georgia, "Liberation Serif", serif;
   --abyss: #081c2c;
+  --glow: #4cf0d8;
   --sea: #0c2940;
 }
 
@@ -22,8 +23,14 @@
 h3, legend { color: var(--muted-foreground); font-size: 0.75rem; font-weight: 700; letter-spacing: 0.03em }
 
 fieldset { display: grid; grid-template-columns: minmax(0, 1fr); gap: 0.5rem }
-label.input { display: flex; align-items: center; color: var(--muted-foreground); font-weight: 400; white-space: nowrap }
+label.input { display: flex; padding-inline: 0.625rem; align-items: center; color: var(--muted-foreground); font-weight: 400; white-space: nowrap }
 label.input input { width: 100%; min-width: 0; color: var(--foreground); font-weight: 600; text-align: right }
+
+.key { color: var(--muted-foreground); font-size: 0.75rem }
+.key::before { content: ""; display: inline-block; width: 0.5rem; height: 0.5rem; margin-right: 0.375rem; border-radius: 50%; background: var(--tone) }
+
+/* The masthead and the map are always dark, and their grays have to suit deep blue. */
+.dark { --muted: #ffffff1c; --accent: #ffffff1c; --secondary: #ffffff1c; --muted-foreground: #a9c1d4; --background: var(--abyss); --card: var(--abyss) }
 
 .page { display: grid; grid-template-columns: 18.5rem minmax(0, 1fr); align-items: start }
 
@@ -37,8 +44,8 @@ label.input input { width: 100%; min-width: 0; color: var(--foreground); font-we
   background: var(--abyss);
 }
 
-.masthead h1 { display: flex; gap: 0.625rem; align-items: center; font: 400 1.3rem / 1.2 var(--serif) }
-.masthead h1 svg { color: #4cf0d8 }
+.masthead h1 { display: flex; margin: 0; gap: 0.625rem; align-items: center; font: 400 1.3rem / 1.2 var(--serif) }
+.masthead h1 svg { color: var(--glow) }
 .examples { display: flex; gap: 0.25rem; max-width: 100%; margin-left: auto; overflow-x: auto }
 .examples button { flex: none }
 
@@ -47,7 +54,7 @@ main { display: grid; grid-column: -2; grid-template-columns: minmax(0, 1fr); ga
 
 .chart-room {
   display: grid;
-  grid-template-columns: minmax(0, 1fr) 15rem;
+  grid-template-columns: minmax(0, 1fr) 16.5rem;
   overflow: hidden;
   border: 1px solid #ffffff1a;
   border-radius: 0.75rem;

@@ -2,6 +2,7 @@ import icons { Icon }
 import ./examples
 import ./finder
 import ./views/controls { Controls }
+import ./views/map { RegionMap }
 import ./views/summary { FunnelSteps, Headline }
 
 view Page() {
@@ -10,7 +11,7 @@ view Page() {
     <Controls/>
     <main>
       <header class="section-head"><Headline/></header>
-      <section class="chart-room dark" aria-label="Map"><FunnelSteps/></section>
+      <section class="chart-room dark" aria-label="Map"><RegionMap/><FunnelSteps/></section>
     </main>
   </div>
 }

@@ -2,11 +2,11 @@
 .headline strong { color: var(--primary-text); font-weight: 700; white-space: nowrap }
 .headline p { margin-top: 0.25rem; color: var(--muted-foreground) }
 
-.funnel { display: flex; flex-direction: column; gap: 0.75rem; padding: 1rem 1.125rem }
-.funnel ol { display: grid; flex: 1; gap: 0.625rem; align-content: space-around; margin: 0; padding: 0 }
-.funnel li { display: grid; grid-template-columns: 1fr auto; gap: 0.25rem 0.75rem; align-items: end }
-.funnel span { font-size: 0.8125rem; line-height: 1.25 }
+.funnel { display: grid; grid-template-columns: repeat(auto-fit, minmax(13rem, 1fr)); gap: 0.5rem 1.5rem; align-content: space-between; margin: 0; padding: 1rem }
+.funnel li { display: grid; grid-template-columns: 1fr auto; gap: 0.2rem 0.5rem; align-items: baseline; margin: 0 }
+.funnel span { font-weight: 600; line-height: 1.2 }
 .funnel b { font-size: 1.125rem; line-height: 1; font-variant-numeric: tabular-nums }
+.funnel li:last-child b { color: var(--glow) }
 
-.track { grid-column: 1 / -1; height: 7px; border-radius: 4px; background: #ffffff14 }
-.track div { height: 100%; border-radius: inherit; background: var(--tone); transition: width 0.2s }
+.track { display: flex; grid-column: 1 / -1; height: 5px; overflow: hidden; border-radius: 3px; background: #ffffff14 }
+.track div { background: var(--tone) }

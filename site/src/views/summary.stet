@@ -25,39 +25,42 @@ pub view Headline() {
   </hgroup>
 }
 
-// Each step's bar has the map's color for the casts that got no further, so this is its legend too.
+// The casts that a step loses have the color that they have on the map, so this is its legend too.
 pub view FunnelSteps() {
-  live funnel = finder.funnel
+  live left = finder.funnel
 
-  <div class="funnel">
-    <h3>"Of {wording.casts(finder.casts.size)}"</h3>
-    <ol>
-      <Step outcome={:out_of_season} count={@funnel.in_region} label="In the region"/>
-      <Step outcome={:unlisted} count={@funnel.in_season} label="In season"/>
-      <Step
-        outcome={:falls_short}
-        count={@funnel.listed}
-        label="Listed with your variables, and deep enough"
-      />
-      <Step outcome={:gappy} count={@funnel.spanning} label="Good readings reach both depths"/>
-      <Step
-        outcome={if finder.thinned_by.is_on { :thinned } else { :kept }}
-        count={@funnel.qualifying}
-        label="No gap over {wording.meters(finder.asked.max_gap)}"
-      />
-      if finder.thinned_by.is_on {
-        <Step outcome={:kept} count={@funnel.kept} label="Best of its area and year"/>
-      }
-    </ol>
-  </div>
+  <ol class="funnel" aria-label="Casts left after each test">
+    <Step label="In the region" count={@left.in_region} lost={:elsewhere} why="elsewhere"/>
+    <Step label="In season" count={@left.in_season} lost={:out_of_season} why="in other months"/>
+    <Step
+      label="Listed in the catalog"
+      count={@left.listed}
+      lost={:unlisted}
+      why="too shallow, or a variable short"
+    />
+    <Step label="Good at both ends" count={@left.spanning} lost={:falls_short} why="falling short"/>
+    <Step
+      label="No gap over {wording.meters(finder.asked.max_gap)}"
+      count={@left.qualifying}
+      lost={:gappy}
+      why="with a gap too wide"
+    />
+    if finder.thinned_by.is_on {
+      <Step label="Best of area and year" count={@left.kept} lost={:thinned} why="thinned out"/>
+    }
+  </ol>
 }
 
-view Step(outcome: Outcome, count: Int, label: Str) {
-  live percent = 100.0 * F64(count) / F64(max(1, finder.funnel.in_region))
+view Step(label: Str, count: Int, lost: Outcome, why: Str) {
+  live lost_count = finder.cast_outcomes.count(outcome => outcome == lost)
 
-  <li class="is-{outcome.name}">
+  <li class="is-{lost.name}">
     <span>{label}</span>
     <b>{count.with_commas()}</b>
-    <div class="track"><div style.width="{@percent}%"></div></div>
+    <div class="track">
+      <div class="is-kept" style.flex-grow={count}></div>
+      <div style.flex-grow={@lost_count}></div>
+    </div>
+    <small class="key">"{@lost_count.with_commas()} {why}"</small>
   </li>
 }
