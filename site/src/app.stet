@@ -1,4 +1,5 @@
 import icons { Icon }
+import widgets/tooltips
 import ./examples
 import ./finder
 import ./views/controls { Controls }
@@ -13,6 +14,7 @@ view Page() {
       <header class="section-head"><Headline/></header>
       <section class="chart-room dark" aria-label="Map"><RegionMap/><FunnelSteps/></section>
     </main>
+    <tooltips.Tooltips/>
   </div>
 }
 

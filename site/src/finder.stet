@@ -5,6 +5,7 @@ import ./examples
 import ./findings { find }
 import ./outcomes { Funnel, outcomes_of }
 import ./profile { Span }
+import ./region { Region }
 import ./search { Gap, Search }
 import ./season { Month }
 import ./thinning { Thinning }
@@ -37,3 +38,5 @@ pub fn toggle_variable(variable: Variable) {
 pub fn set_range(range: Span) { ask(Search { ..@asked, range }) }
 
 pub fn set_max_gap(max_gap: Gap) { ask(Search { ..@asked, max_gap }) }
+
+pub fn set_region(region: Region) { ask(Search { ..@asked, region }) }

@@ -7,6 +7,16 @@ const source: [u8] = embed "coasts.txt"
 // In degrees. Siberia's outline runs on past 180°, so that it stays in one piece.
 pub data Point { east: F64, north: F64 }
 
+// Returns the same place, on whichever turn of the world is nearest to `other`.
+pub fn Point.beside(self, other: Point) -> Point {
+  Point { ..self, east: @east + 360.0 * ((other.east - @east) / 360.0).round() }
+}
+
+// This is in degrees on the flat map, the short way round.
+pub fn Point.distance_to(self, other: Point) -> F64 {
+  (@beside(other).east - other.east).hypot(@north - other.north)
+}
+
 pub const outlines: List<List<Point>> =
   source.utf8_lossy().split_text("\n\n").list().map(read_outline)
 

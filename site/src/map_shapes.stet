@@ -26,3 +26,9 @@ pub fn dots(casts: [Cast], outcomes: [Outcome], wanted: Outcome) -> Text {
 pub fn outline(box: Region) -> Text {
   "M{box.west} {box.south}h{box.width}V{box.north}H{box.west}Z"
 }
+
+pub fn corners(box: Region) -> Text {
+  [box.west, box.west + box.width]
+    .map(east => "M{east} {box.south}h0M{east} {box.north}h0")
+    .join("")
+}

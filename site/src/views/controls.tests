@@ -1,13 +1,9 @@
-import test_tabs { BrowserTab, css, open_tab }
+import test_tabs { css, open_tab }
 import ../cruises { catalog }
 import ../plain { Wish }
+import ./steps { enter }
 
 with test_tabs
-
-pub fn enter(tab: BrowserTab, field: Str, text: Str) {
-  tab.type(field, text)
-  tab.press("enter")
-}
 
 test "each control changes what's found" {
   tab = open_tab("/")

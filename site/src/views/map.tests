@@ -1,6 +1,7 @@
-import test_tabs { css, open_tab }
+import test_tabs { BrowserTab, css, open_tab }
 import ../cruises { catalog }
 import ../plain { Wish }
+import ./steps { enter }
 
 with test_tabs
 
@@ -10,4 +11,81 @@ test "the bright dots are just the qualifying casts, inside the region's outline
     .map(cast => "M{F64(cast.position.longitude) / 100.0} {F64(cast.position.latitude) / 100.0}h0")
   expect tab.attribute(css(".turn0 .is-kept"), "d") == dots.join("")
   expect tab.attribute(css(".turn0 .region"), "d") == "M155 28h50V53H155Z"
+}
+
+// Shows the whole world with the date line in the middle, at two units to a degree.
+fn open_world() -> BrowserTab {
+  tab = open_tab("/")
+  tab.click("Show the world")
+  tab
+}
+
+// Holds a drag from 170°E 50°N to 160°W 30°N.
+fn begin_drag(tab: BrowserTab) {
+  tab.point_at(css("#map"), 340.0, 80.0)
+  tab.pointer_down()
+  tab.point_at(css("#map"), 400.0, 120.0)
+}
+
+fn edges(tab: BrowserTab) -> Text {
+  ["West", "East", "South", "North"].map(side => tab.value("{side} edge")).join(" ")
+}
+
+test "a region that's drawn over the date line finds the casts on both sides" {
+  tab = open_world()
+  begin_drag(tab)
+  expect tab.texts(css(".hint")) == ["30°N to 50°N, 170°E to 160°W"]
+  tab.pointer_up()
+  expect edges(tab) == "170 -160 30 50"
+  expect tab.texts(css(".funnel b"))
+    == Wish { west: 170, east: -160, south: 30, north: 50 }.funnel(catalog())
+  expect tab.attribute(css(".turn0"), "transform") == "translate(0 180) scale(2 -2)"
+}
+
+test "Escape abandons a drawing, even if the drag goes on" {
+  tab = open_world()
+  begin_drag(tab)
+  tab.press("escape")
+  tab.point_at(css("#map"), 420.0, 140.0)
+  tab.pointer_up()
+  expect edges(tab) == "155 -155 28 53"
+}
+
+test "an interrupted touch or a pinch leaves the region alone" {
+  tab = open_world()
+  tab.finger_down(css("#map"), 100.0, 200.0)
+  tab.finger_move(css("#map"), 200.0, 250.0)
+  tab.cancel_touch()
+  expect tab.attribute(css(".turn0 .region"), "d") == "M155 28h50V53H155Z"
+  tab.finger_down(css("#map"), 100.0, 200.0)
+  tab.finger_move(css("#map"), 200.0, 250.0)
+  tab.finger_down(css("#map"), 300.0, 250.0, finger: 2)
+  tab.finger_move(css("#map"), 400.0, 250.0, finger: 2)
+  tab.finger_up(finger: 2)
+  tab.finger_move(css("#map"), 150.0, 200.0)
+  tab.finger_up()
+  expect edges(tab) == "155 -155 28 53"
+}
+
+test "panning turns the world and not the region" {
+  tab = open_world()
+  tab.click("Pan")
+  begin_drag(tab)
+  tab.pointer_up()
+  expect edges(tab) == "155 -155 28 53"
+  tab.click("Draw")
+  begin_drag(tab)
+  tab.pointer_up()
+  expect edges(tab) == "140 170 30 50"
+}
+
+test "edges can be typed in any order, and the map goes to them" {
+  tab = open_tab("/")
+  for (side, degrees) in [("North", "-10"), ("West", "60"), ("East", "100"), ("South", "-40")] {
+    enter(tab, "{side} edge", degrees)
+  }
+
+  expect tab.texts(css(".funnel b"))
+    == Wish { west: 60, east: 100, south: -40, north: -10 }.funnel(catalog())
+  expect tab.attribute(css(".turn0"), "transform") == "translate(-120 30) scale(6 -6)"
 }

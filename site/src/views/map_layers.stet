@@ -21,6 +21,7 @@ pub view MapLayers(sight: Viewport, box: Region) {
     >
       <World/>
       <path class="region" d={map_shapes.outline(box)}/>
+      <path class="corners" d={map_shapes.corners(box)}/>
     </g>
   }
   <GridLabels sight={sight}/>

@@ -1,0 +1,22 @@
+import ./samples { box }
+
+fn drag(from: (F64, F64), to: (F64, F64)) -> Region {
+  start = Sketch(Point { east: from.0, north: from.1 }, box(-20, 10, 0, 30), 1.0)
+  Sketch { ..start, pointer: Point { east: to.0, north: to.1 } }.region()
+}
+
+test "a drag over the date line gives the same region in either direction" {
+  expect drag((170.2, 5.0), (189.8, -5.0)) == box(170, -170, -5, 5)
+  expect drag((-170.0, -5.0), (-190.0, 5.0)) == box(170, -170, -5, 5)
+}
+
+test "a corner can be held on any turn of the world, and the opposite one stays put" {
+  turn = each(0.0, 360.0)
+  expect drag((turn + 10.4, 29.6), (turn + 25.0, 40.0)) == box(-20, 25, 0, 40)
+  expect drag((turn - 20.0, 0.0), (turn + 15.0, 10.0)) == box(10, 15, 10, 30)
+}
+
+test "a drag that's flat, or that runs off the world, still gives a region" {
+  expect drag((100.0, 90.0), (100.1, 95.0)) == box(100, 101, 89, 90)
+  expect drag((100.0, 50.0), (900.0, -200.0)) == box(100, 100, -90, 50)
+}

@@ -1,0 +1,5 @@
+.edges { display: grid; grid-template-columns: repeat(4, minmax(0, 1fr)); gap: 0.5rem; padding: 0.5rem }
+
+@media (width < 58rem) {
+  .edges { grid-template-columns: repeat(2, minmax(0, 1fr)) }
+}
