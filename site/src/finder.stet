@@ -40,3 +40,5 @@ pub fn set_range(range: Span) { ask(Search { ..@asked, range }) }
 pub fn set_max_gap(max_gap: Gap) { ask(Search { ..@asked, max_gap }) }
 
 pub fn set_region(region: Region) { ask(Search { ..@asked, region }) }
+
+pub fn set_thinning(next: Thinning) { @thinned_by = next }

@@ -4,6 +4,7 @@ import ./cast { Cast }
 import ./land
 import ./outcomes { Outcome }
 import ./region { Position, Region }
+import ./thinning { Match }
 
 pub fn coasts() -> Text {
   land.outlines
@@ -31,4 +32,14 @@ pub fn corners(box: Region) -> Text {
   [box.west, box.west + box.width]
     .map(east => "M{east} {box.south}h0M{east} {box.north}h0")
     .join("")
+}
+
+// Each area that has a kept cast is drawn once, however many years it has.
+pub fn areas(kept: [Match], size: Int) -> Text {
+  var path = ""
+  for area in Set.of(kept.map(it => it.area_year.area)) {
+    path.add("M{area.west} {area.south}h{size}v{size}h{-size}Z")
+  }
+
+  path
 }

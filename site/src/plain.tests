@@ -65,3 +65,36 @@ pub fn Wish.funnel(self, casts: [Cast]) -> List<Text> {
   ]
   counts.map(count => count.with_commas())
 }
+
+pub fn Wish.widest_gap(self, cast: Cast) -> Int {
+  var reach = 1
+  while not @can_climb(cast, reach) { reach += 1 }
+  reach
+}
+
+pub fn Wish.count_good(self, cast: Cast) -> Int {
+  @variables.sum(variable => good_readings(cast, variable).count(it => @top <= it.depth <= @bottom))
+}
+
+// Goes through the casts from best to worst, and keeps the first of each area and year.
+pub fn Wish.thinned(self, casts: [Cast], degrees: Int, year_start: Int) -> List<Cast> {
+  var taken = List<(Int, Int, Int)>(), names = List<Text>()
+  for cast in @qualifying(casts).sorted_by(it => (@widest_gap(it), -@count_good(it))) {
+    slot = (
+      (cast.position.latitude + 9000) / (100 * degrees),
+      (cast.position.longitude + 18_000) / (100 * degrees),
+      (12 * cast.date.year + cast.date.month - year_start) / 12,
+    )
+    if not taken.has(slot) { names.push(cast.name) }
+    taken.push(slot)
+  }
+
+  casts.filter(cast => names.has(cast.name))
+}
+
+// The path that the map should draw for these casts.
+pub fn dots(casts: [Cast]) -> Text {
+  casts
+    .map(it => "M{F64(it.position.longitude) / 100.0} {F64(it.position.latitude) / 100.0}h0")
+    .join("")
+}

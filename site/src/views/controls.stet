@@ -5,6 +5,7 @@ import ../cruises { deepest }
 import ../finder
 import ../profile { Span }
 import ./month_dial { MonthDial }
+import ./thinning_controls { ThinningControls }
 
 type Top = Int where 0 <= it < deepest, "Enter whole meters from 0 to 1999."
 type Bottom = Int where 0 < it <= deepest, "Enter whole meters from 1 to 2000."
@@ -20,6 +21,7 @@ pub view Controls() {
     <Variables/>
     <DepthRange/>
     <GapLimit/>
+    <ThinningControls/>
   </aside>
 }
 

@@ -5,6 +5,7 @@ text { fill: #a9c1d4; font-size: 10px; paint-order: stroke; stroke: #0c2940aa; s
 .grid { stroke: #ffffff14 }
 .date-line { stroke: #ffffff59; stroke-dasharray: 4 4 }
 .region { fill: #ffffff0a; stroke: white; stroke-width: 1.5px }
+.areas { fill: #4cf0d812; stroke: #4cf0d866 }
 .corners { stroke: white; stroke-linecap: round; stroke-width: 9px }
 
 .dots { stroke: var(--tone); stroke-linecap: round; stroke-width: calc(var(--dot) * var(--size, 1.25) * var(--shrink, 1)) }

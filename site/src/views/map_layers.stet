@@ -29,6 +29,9 @@ pub view MapLayers(sight: Viewport, box: Region) {
 
 view World() {
   <path class="land" d={coasts}/>
+  if finder.thinned_by.is_on {
+    <path class="areas" d={map_shapes.areas(finder.found.kept, finder.thinned_by.area_size)}/>
+  }
   for outcome in Outcome.all {
     <path class="dots is-{outcome.name}" d={@dots[Int(outcome)]}/>
   }

@@ -1,0 +1,56 @@
+import ../finder
+import ../thinning { Thinning, Years, area_sizes }
+import ../wording
+
+pub view ThinningControls() {
+  live chosen = finder.thinned_by
+  live season_start = finder.asked.season.year_start()
+
+  <fieldset>
+    <legend>"Thinning"</legend>
+    <label>
+      <input
+        type="checkbox"
+        role="switch"
+        checked={@chosen.is_on}
+        on.change={finder.set_thinning(Thinning { ..@chosen, is_on: checked })}
+      />
+      "Keep the best per area and year"
+    </label>
+    if @chosen.is_on {
+      <div class="segmented" role="group" aria-label="Size of an area">
+        for area_size in area_sizes {
+          <button
+            class="small"
+            aria-pressed={@chosen.area_size == area_size}
+            on.click={finder.set_thinning(Thinning { ..@chosen, area_size })}
+          >
+            "{area_size}°"
+          </button>
+        }
+      </div>
+
+      // The two ways of counting years only differ for a season that crosses New Year.
+      if @season_start != 1 {
+        <div class="segmented" role="group" aria-label="When a year begins">
+          for years in Years.all {
+            <button
+              class="small"
+              aria-pressed={@chosen.years == years}
+              on.click={finder.set_thinning(Thinning { ..@chosen, years })}
+            >
+              if years == :season {
+                "Years from {wording.month(@season_start)}"
+              } else {
+                "Calendar years"
+              }
+            </button>
+          }
+        </div>
+      }
+      <small class="muted">
+        "The best cast is the one whose widest gap is smallest, and then the one with most good readings."
+      </small>
+    }
+  </fieldset>
+}

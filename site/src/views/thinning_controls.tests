@@ -1,0 +1,33 @@
+import test_tabs { BrowserTab, css, open_tab }
+import ../cast { Cast }
+import ../cruises { catalog }
+import ../plain { Wish, dots }
+
+with test_tabs
+
+fn expect_kept(tab: BrowserTab, kept: [Cast]) {
+  expect tab.attribute(css(".turn0 .dots.is-kept"), "d") == dots(kept)
+  expect tab.texts(css(".funnel li:last-child b")) == ["{kept.size}"]
+}
+
+test "thinning keeps the best casts, by the area and the kind of year that are chosen" {
+  tab = open_tab("/")
+  qualifying = Wish {}.qualifying(catalog())
+  tab.click("Keep the best per area and year")
+  expect_kept(tab, Wish {}.thinned(qualifying, 5, 12))
+  tab.click("10°")
+  expect_kept(tab, Wish {}.thinned(qualifying, 10, 12))
+  tab.click("Calendar years")
+  expect_kept(tab, Wish {}.thinned(qualifying, 10, 1))
+  expect dots(Wish {}.thinned(qualifying, 10, 1)) != dots(Wish {}.thinned(qualifying, 10, 12))
+  tab.click("Keep the best per area and year")
+  expect_kept(tab, qualifying)
+}
+
+test "the kind of year is only asked for while the season crosses New Year" {
+  tab = open_tab("/")
+  tab.click("Keep the best per area and year")
+  expect tab.is_visible("Years from Dec") and tab.is_visible("Calendar years")
+  tab.click("Dec")
+  expect not tab.is_visible("Calendar years")
+}
