@@ -51,6 +51,10 @@ label.input input { width: 100%; min-width: 0; color: var(--foreground); font-we
 
 main { display: grid; grid-column: -2; grid-template-columns: minmax(0, 1fr); gap: 1rem; padding: 1.125rem 1.5rem 3rem }
 .section-head { display: flex; flex-wrap: wrap; gap: 0.625rem 1.5rem; align-items: center; justify-content: space-between }
+.section-head > h2 { margin: 0; font: 400 1.4rem / 1.2 var(--serif) }
+main > section:not(.chart-room) { display: grid; grid-template-columns: minmax(0, 1fr); gap: 0.5rem; margin-top: 0.75rem }
+.caption { margin: 0; color: var(--muted-foreground); font-size: 0.8125rem }
+.caption b { color: var(--foreground) }
 
 .chart-room {
   display: grid;

@@ -3,6 +3,7 @@ import widgets/tooltips
 import ./examples
 import ./finder
 import ./views/controls { Controls }
+import ./views/coverage { Coverage }
 import ./views/map { RegionMap }
 import ./views/summary { FunnelSteps, Headline }
 
@@ -13,6 +14,7 @@ view Page() {
     <main>
       <header class="section-head"><Headline/></header>
       <section class="chart-room dark" aria-label="Map"><RegionMap/><FunnelSteps/></section>
+      if not finder.listed.is_empty() { <Coverage/> }
     </main>
     <tooltips.Tooltips/>
   </div>

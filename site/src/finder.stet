@@ -3,7 +3,7 @@ import ./cast { Variable }
 import ./cruises
 import ./examples
 import ./findings { find }
-import ./outcomes { Funnel, outcomes_of }
+import ./outcomes { Funnel, indexes_from, outcomes_of }
 import ./profile { Span }
 import ./region { Region }
 import ./search { Gap, Search }
@@ -19,6 +19,7 @@ pub var thinned_by = Thinning {}
 pub live found = find(@casts, @asked, @thinned_by)
 pub live cast_outcomes = outcomes_of(@found)
 pub live funnel = Funnel(@cast_outcomes)
+pub live listed = indexes_from(@cast_outcomes, :falls_short)
 pub live limits_needed = what_if.limits_needed(@found.verdicts)
 
 pub fn ask(next: Search) { @asked = next }

@@ -57,3 +57,13 @@ pub fn Funnel.new(outcomes: [Outcome]) -> Funnel {
 fn count_from(outcomes: [Outcome], least: Outcome) -> Int {
   outcomes.count(outcome => outcome.got_as_far_as(least))
 }
+
+// Returns the indexes of the casts that got at least this far.
+pub fn indexes_from(outcomes: [Outcome], least: Outcome) -> List<Size> {
+  var indexes = List<Size>()
+  for index, outcome in outcomes {
+    if outcome.got_as_far_as(least) { indexes.push(index) }
+  }
+
+  indexes
+}

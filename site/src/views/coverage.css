@@ -1,0 +1,5 @@
+.coverage { --plot-height: 11rem }
+.is-covered { --tone: light-dark(#dde4ea, #323c47) }
+
+rect { fill: var(--tone) }
+.pointed rect { stroke: var(--foreground); stroke-width: 2.5px; vector-effect: non-scaling-stroke }

@@ -1,0 +1,63 @@
+// A frame for any chart in which depth runs down the page. What's drawn in it uses the data's own
+// numbers as coordinates, and is stretched to fit. The labels are HTML, so they keep their size.
+import ../axis
+import ../holes { Hole }
+import ../profile { Span }
+import ../wording
+
+pub data Spot { x: F64, depth: Int }
+
+// `on.point` follows the pointer, and is given none when that leaves.
+pub view DepthPlot(
+  label: Str,
+  range: Span,
+  low: F64,
+  high: F64,
+  marks: List<(F64, Text)>,
+  on.point: Spot?,
+  on.choose: Spot,
+  children: view(),
+) {
+  live depths = axis.ticks(F64(range.top), F64(range.bottom), min(6, range.size()))
+    .map(it => it.to_int_clamped())
+
+  fn spot_under(event: PointerEvent) -> Spot {
+    depth = F64(range.top) + F64(range.size()) * event.y / event.height
+    Spot {
+      x: low + (high - low) * event.x / event.width,
+      depth: depth.round().to_int_clamped(range.top, range.bottom),
+    }
+  }
+
+  <div class="plot">
+    for depth in @depths {
+      <div class="depth" style.top="{100.0 * F64(depth - range.top) / F64(range.size())}%">
+        <span>{wording.meters(depth)}</span>
+      </div>
+    }
+    for i, mark in marks key i {
+      <span class="mark" style.left="{100.0 * (mark.0 - low) / (high - low)}%">{mark.1}</span>
+    }
+    <svg
+      viewBox="{low} {range.top} {high - low} {range.size()}"
+      preserveAspectRatio="none"
+      role="img"
+      aria-label={label}
+      on.pointermove={on.point(spot_under(event))}
+      on.pointerleave={on.point(none)}
+      on.click={on.choose(spot_under(event))}
+    >
+      children()
+    </svg>
+  </div>
+}
+
+pub view HoleBand(hole: Hole, x: F64, width: F64) {
+  <rect
+    class={if hole.is_gap() { "hole is-gappy" } else { "hole is-falls_short" }}
+    x={x}
+    width={width}
+    y={hole.span.top}
+    height={hole.span.size()}
+  />
+}
