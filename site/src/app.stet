@@ -1,10 +1,12 @@
 import icons { Icon }
+import widgets/toasts
 import widgets/tooltips
 import ./examples
 import ./finder
 import ./views/controls { Controls }
 import ./views/coverage { Coverage }
 import ./views/map { RegionMap }
+import ./views/profiles { Profiles }
 import ./views/summary { FunnelSteps, Headline }
 
 view Page() {
@@ -15,7 +17,9 @@ view Page() {
       <header class="section-head"><Headline/></header>
       <section class="chart-room dark" aria-label="Map"><RegionMap/><FunnelSteps/></section>
       if not finder.listed.is_empty() { <Coverage/> }
+      if not finder.kept.is_empty() { <Profiles/> }
     </main>
+    <toasts.ToastList/>
     <tooltips.Tooltips/>
   </div>
 }

@@ -20,6 +20,7 @@ pub live found = find(@casts, @asked, @thinned_by)
 pub live cast_outcomes = outcomes_of(@found)
 pub live funnel = Funnel(@cast_outcomes)
 pub live listed = indexes_from(@cast_outcomes, :falls_short)
+pub live kept = @found.kept.map(it => it.index)
 pub live limits_needed = what_if.limits_needed(@found.verdicts)
 
 pub fn ask(next: Search) { @asked = next }

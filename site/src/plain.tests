@@ -98,3 +98,11 @@ pub fn dots(casts: [Cast]) -> Text {
     .map(it => "M{F64(it.position.longitude) / 100.0} {F64(it.position.latitude) / 100.0}h0")
     .join("")
 }
+
+pub fn value_at(cast: Cast, variable: Variable, depth: Int) -> F64 {
+  readings = good_readings(cast, variable)
+  upper = readings.last_where(it => it.depth <= depth) else panic("it covers this depth")
+  lower = readings.first_where(it => it.depth > depth) else panic("it covers this depth")
+  (upper.value * F64(lower.depth - depth) + lower.value * F64(depth - upper.depth))
+    / F64(lower.depth - upper.depth)
+}

@@ -61,3 +61,7 @@ pub view HoleBand(hole: Hole, x: F64, width: F64) {
     height={hole.span.size()}
   />
 }
+
+pub fn value_marks(low: F64, high: F64) -> List<(F64, Text)> {
+  axis.ticks(low, high, 6).map(value => (value, "{value}"))
+}

@@ -6,6 +6,7 @@
 .funnel li { display: grid; grid-template-columns: 1fr auto; gap: 0.2rem 0.5rem; align-items: baseline; margin: 0 }
 .funnel span { font-weight: 600; line-height: 1.2 }
 .funnel b { font-size: 1.125rem; line-height: 1; font-variant-numeric: tabular-nums }
+.funnel small { grid-column: 1 / -1 }
 .funnel li:last-child b { color: var(--glow) }
 
 .track { display: flex; grid-column: 1 / -1; height: 5px; overflow: hidden; border-radius: 3px; background: #ffffff14 }

@@ -36,7 +36,7 @@ pub view FunnelSteps() {
       label="Listed in the catalog"
       count={@left.listed}
       lost={:unlisted}
-      why="too shallow, or a variable short"
+      why="too shallow or lacking a variable"
     />
     <Step label="Good at both ends" count={@left.spanning} lost={:falls_short} why="falling short"/>
     <Step

@@ -1,0 +1,48 @@
+import test_tabs { css, open_tab }
+import ../cruises { catalog }
+import ../plain { Wish, good_readings, value_at }
+import ./steps { enter }
+
+with test_tabs
+
+test "each chart has a line for each qualifying cast, and reads out their median" {
+  (tab, casts) = (open_tab("/"), Wish {}.qualifying(catalog()))
+  tab.type("Depth to read", "500")
+  expect tab.texts(css(".profiles figcaption")) == ["Oxygen µmol/kg", "Temperature °C"]
+  for variable in [Variable.oxygen, Variable.temperature] {
+    chart = ".chart-{variable.name}"
+    bundles =
+      List.filled_by(40, i => tab.attribute(css("{chart} .bundle:nth-child({i + 1})"), "d") else "")
+    expect bundles.join("").bytes.count(byte => byte == 'M') == casts.size
+    values = casts.map(cast => value_at(cast, variable, 500)).sorted()
+    median = (values[values.size / 2] + values.reversed()[values.size / 2]) / 2.0
+    expect tab.texts(css("{chart} .readout li"))
+      == ["Median at 500 m {median.to_fixed(variable.places)}"]
+    expect (tab.attribute(css("{chart} path.median"), "d") else "").contains(
+      "L{median.to_fixed(3)} 500L"
+    )
+  }
+}
+
+test "a click on a line picks out that cast in every chart" {
+  tab = open_tab("/")
+  cast = Wish {}.qualifying(catalog()).max_by(it => value_at(it, :oxygen, 400))
+    else panic("some qualify")
+  tab.point_at(css(".chart-oxygen svg"), value_at(cast, :oxygen, 400) + 2.0, 400.0)
+  tab.pointer_down()
+  tab.pointer_up()
+  tab.type("Depth to read", "650")
+  expect tab.texts(css(".chart-temperature li.pick-0"))
+    == ["{cast.name} {value_at(cast, :temperature, 650).to_fixed(2)}"]
+  inside = good_readings(cast, :temperature).filter(it => 100 < it.depth < 900)
+  line = tab.attribute(css(".chart-temperature path.picked"), "d") else ""
+  expect line.contains(inside.map(it => "L{it.value.to_fixed(3)} {it.depth}").join(""))
+  tab.click("Remove {cast.name}")
+  expect tab.count(css("path.picked")) == 0
+}
+
+test "the depth that's read stays inside the range" {
+  tab = open_tab("/")
+  enter(tab, "From depth", "899")
+  expect tab.texts(css(".reader b")) == ["899 m"]
+}
