@@ -3,6 +3,7 @@ import widgets/toasts
 import widgets/tooltips
 import ./examples
 import ./finder
+import ./views/cast_sheet { CastSheet }
 import ./views/controls { Controls }
 import ./views/coverage { Coverage }
 import ./views/map { RegionMap }
@@ -19,6 +20,7 @@ view Page() {
       if not finder.listed.is_empty() { <Coverage/> }
       if not finder.kept.is_empty() { <Profiles/> }
     </main>
+    <CastSheet/>
     <toasts.ToastList/>
     <tooltips.Tooltips/>
   </div>

@@ -44,3 +44,9 @@ pub fn set_max_gap(max_gap: Gap) { ask(Search { ..@asked, max_gap }) }
 pub fn set_region(region: Region) { ask(Search { ..@asked, region }) }
 
 pub fn set_thinning(next: Thinning) { @thinned_by = next }
+
+// Returns the cast that stands for this one's area and year.
+pub fn kept_in_place_of(index: Size) -> Size? {
+  area_year = @thinned_by.area_year(@casts[index], @asked.season)
+  @found.kept.first_where(it => it.area_year == area_year)?.index
+}

@@ -3,6 +3,7 @@ import extra/data_table/pagination { Pagination }
 import ../finder
 import ../holes { explain, holes_in }
 import ../wording
+import ./cast_sheet
 import ./depth_plot { DepthPlot, HoleBand, Spot }
 
 const casts_per_page = 240
@@ -37,6 +38,7 @@ pub view Coverage() {
       high={F64(@columns)}
       marks={year_marks(@shown, @columns)}
       on.point={@pointed = value.map(column_at)}
+      on.choose={if @shown.get(column_at(value)) is some(index) { cast_sheet.open(index) }}
     >
       for column, index in @shown key index {
         <Column index={index} x={F64(column)} is_pointed={@pointed == column}/>
@@ -48,7 +50,7 @@ pub view Coverage() {
         <b>"{cast.name}, {wording.date(cast.date)}. "</b>
         {explain(cast, finder.asked)}
       } else {
-        "Each stripe is one listed cast, in order of date. Point at one to see how it fared."
+        "Each stripe is one listed cast, in order of date. Click one to see its readings."
       }
     </p>
     if @page_count > 1 {

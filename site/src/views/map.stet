@@ -7,6 +7,7 @@ import ../region { Region }
 import ../sketch { Sketch }
 import ../viewport { Viewport, height, width }
 import ../wording
+import ./cast_sheet
 import ./map_layers { MapLayers }
 import ./region_fields { RegionFields }
 
@@ -19,6 +20,7 @@ var tool = Tool.draw
 var sight = Viewport.around(finder.asked.region)
 var pointers = Pointers.new()
 var pressed_at: Point? = none
+var was_tap = false
 var draft: Sketch? = none
 var last_drawn: Region? = none
 
@@ -54,13 +56,25 @@ fn move(event: PointerEvent) {
 }
 
 fn lift(event: PointerEvent) {
-  @pointers.lift(event)
+  @was_tap = @pointers.lift(event)
   if @draft is some(draft) {
     @last_drawn = draft.region()
     finder.set_region(draft.region())
   }
 
   abandon_draft()
+}
+
+// This waits for the click. If a finger's lift opened the dialog, its click would close it again.
+fn open_cast_under(event: PointerEvent) {
+  pointer = point_under(event)
+  index = finder.listed.min_by(it => distance(it, pointer)) else return
+  if distance(index, pointer) <= reach_degrees(event) { cast_sheet.open(index) }
+}
+
+fn distance(index: Size, from: Point) -> F64 {
+  place = finder.casts[index].position
+  from.distance_to(Point { east: place.degrees_east(), north: place.degrees_north() })
 }
 
 fn abandon_draft() {
@@ -105,6 +119,7 @@ pub view RegionMap() {
         @pointers.cancel(event)
         abandon_draft()
       }
+      on.click={if @was_tap { open_cast_under(event) }}
       on.wheel={turn_wheel(event)}
       on.keydown={press_key(event)}
     >
@@ -148,7 +163,7 @@ view Hint() {
   if @draft is some(draft) {
     {wording.bounds(draft.region())}
   } else if @tool == :draw {
-    "Drag out a region, or pull a corner."
+    "Drag out a region, or click a colored cast."
   } else {
     "Drag to turn the world."
   }

@@ -1,0 +1,51 @@
+import test_tabs { BrowserTab, css, open_tab }
+import ../cruises { catalog }
+import ../plain { Wish, good_readings }
+
+with test_tabs
+
+fn click_at(tab: BrowserTab, selector: Str, x: F64, y: F64) {
+  tab.point_at(css(selector), x, y)
+  tab.pointer_down()
+  tab.pointer_up()
+}
+
+test "a click on a stripe shows that cast's good readings apart from the rest" {
+  (tab, listed) = (open_tab("/"), Wish {}.listed(catalog()))
+  column = listed.find_where(it => not Wish { variables: [:oxygen] }.can_climb(it, 2000))
+    else panic("one falls short")
+  click_at(tab, ".coverage .plot svg", F64(column) + 0.5, 500.0)
+  good = good_readings(listed[column], :oxygen)
+  expect tab.texts(css("dialog h2, .verdict b")) == ["Cast {listed[column].name}", "Falls short."]
+  expect tab.texts(css(".record-oxygen small"))[0].starts_with("{good.size} good, ")
+  expect tab.attribute(css(".record-oxygen .is-kept"), "d")
+    == good.map(it => "M{it.value.to_fixed(3)} {it.depth}h0").join("")
+  expect tab.count(css(".record-oxygen .hole.is-falls_short")) == 1
+  tab.press("escape")
+  expect tab.count(css("dialog")) == 0
+}
+
+test "a click on the map opens the cast there, east of the date line too, and keeps the region" {
+  tab = open_tab("/")
+  cast = Wish {}.qualifying(catalog()).first_where(it => it.position.longitude < 0)
+    else panic("one is there")
+  (east, north) = (cast.position.degrees_east() + 360.0, cast.position.degrees_north())
+  click_at(tab, "#map", 360.0 + 7.2 * (east - 180.0), 180.0 - 7.2 * (north - 40.5))
+  expect tab.texts(css("dialog h2")) == ["Cast {cast.name}"]
+  tab.click("Compare it")
+  tab.click("Close")
+  expect tab.is_visible("Remove {cast.name}") and tab.value("West edge") == "155"
+}
+
+test "a cast that was thinned out leads to the one that was kept" {
+  (tab, listed) = (open_tab("/"), Wish {}.listed(catalog()))
+  tab.click("Keep the best per area and year")
+  kept = Wish {}.thinned(listed, 5, 12)
+  column = listed.find_where(it => Wish {}.can_climb(it, 100) and not kept.has(it))
+    else panic("one is thinned")
+  winner = kept.first_where(it => Wish {}.thinned([it, listed[column]], 5, 12).size == 1)
+    else panic("one is kept")
+  click_at(tab, ".coverage .plot svg", F64(column) + 0.5, 500.0)
+  tab.click("{winner.name} was kept instead")
+  expect tab.texts(css("dialog h2, .verdict b")) == ["Cast {winner.name}", "Qualifies."]
+}
