@@ -4,6 +4,7 @@ import widgets/tooltips
 import ./examples
 import ./finder
 import ./views/cast_sheet { CastSheet }
+import ./views/cast_table { CastTables }
 import ./views/controls { Controls }
 import ./views/coverage { Coverage }
 import ./views/map { RegionMap }
@@ -19,6 +20,7 @@ view Page() {
       <section class="chart-room dark" aria-label="Map"><RegionMap/><FunnelSteps/></section>
       if not finder.listed.is_empty() { <Coverage/> }
       if not finder.kept.is_empty() { <Profiles/> }
+      if not finder.listed.is_empty() { <CastTables/> }
     </main>
     <CastSheet/>
     <toasts.ToastList/>

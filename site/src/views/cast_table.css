@@ -1,0 +1,1 @@
+.why { color: inherit; font-size: inherit }

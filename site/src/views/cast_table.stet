@@ -1,0 +1,120 @@
+// The listed casts, in a table for those that are kept and another for the rest.
+import fields
+import time
+import extra/data_table { Column, column }
+import widgets/tabs
+import ../comparison
+import ../finder
+import ../holes { explain }
+import ../wording
+import ./cast_sheet
+
+type Pile = kept | left_out
+
+data Row { index: Size, name: Text, date: time.Date, widest_gap: Int?, good_readings: Int }
+pub Row is fields.Fields
+
+live left_out = finder.listed.filter(index => finder.cast_outcomes[index] != :kept)
+
+pub view CastTables() {
+  var pile = Pile.kept
+
+  <section class="casts">
+    <header class="section-head"><h2>"Cast by cast"</h2></header>
+    <tabs.Tabs
+      id="piles"
+      aria-label="Casts"
+      items={Pile.all}
+      selected={@pile}
+      on.select={@pile = value}
+    >
+      view label(tab) {
+        match tab {
+          :kept => "Kept ({finder.kept.size.with_commas()})"
+          :left_out => "Left out ({@left_out.size.with_commas()})"
+        }
+      }
+    </tabs.Tabs>
+    <tabs.Panel id="piles"><CastTable key={@pile} pile={@pile}/></tabs.Panel>
+  </section>
+}
+
+view CastTable(pile: Pile) {
+  var query = data_table.Query { page_size: 10 }
+  live rows = (if pile == :kept { finder.kept } else { @left_out }).map(index => row_for(index))
+  live columns = columns_for(pile)
+  live table = data_table.table(
+    @rows,
+    row => row.name,
+    @columns,
+    @query,
+    default_sort: "date",
+    on.query: @query = value,
+  )
+
+  <data_table.Table table={@table} label="Casts" empty="There are none.">
+    view cell(row, field) { <Cell row={row} field={field}/> }
+  </data_table.Table>
+  <data_table.Footer table={@table}/>
+}
+
+fn row_for(index: Size) -> Row {
+  cast = finder.casts[index]
+  Row {
+    index,
+    name: cast.name,
+    date: cast.date,
+    widest_gap: finder.asked.widest_gap(cast),
+    good_readings: finder.asked.count_good(cast),
+  }
+}
+
+fn columns_for(pile: Pile) -> List<Column> {
+  var columns: List<Column> = [
+    column("name", "Cast"),
+    column("date", "Date"),
+    column("position", "Position", has_data: false),
+  ]
+  if pile == :left_out {
+    return columns + [column("why", "Why", cell_class: "wrap", has_data: false)]
+  }
+
+  if finder.thinned_by.is_on {
+    columns.push(column("best_of", "Best of (SW corner, year)", has_data: false))
+  }
+
+  columns + [
+    column("widest_gap", "Widest gap"),
+    column("good_readings", "Good readings"),
+    column("compare", "Compare", has_data: false),
+  ]
+}
+
+view Cell(row: Row, field: Str) {
+  cast = finder.casts[row.index]
+  outcome = finder.cast_outcomes[row.index]
+
+  match field {
+    "name" => <button class="link" on.click={cast_sheet.open(row.index)}>{row.name}</button>
+    "date" => "{wording.date(row.date)}"
+    "position" => "{wording.position(cast.position)}"
+    "best_of" => "{area_and_year(row.index)}"
+    "widest_gap" => if row.widest_gap is some(gap) { "{wording.meters(gap)}" }
+    "good_readings" => "{row.good_readings}"
+    "why" => <span class="key why is-{outcome.name}">
+      if outcome == :thinned { "Thinned out. " } {explain(cast, finder.asked)}
+    </span>
+    else => <input
+      type="checkbox"
+      aria-label="Compare {row.name}"
+      checked={comparison.is_picked(row.index)}
+      on.change={comparison.toggle(row.index)}
+    />
+  }
+}
+
+fn area_and_year(index: Size) -> Text {
+  slot = finder.thinned_by.area_year(finder.casts[index], finder.asked.season)
+  year = wording.year(slot.year, finder.thinned_by.year_start(finder.asked.season))
+  "{wording.latitude(slot.area.south)} {wording.longitude(slot.area.west)}, {year}"
+}

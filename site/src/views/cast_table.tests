@@ -1,0 +1,59 @@
+import test_tabs { css, open_tab }
+import ../cast { Cast }
+import ../cruises { catalog }
+import ../plain { Wish }
+
+with test_tabs
+
+fn row_text(cast: Cast) -> Text {
+  "{cast.name} {wording.date(cast.date)} {wording.position(cast.position)} {Wish {}.widest_gap(cast)} m {Wish {}.count_good(cast)}"
+}
+
+test "the table gives each kept cast's widest gap and good readings, and sorts by them" {
+  (tab, casts) = (open_tab("/"), Wish {}.qualifying(catalog()))
+  expect tab.is_visible("Kept ({casts.size})")
+  expect tab.texts(css("tbody tr")) == casts[..10].map(row_text)
+  tab.click("Widest gap")
+  expect tab.texts(css("tbody tr"))
+    == casts.sorted_by(it => Wish {}.widest_gap(it))[..10].map(row_text)
+}
+
+test "a cast that's left out can be opened without a pointer" {
+  tab = open_tab("/")
+  casts = Wish {}.listed(catalog()).filter(it => not Wish {}.can_climb(it, 100))
+  tab.click("Left out ({casts.size})")
+  expect tab.texts(css("tbody button")) == casts[..10].map(it => it.name)
+  tab.press_in(casts[0].name, "enter")
+  expect tab.texts(css("dialog h2")) == ["Cast {casts[0].name}"]
+}
+
+test "a thinned table names each cast's area, and counts February with the December before" {
+  tab = open_tab("/")
+  tab.click("Keep the best per area and year")
+  casts = Wish {}.thinned(catalog(), 5, 12)
+  at = casts.find_where(it => it.date.month == 2 and it.position.longitude > 0)
+    else panic("there's one")
+  (place, year) = (casts[at].position, casts[at].date.year)
+  expect tab.texts(css("tbody tr > :nth-child(4)"))[at]
+    == "{place.latitude / 500 * 5}°N {place.longitude / 500 * 5}°E, {year - 1}–{year - 2000}"
+}
+
+test "a seventh pick is refused until there's room, and the others keep their colors" {
+  (tab, casts) = (open_tab("/"), Wish {}.qualifying(catalog()))
+  for cast in casts[..7] { tab.click("Compare {cast.name}") }
+  expect tab.is_visible("You can compare 6 casts at once. Remove one first.")
+  expect not tab.is_checked("Compare {casts[6].name}")
+  tab.click("Remove {casts[1].name}")
+  tab.click("Compare {casts[6].name}")
+  expect tab.has_text(css("button.pick-1"), casts[6].name)
+    and tab.has_text(css("button.pick-2"), casts[2].name)
+}
+
+test "a pick isn't plotted while it doesn't qualify" {
+  (tab, cast) = (open_tab("/"), Wish {}.qualifying(catalog())[0])
+  tab.click("Compare {cast.name}")
+  tab.click(wording.month(cast.date.month))
+  expect tab.count(css("path.picked")) == 0
+  tab.click(wording.month(cast.date.month))
+  expect tab.count(css("path.picked")) == 2
+}
