@@ -9,14 +9,14 @@ import ./views/controls { Controls }
 import ./views/coverage { Coverage }
 import ./views/map { RegionMap }
 import ./views/profiles { Profiles }
-import ./views/summary { FunnelSteps, Headline }
+import ./views/summary { DownloadButton, FunnelSteps, Headline }
 
 view Page() {
   <div class="page">
     <Masthead/>
     <Controls/>
     <main>
-      <header class="section-head"><Headline/></header>
+      <header class="section-head"><Headline/><div class="row"><DownloadButton/></div></header>
       <section class="chart-room dark" aria-label="Map"><RegionMap/><FunnelSteps/></section>
       if not finder.listed.is_empty() { <Coverage/> }
       if not finder.kept.is_empty() { <Profiles/> }

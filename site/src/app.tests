@@ -41,3 +41,22 @@ test "an example replaces the whole search" {
 
   expect tab.texts(css(".funnel b")) == wish.funnel(catalog())
 }
+
+test "the download has the thinned casts, and each one's readings span the range with no wide gap" {
+  tab = open_tab("/")
+  tab.click("Keep the best per area and year")
+  names = Wish {}.thinned(catalog(), 5, 12).map(cast => cast.name)
+  tab.click("Download {names.size} casts")
+  file = tab.downloads()[0].text()
+  rows = file.lines()[1..].map(line => line.split(',').list())
+  expect rows.all(row => names.has(row[0]))
+  for name in names {
+    for variable in ["oxygen", "temperature"] {
+      depths =
+        rows.filter(row => row[0] == name and row[4] == variable).filter_map(row => row[5].to_int())
+      expect depths[0] <= 100 < depths[1]
+      expect depths[depths.size - 2] < 900 <= depths[depths.size - 1]
+      for i in 1..depths.size { expect depths[i] - depths[i - 1] <= 100 }
+    }
+  }
+}

@@ -3,12 +3,12 @@ import time
 import ./profile { Depth, Profile }
 import ./region { Position }
 
-// `places` is how many decimals the instrument reports.
-pub table Variable | label: Str    | unit: Str | places: u8 {
-  oxygen           | "Oxygen"      | "µmol/kg" | 1
-  temperature      | "Temperature" | "°C"      | 2
-  salinity         | "Salinity"    | "PSU"     | 3
-  nitrate          | "Nitrate"     | "µmol/kg" | 1
+// `ascii_unit` is for files, and `places` is how many decimals the instrument reports.
+pub table Variable | label: Str    | unit: Str | ascii_unit: Str | places: u8 {
+  oxygen           | "Oxygen"      | "µmol/kg" | "umol/kg"       | 1
+  temperature      | "Temperature" | "°C"      | "degC"          | 2
+  salinity         | "Salinity"    | "PSU"     | "PSU"           | 3
+  nitrate          | "Nitrate"     | "µmol/kg" | "umol/kg"       | 1
 }
 
 pub data Cast {

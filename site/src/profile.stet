@@ -75,3 +75,25 @@ pub fn Profile.widest_gap(self, range: Span) -> Int? {
 pub fn Profile.count_good(self, range: Span) -> Int {
   @good.count(reading => range.has(reading.depth))
 }
+
+// Returns the good readings in the range. If none is exactly on an end, the nearest one beyond that
+// end comes too, so the excerpt covers the range as well as the whole profile does.
+pub fn Profile.excerpt(self, range: Span) -> Profile {
+  claim every max_gap: Int {
+    if @covers(range, max_gap) { result.covers(range, max_gap) }
+  }
+
+  claim every reading in @good {
+    if range.has(reading.depth) {
+      any kept in result.good { identical(kept, reading) }
+    }
+  }
+
+  claim every kept in result.good {
+    any reading in @good { identical(kept, reading) }
+  }
+
+  top = @good.last_where(reading => reading.depth <= range.top)?.depth else range.top
+  bottom = @good.first_where(reading => reading.depth >= range.bottom)?.depth else range.bottom
+  Profile { good: @good.filter(reading => top <= reading.depth <= bottom), flagged: [] }
+}

@@ -1,4 +1,7 @@
 // The answer in a sentence, and where the other casts were lost.
+import browser
+import icons { Icon }
+import ../download { readings_csv }
 import ../finder
 import ../outcomes { Outcome }
 import ../wording
@@ -63,4 +66,21 @@ view Step(label: Str, count: Int, lost: Outcome, why: Str) {
     </div>
     <small class="key">"{@lost_count.with_commas()} {why}"</small>
   </li>
+}
+
+pub view DownloadButton() {
+  fn save() {
+    text = readings_csv(finder.casts, finder.kept, finder.asked)
+    Files.download(File([text], "made-up-ocean-profiles.csv"))
+  }
+
+  <button
+    class="primary"
+    disabled={finder.kept.is_empty()}
+    data-tip="A CSV of the good readings that span your depths"
+    on.click={save()}
+  >
+    <Icon name={icons.download}/>
+    "Download {wording.casts(finder.kept.size)}"
+  </button>
 }
