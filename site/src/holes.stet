@@ -14,8 +14,7 @@ pub fn Hole.is_gap(self) -> Bool { @fault is :gap(_) }
 pub fn holes_in(cast: Cast, asked: Search) -> List<Hole> {
   var holes = List<Hole>()
   for variable in asked.variables {
-    faults = cast.profiles.get(variable).map(it => faults_in(it, asked.range, asked.max_gap))
-      else [:no_good_readings]
+    faults = faults_in(cast.profiles.get(variable) else Profile([]), asked.range, asked.max_gap)
     for fault in faults {
       holes.push(Hole { variable, fault, span: fault.part_of(asked.range) })
     }

@@ -29,7 +29,8 @@ pub view DepthPlot(
     }
   }
 
-  <div class="plot">
+  // A click is only a shortcut, since the table offers the same things to the keyboard.
+  <div class="plot" role="presentation" on.click={on.choose(spot_under(event))}>
     for depth in @depths {
       <div class="depth" style.top="{100.0 * F64(depth - range.top) / F64(range.size())}%">
         <span>{wording.meters(depth)}</span>
@@ -45,7 +46,6 @@ pub view DepthPlot(
       aria-label={label}
       on.pointermove={on.point(spot_under(event))}
       on.pointerleave={on.point(none)}
-      on.click={on.choose(spot_under(event))}
     >
       children()
     </svg>

@@ -105,26 +105,27 @@ fn press_key(event: KeyEvent) {
 pub view RegionMap() {
   <div class="map">
     <Toolbar/>
-    <svg
-      id="map"
-      class="tool-{@tool.name}"
-      viewBox="0 0 {width} {height}"
-      role="img"
-      aria-label="Map of the casts. The arrow keys pan it, and + and - zoom."
-      tabindex="0"
-      on.pointerdown={press(event)}
-      on.pointermove={move(event)}
-      on.pointerup={lift(event)}
-      on.pointercancel={
-        @pointers.cancel(event)
-        abandon_draft()
-      }
-      on.click={if @was_tap { open_cast_under(event) }}
-      on.wheel={turn_wheel(event)}
-      on.keydown={press_key(event)}
-    >
-      <MapLayers sight={@sight} box={@draft?.region() else @current}/>
-    </svg>
+    <div role="presentation" on.click={if @was_tap { open_cast_under(event) }}>
+      <svg
+        id="map"
+        class="tool-{@tool.name}"
+        viewBox="0 0 {width} {height}"
+        role="img"
+        aria-label="Map of the casts. The arrow keys pan it, and + and - zoom."
+        tabindex="0"
+        on.pointerdown={press(event)}
+        on.pointermove={move(event)}
+        on.pointerup={lift(event)}
+        on.pointercancel={
+          @pointers.cancel(event)
+          abandon_draft()
+        }
+        on.wheel={turn_wheel(event)}
+        on.keydown={press_key(event)}
+      >
+        <MapLayers sight={@sight} box={@draft?.region() else @current}/>
+      </svg>
+    </div>
     <RegionFields/>
   </div>
 }
