@@ -16,6 +16,11 @@ view Page() {
     <Masthead/>
     <Controls/>
     <main>
+      if finder.is_link_damaged {
+        <p class="alert warning" role="alert">
+          "The search in this link couldn't be read, so this is an example."
+        </p>
+      }
       <header class="section-head"><Headline/><div class="row"><DownloadButton/></div></header>
       <section class="chart-room dark" aria-label="Map"><RegionMap/><FunnelSteps/></section>
       if not finder.listed.is_empty() { <Coverage/> }

@@ -1,8 +1,10 @@
-// The page's state: the search, and all that follows from it.
+// The page's state: the search in its address, and all that follows from that.
+import router
 import ./cast { Variable }
 import ./cruises
 import ./examples
 import ./findings { find }
+import ./link { Link }
 import ./outcomes { Funnel, indexes_from, outcomes_of }
 import ./profile { Span }
 import ./region { Region }
@@ -13,17 +15,41 @@ import ./what_if
 
 pub live casts = cruises.catalog()
 
-pub var asked: Search = examples.all[0].search
-pub var thinned_by = Thinning {}
+live linked = Link.read(name => router.query(name))
+pub live is_link_damaged = @linked is none and router.query("region") is not none
+pub live asked = @linked?.asked else examples.all[0].search
+pub live thinned_by = @linked?.thinned_by else Thinning {}
 
 pub live found = find(@casts, @asked, @thinned_by)
 pub live cast_outcomes = outcomes_of(@found)
 pub live funnel = Funnel(@cast_outcomes)
-pub live listed = indexes_from(@cast_outcomes, :falls_short)
-pub live kept = @found.kept.map(it => it.index)
 pub live limits_needed = what_if.limits_needed(@found.verdicts)
 
-pub fn ask(next: Search) { @asked = next }
+// These are indexes into `casts`. The listed casts are those that a catalog's summary would offer.
+pub live listed = indexes_from(@cast_outcomes, :falls_short)
+pub live kept = @found.kept.map(it => it.index)
+
+// Returns the cast that stands for this one's area and year.
+pub fn kept_in_place_of(index: Size) -> Size? {
+  area_year = @thinned_by.area_year(@casts[index], @asked.season)
+  @found.kept.first_where(it => it.area_year == area_year)?.index
+}
+
+// The changes that one drag of a slider makes have the same `gesture`, so Back undoes them
+// together.
+pub fn ask(next: Search, gesture: Str = "") {
+  router.step(Link { asked: next, thinned_by: @thinned_by }.address(), name: gesture)
+}
+
+pub fn set_thinning(next: Thinning) {
+  router.step(Link { asked: @asked, thinned_by: next }.address())
+}
+
+pub fn set_region(region: Region) { ask(Search { ..@asked, region }) }
+
+pub fn set_range(range: Span) { ask(Search { ..@asked, range }, gesture: "range") }
+
+pub fn set_max_gap(max_gap: Gap) { ask(Search { ..@asked, max_gap }, gesture: "gap") }
 
 pub fn toggle_month(month: Month) {
   var next = copy @asked
@@ -35,18 +61,4 @@ pub fn toggle_month(month: Month) {
 pub fn toggle_variable(variable: Variable) {
   variables = Variable.all.filter(it => @asked.variables.has(it) != (it == variable))
   if not variables.is_empty() { ask(Search { ..@asked, variables }) }
-}
-
-pub fn set_range(range: Span) { ask(Search { ..@asked, range }) }
-
-pub fn set_max_gap(max_gap: Gap) { ask(Search { ..@asked, max_gap }) }
-
-pub fn set_region(region: Region) { ask(Search { ..@asked, region }) }
-
-pub fn set_thinning(next: Thinning) { @thinned_by = next }
-
-// Returns the cast that stands for this one's area and year.
-pub fn kept_in_place_of(index: Size) -> Size? {
-  area_year = @thinned_by.area_year(@casts[index], @asked.season)
-  @found.kept.first_where(it => it.area_year == area_year)?.index
 }

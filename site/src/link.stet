@@ -1,0 +1,79 @@
+// A search is kept in the page's address, so it can be shared, reloaded, and undone with Back.
+import ./cast { Variable }
+import ./cruises { deepest }
+import ./profile { Span }
+import ./region { Latitude, Longitude, Region }
+import ./search { Gap, Search }
+import ./season { Month, Season }
+import ./thinning { AreaSize, Thinning, Years }
+
+pub data Link { asked: Search, thinned_by: Thinning = Thinning {} }
+
+pub fn Link.address(self) -> Href {
+  (box, range) = (@asked.region, @asked.range)
+  edges = "{box.west}_{box.east()}_{box.south}_{box.north}"
+  months = @asked.season.months().map(month => "{month}").join("_")
+  names = @asked.variables.map(variable => variable.name).join("_")
+  depths = "{range.top}_{range.bottom}"
+  thin = "{if @thinned_by.is_on { "on" } else { "off" }}_{@thinned_by.area_size}_{@thinned_by.years.name}"
+  "?region={edges}&months={months}&vars={names}&depths={depths}&gap={@asked.max_gap}&thin={thin}"
+}
+
+// `part` gives one of the address's parameters. If any is missing or damaged, this returns none,
+// since part of a search could be mistaken for the whole.
+pub fn Link.read(part: fn(Str) -> Text?) -> Link? {
+  variables = try read_variables(try part("vars"))
+  asked = Search {
+    region: try read_region(try part("region")),
+    season: try read_season(try part("months")),
+    variables,
+    range: try read_range(try part("depths")),
+    max_gap: try Gap.of(try (try part("gap")).to_int()),
+  }
+
+  Link { asked, thinned_by: try read_thinning(try part("thin")) }
+}
+
+fn read_numbers(text: Str) -> List<Int>? {
+  var numbers = List<Int>()
+  if text.is_empty() { return numbers }
+  for word in text.split('_') { numbers.push(try word.to_int()) }
+  numbers
+}
+
+fn read_region(text: Str) -> Region? {
+  [west, east, south, north] = try read_numbers(text) else return none
+  Region.between(
+    try Longitude.of(west),
+    try Longitude.of(east),
+    try Latitude.of(south),
+    try Latitude.of(north),
+  )
+}
+
+fn read_season(text: Str) -> Season? {
+  var months = List<Month>()
+  for number in try read_numbers(text) { months.push(try Month.of(number)) }
+  Season(months)
+}
+
+fn read_variables(text: Str) -> List<Variable>? {
+  var named = List<Variable>()
+  for word in text.split('_') { named.push(try Variable.from_name(word)) }
+  Variable.all.filter(variable => named.has(variable))
+}
+
+fn read_range(text: Str) -> Span? {
+  [top, bottom] = try read_numbers(text) else return none
+  if 0 <= top < bottom <= deepest { Span { top, bottom } } else { none }
+}
+
+fn read_thinning(text: Str) -> Thinning? {
+  [switch, size, years] = text.split('_').list() else return none
+  if switch != "on" and switch != "off" { return none }
+  Thinning {
+    is_on: switch == "on",
+    area_size: try AreaSize.of(try size.to_int()),
+    years: try Years.from_name(years),
+  }
+}
