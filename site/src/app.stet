@@ -3,6 +3,7 @@ import widgets/toasts
 import widgets/tooltips
 import ./examples
 import ./finder
+import ./views/advice { Advice }
 import ./views/cast_sheet { CastSheet }
 import ./views/cast_table { CastTables }
 import ./views/controls { Controls }
@@ -23,6 +24,7 @@ view Page() {
       }
       <header class="section-head"><Headline/><div class="row"><DownloadButton/></div></header>
       <section class="chart-room dark" aria-label="Map"><RegionMap/><FunnelSteps/></section>
+      if finder.kept.is_empty() { <Advice/> }
       if not finder.listed.is_empty() { <Coverage/> }
       if not finder.kept.is_empty() { <Profiles/> }
       if not finder.listed.is_empty() { <CastTables/> }

@@ -1,0 +1,23 @@
+// What to try when nothing qualifies. It goes by the test that lost the last casts.
+import ../finder
+import ../search { Gap }
+import ../wording
+
+pub view Advice() {
+  live left = finder.funnel
+
+  <div class="alert warning advice section-head" role="status">
+    if @left.in_region == 0 {
+      <p>"No ship has worked here. Draw a region round some of the dots."</p>
+    } else if @left.in_season == 0 {
+      <p>"No cast here was made in your months. Pick some more on the dial."</p>
+    } else if finder.limits_needed.min() is some(least) and Gap.of(least) is some(gap) {
+      <p>"Every cast that reaches both depths has a gap of {wording.meters(gap)} or more."</p>
+      <button class="small" on.click={finder.set_max_gap(gap)}>
+        "Allow {wording.meters(gap)}"
+      </button>
+    } else {
+      <p>"No cast has good readings at both ends. Ask for fewer variables, or a narrower range."</p>
+    }
+  </div>
+}
