@@ -60,3 +60,25 @@ test "the download has the thinned casts, and each one's readings span the range
     }
   }
 }
+
+test "the widest search, which keeps thousands of casts, is still right" {
+  set_time_limit(2m)
+  tab = open_tab(
+    "/?region=-180_180_-90_90&months=1_2_3_4_5_6_7_8_9_10_11_12&vars=temperature_salinity&depths=0_500&gap=300&thin=off_5_season"
+  )
+  expect tab.is_visible("6,000")
+  tab.type("Largest gap slider", "200")
+  wish = Wish {
+    west: -180,
+    east: 180,
+    south: -90,
+    north: 90,
+    months: List.filled_by(12, i => i + 1),
+    variables: [:temperature, :salinity],
+    top: 0,
+    bottom: 500,
+    max_gap: 200,
+  }
+
+  expect tab.texts(css(".funnel b")) == wish.funnel(catalog())
+}

@@ -37,18 +37,27 @@ pub fn trace_of(cast: Cast, variable: Variable, range: Span) -> List<Knot> {
   knots
 }
 
-pub fn median_at(casts: [Cast], chosen: [Size], variable: Variable, depth: Int) -> F64? {
-  var values = chosen.filter_map(index => cast_value(casts[index], variable, depth))
+fn median(take values: List<F64>) -> F64? {
   if values.is_empty() { return none }
   values.sort_with((a, b) => a < b)
   (values[(values.size - 1) / 2] + values[values.size / 2]) / 2.0
 }
 
+pub fn median_at(casts: [Cast], chosen: [Size], variable: Variable, depth: Int) -> F64? {
+  median(chosen.filter_map(index => cast_value(casts[index], variable, depth)))
+}
+
+// This visits each cast once, which is much quicker than visiting them all at each depth.
 pub fn median_trace(casts: [Cast], chosen: [Size], variable: Variable, range: Span) -> List<Knot> {
-  steps = 40
-  depths = List.filled_by(steps + 1, step => range.top + range.size() * step / steps)
-  depths.filter_map(depth => median_at(casts, chosen, variable, depth)
-    .map(value => Knot { value, depth }))
+  steps = 32
+  var levels =
+    List.filled_by(steps + 1, step => (range.top + range.size() * step / steps, List<F64>()))
+  for index in chosen {
+    profile = casts[index].profiles.get(variable) else continue
+    for edit level in levels { level.1.push(value_at(profile, level.0) else continue) }
+  }
+
+  levels.filter_map(((depth, values)) => median(values).map(value => Knot { value, depth }))
 }
 
 // The ends of an axis that shows all of these values, with a margin. They're never equal.
