@@ -71,5 +71,5 @@ main > section:not(.chart-room) { display: grid; grid-template-columns: minmax(0
 
 @media (width < 50rem) {
   .page { grid-template-columns: minmax(0, 1fr) }
-  main { padding-inline: 0.875rem }
+  main { padding: 1rem 0.875rem 5rem }
 }

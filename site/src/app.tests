@@ -82,3 +82,14 @@ test "the widest search, which keeps thousands of casts, is still right" {
 
   expect tab.texts(css(".funnel b")) == wish.funnel(catalog())
 }
+
+test "on a phone the page fits, and the search is changed in a sheet" {
+  tab = open_tab("/")
+  tab.resize(360, 740)
+  expect not tab.overflows_horizontally(css("html"))
+  tab.click("Change the search")
+  tab.click("Nov")
+  count = Wish { months: [11, 12, 1, 2] }.qualifying(catalog()).size
+  tab.click("Show {count} casts")
+  expect tab.is_visible("{count} hold up.") and tab.count(css("dialog")) == 0
+}

@@ -1,4 +1,5 @@
 .cast-sheet { --plot-height: 20rem; --hole-opacity: 0.3; width: min(48rem, 100vw - 1.5rem); max-width: none }
+.cast-sheet:has(figure:nth-child(3)) { width: min(72rem, 100vw - 1.5rem) }
 .cast-sheet > * { margin-block: 0 }
 .cast-sheet[open] { display: grid; gap: 0.75rem }
 

@@ -72,7 +72,7 @@ fn row_for(index: Size) -> Row {
 fn columns_for(pile: Pile) -> List<Column> {
   var columns: List<Column> = [
     column("name", "Cast"),
-    column("date", "Date"),
+    column("date", "Date", cell_class: "card-top"),
     column("position", "Position", has_data: false),
   ]
   if pile == :left_out {

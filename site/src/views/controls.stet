@@ -1,9 +1,12 @@
 // The side panel, where she says what she needs.
+import icons { Icon }
+import widgets/dialog
 import widgets/range_slider { Range }
 import ../cast { Variable }
 import ../cruises { deepest }
 import ../finder
 import ../profile { Span }
+import ../wording
 import ./month_dial { MonthDial }
 import ./thinning_controls { ThinningControls }
 
@@ -15,14 +18,32 @@ const depth_step = 10
 // The gap slider has a stop, and a bar above it, for each of these.
 const gap_stops = List.filled_by(30, i => 10 * (i + 1))
 
+// A phone has no room beside the map, so there the controls are in a sheet.
 pub view Controls() {
-  <aside aria-label="Search">
+  var is_sheet_open = false
+
+  <aside aria-label="Search"><Fields/></aside>
+  <button class="primary opener" on.click={@is_sheet_open = true}>
+    <Icon name={icons.sliders_horizontal}/>"Change the search"
+  </button>
+  if @is_sheet_open {
+    <dialog.Sheet side={:bottom} aria-label="Search" on.close={@is_sheet_open = false}>
+      <Fields/>
+      <button class="primary closer" on.click={@is_sheet_open = false}>
+        "Show {wording.casts(finder.kept.size)}"
+      </button>
+    </dialog.Sheet>
+  }
+}
+
+view Fields() {
+  <div class="fields">
     <MonthDial/>
     <Variables/>
     <DepthRange/>
     <GapLimit/>
     <ThinningControls/>
-  </aside>
+  </div>
 }
 
 view Variables() {
