@@ -20,6 +20,14 @@
 .is-thinned { --tone: light-dark(#79b8b8, #2a9591) }
 .is-kept { --tone: light-dark(#0b8a8f, #4cf0d8) }
 
+/* So does a cast that's picked out to compare. */
+.pick-0 { --tone: light-dark(#d9480f, #ff922b) }
+.pick-1 { --tone: light-dark(#7048e8, #b197fc) }
+.pick-2 { --tone: light-dark(#1864d8, #5cadff) }
+.pick-3 { --tone: light-dark(#c2259c, #f783d4) }
+.pick-4 { --tone: light-dark(#558b00, #a9e34b) }
+.pick-5 { --tone: light-dark(#8a5a19, #ffe066) }
+
 h3, legend { color: var(--muted-foreground); font-size: 0.75rem; font-weight: 700; letter-spacing: 0.03em }
 
 fieldset { display: grid; grid-template-columns: minmax(0, 1fr); gap: 0.5rem }
@@ -55,6 +63,8 @@ main { display: grid; grid-column: -2; grid-template-columns: minmax(0, 1fr); ga
 main > section:not(.chart-room) { display: grid; grid-template-columns: minmax(0, 1fr); gap: 0.5rem; margin-top: 0.75rem }
 .caption { margin: 0; color: var(--muted-foreground); font-size: 0.8125rem }
 .caption b { color: var(--foreground) }
+
+.rules { display: grid; grid-template-columns: repeat(auto-fit, minmax(14rem, 1fr)); gap: 0.75rem 2rem; margin-top: 1rem; padding-top: 1.25rem; border-top: 1px solid var(--border) }
 
 .chart-room {
   display: grid;

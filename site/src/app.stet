@@ -10,7 +10,7 @@ import ./views/controls { Controls }
 import ./views/coverage { Coverage }
 import ./views/map { RegionMap }
 import ./views/profiles { Profiles }
-import ./views/summary { DownloadButton, FunnelSteps, Headline }
+import ./views/summary { DownloadButton, FunnelSteps, Headline, ShareButton }
 
 view Page() {
   <div class="page">
@@ -22,12 +22,15 @@ view Page() {
           "The search in this link couldn't be read, so this is an example."
         </p>
       }
-      <header class="section-head"><Headline/><div class="row"><DownloadButton/></div></header>
+      <header class="section-head">
+        <Headline/><div class="row"><ShareButton/><DownloadButton/></div>
+      </header>
       <section class="chart-room dark" aria-label="Map"><RegionMap/><FunnelSteps/></section>
       if finder.kept.is_empty() { <Advice/> }
       if not finder.listed.is_empty() { <Coverage/> }
       if not finder.kept.is_empty() { <Profiles/> }
       if not finder.listed.is_empty() { <CastTables/> }
+      <Rules/>
     </main>
     <CastSheet/>
     <toasts.ToastList/>
@@ -51,4 +54,25 @@ view Masthead() {
       }
     </div>
   </header>
+}
+
+view Rules() {
+  <footer class="rules">
+    <p class="caption">
+      <b>"What qualifies. "</b>
+      "Each variable needs a good reading at or above your top depth, one at or below your bottom "
+      "depth, and no gap between them that's over your limit. Suspect, bad and unchecked readings "
+      "don't count."
+    </p>
+    <p class="caption">
+      <b>"What thinning keeps. "</b>
+      "Every area and year that had a qualifying cast keeps exactly one. A season that runs through "
+      "New Year counts as one year, unless you choose calendar years."
+    </p>
+    <p class="caption">
+      <b>"What's made up. "</b>
+      "Every ship, cast and reading comes from a toy ocean, and the coasts are sketched by hand. "
+      "Don't publish with it, or steer by it."
+    </p>
+  </footer>
 }

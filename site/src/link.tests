@@ -71,3 +71,10 @@ test "she's told if her link is damaged, until she changes the search" with test
   tab.click("Nov")
   expect tab.count(css(".alert")) == 0
 }
+
+test "the link that's copied is to the search on the screen" with test_tabs {
+  tab = open_tab(shared)
+  tab.click("Feb")
+  tab.click("Copy link")
+  expect (tab.copied() else "").ends_with(shared.replace("months=1_", "months=1_2_"))
+}

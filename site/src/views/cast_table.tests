@@ -1,7 +1,7 @@
 import test_tabs { css, open_tab }
 import ../cast { Cast }
 import ../cruises { catalog }
-import ../plain { Wish }
+import ../plain { Wish, dots }
 
 with test_tabs
 
@@ -56,4 +56,5 @@ test "a pick isn't plotted while it doesn't qualify" {
   expect tab.count(css("path.picked")) == 0
   tab.click(wording.month(cast.date.month))
   expect tab.count(css("path.picked")) == 2
+  expect tab.attribute(css(".turn0 .pin"), "d") == dots([cast])
 }

@@ -164,7 +164,7 @@ view Hint() {
   if @draft is some(draft) {
     {wording.bounds(draft.region())}
   } else if @tool == :draw {
-    "Drag out a region, or click a colored cast."
+    "Drag out a region, or click one of its larger dots."
   } else {
     "Drag to turn the world."
   }

@@ -6,6 +6,8 @@ text { fill: #a9c1d4; font-size: 10px; paint-order: stroke; stroke: #0c2940aa; s
 .date-line { stroke: #ffffff59; stroke-dasharray: 4 4 }
 .region { fill: #ffffff0a; stroke: white; stroke-width: 1.5px }
 .areas { fill: #4cf0d812; stroke: #4cf0d866 }
+.halo { stroke: white; stroke-linecap: round; stroke-width: 14px }
+.pin { stroke: var(--tone); stroke-linecap: round; stroke-width: 11px }
 .corners { stroke: white; stroke-linecap: round; stroke-width: 9px }
 
 .dots { stroke: var(--tone); stroke-linecap: round; stroke-width: calc(var(--dot) * var(--size, 1.25) * var(--shrink, 1)) }

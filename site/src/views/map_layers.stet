@@ -1,4 +1,5 @@
 // What's drawn on the map: the land, the grid, the casts and the region.
+import ../comparison
 import ../finder
 import ../map_shapes
 import ../outcomes { Outcome }
@@ -34,6 +35,11 @@ view World() {
   }
   for outcome in Outcome.all {
     <path class="dots is-{outcome.name}" d={@dots[Int(outcome)]}/>
+  }
+  for pick in comparison.picks {
+    dot = map_shapes.dot(finder.casts[pick.index].position)
+    <path class="halo" d={dot}/>
+    <path class="pin pick-{pick.color}" d={dot}/>
   }
 }
 

@@ -13,12 +13,6 @@ b { color: var(--foreground); font-variant-numeric: tabular-nums }
 .picks { display: flex; gap: 0.375rem; align-items: center; min-height: 2.5rem; overflow-x: auto; outline: none }
 .picks button { flex: none; color: var(--foreground) }
 
-.pick-0 { --tone: light-dark(#d9480f, #ff922b) }
-.pick-1 { --tone: light-dark(#7048e8, #b197fc) }
-.pick-2 { --tone: light-dark(#1864d8, #5cadff) }
-.pick-3 { --tone: light-dark(#c2259c, #f783d4) }
-.pick-4 { --tone: light-dark(#558b00, #a9e34b) }
-.pick-5 { --tone: light-dark(#8a5a19, #ffe066) }
 .median { --tone: var(--foreground) }
 
 path { fill: none; stroke: var(--tone); stroke-linejoin: round; vector-effect: non-scaling-stroke }

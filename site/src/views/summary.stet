@@ -1,6 +1,7 @@
 // The answer in a sentence, and where the other casts were lost.
 import browser
 import icons { Icon }
+import widgets/toasts
 import ../download { readings_csv }
 import ../finder
 import ../outcomes { Outcome }
@@ -83,4 +84,16 @@ pub view DownloadButton() {
     <Icon name={icons.download}/>
     "Download {wording.casts(finder.kept.size)}"
   </button>
+}
+
+pub view ShareButton() {
+  fn share() {
+    if await Clipboard.write(window.location.href) {
+      toasts.show("The link to this search is copied.", kind: :success)
+    } else {
+      toasts.show("This browser wouldn't copy it. The address bar has the same link.", kind: :error)
+    }
+  }
+
+  <button class="ghost" on.click={await share()}><Icon name={icons.link}/>"Copy link"</button>
 }
