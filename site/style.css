@@ -28,7 +28,7 @@
 .pick-4 { --tone: light-dark(#558b00, #a9e34b) }
 .pick-5 { --tone: light-dark(#8a5a19, #ffe066) }
 
-h3, legend { color: var(--muted-foreground); font-size: 0.75rem; font-weight: 700; letter-spacing: 0.03em }
+legend { color: var(--muted-foreground); font-size: 0.75rem; font-weight: 700; letter-spacing: 0.03em }
 
 fieldset { display: grid; grid-template-columns: minmax(0, 1fr); gap: 0.5rem }
 label.input { display: flex; padding-inline: 0.625rem; align-items: center; color: var(--muted-foreground); font-weight: 400; white-space: nowrap }
@@ -57,7 +57,7 @@ label.input input { width: 100%; min-width: 0; color: var(--foreground); font-we
 .examples { display: flex; gap: 0.25rem; max-width: 100%; margin-left: auto; overflow-x: auto }
 .examples button { flex: none }
 
-main { display: grid; grid-column: -2; grid-template-columns: minmax(0, 1fr); gap: 1rem; padding: 1.125rem 1.5rem 3rem }
+main { display: grid; width: 100%; max-width: 86rem; margin-inline: auto; grid-column: -2; grid-template-columns: minmax(0, 1fr); gap: 1rem; padding: 1.125rem 1.5rem 3rem }
 .section-head { display: flex; flex-wrap: wrap; gap: 0.625rem 1.5rem; align-items: center; justify-content: space-between }
 .section-head > h2 { margin: 0; font: 400 1.4rem / 1.2 var(--serif) }
 main > section:not(.chart-room) { display: grid; grid-template-columns: minmax(0, 1fr); gap: 0.5rem; margin-top: 0.75rem }

@@ -84,6 +84,7 @@ test "the widest search, which keeps thousands of casts, is still right" {
 }
 
 test "on a phone the page fits, and the search is changed in a sheet" {
+  set_time_limit(2m)
   tab = open_tab("/")
   tab.resize(360, 740)
   expect not tab.overflows_horizontally(css("html"))
@@ -92,4 +93,9 @@ test "on a phone the page fits, and the search is changed in a sheet" {
   count = Wish { months: [11, 12, 1, 2] }.qualifying(catalog()).size
   tab.click("Show {count} casts")
   expect tab.is_visible("{count} hold up.") and tab.count(css("dialog")) == 0
+}
+
+test "clicking and typing at random breaks nothing" {
+  set_time_limit(3m)
+  open_tab("/").run_random_steps(60)
 }

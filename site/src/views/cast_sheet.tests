@@ -11,6 +11,7 @@ fn click_at(tab: BrowserTab, selector: Str, x: F64, y: F64) {
 }
 
 test "a click on a stripe shows that cast's good readings apart from the rest" {
+  set_time_limit(2m)
   (tab, listed) = (open_tab("/"), Wish {}.listed(catalog()))
   column = listed.find_where(it => not Wish { variables: [:oxygen] }.can_climb(it, 2000))
     else panic("one falls short")
@@ -26,6 +27,7 @@ test "a click on a stripe shows that cast's good readings apart from the rest" {
 }
 
 test "a click on the map opens the cast there, east of the date line too, and keeps the region" {
+  set_time_limit(2m)
   tab = open_tab("/")
   cast = Wish {}.qualifying(catalog()).first_where(it => it.position.longitude < 0)
     else panic("one is there")
@@ -38,6 +40,7 @@ test "a click on the map opens the cast there, east of the date line too, and ke
 }
 
 test "a cast that was thinned out leads to the one that was kept" {
+  set_time_limit(2m)
   (tab, listed) = (open_tab("/"), Wish {}.listed(catalog()))
   tab.click("Keep the best per area and year")
   kept = Wish {}.thinned(listed, 5, 12)

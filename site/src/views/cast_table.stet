@@ -55,7 +55,7 @@ view CastTable(pile: Pile) {
   <data_table.Table table={@table} label="Casts" empty="There are none.">
     view cell(row, field) { <Cell row={row} field={field}/> }
   </data_table.Table>
-  <data_table.Footer table={@table}/>
+  <data_table.Footer table={@table} class="paging"/>
 }
 
 fn row_for(index: Size) -> Row {

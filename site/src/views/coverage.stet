@@ -81,14 +81,14 @@ view Column(index: Size, x: F64, is_pointed: Bool) {
 
 fn column_at(spot: Spot) -> Int { spot.x.floor().to_int_clamped() }
 
-// Marks where each year begins, unless that's too close to the last mark to be read.
+// Marks the first stripe of each year that's far enough from the last mark to be read.
 fn year_marks(shown: [Size], columns: Int) -> List<(F64, Text)> {
-  years = shown.map(index => finder.casts[index].date.year)
-  var marks = List<(F64, Text)>(), next_free = 0
-  for column, year in years {
-    if column < next_free or (column > 0 and years[column - 1] == year) { continue }
+  var marks = List<(F64, Text)>(), next_free = 0, last_year = 0
+  for column, index in shown {
+    year = finder.casts[index].date.year
+    if column < next_free or year == last_year { continue }
     marks.push((F64(column), "{year}"))
-    next_free = column + columns / 10
+    (next_free, last_year) = (column + columns / 9, year)
   }
 
   marks

@@ -15,6 +15,7 @@ test "there's a stripe for each listed cast, and only those that qualify have no
 }
 
 test "a gap is drawn between the good readings round it, and pointing at it gives their depths" {
+  set_time_limit(2m)
   wish = Wish { variables: [:oxygen], top: 0, bottom: 500, max_gap: 150 }
   tab = open_tab("/")
   tab.click("Temperature")

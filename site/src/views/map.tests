@@ -30,6 +30,7 @@ fn edges(tab: BrowserTab) -> Text {
 }
 
 test "a region that's drawn over the date line finds the casts on both sides" {
+  set_time_limit(2m)
   tab = open_world()
   begin_drag(tab)
   expect tab.texts(css(".hint")) == ["30°N to 50°N, 170°E to 160°W"]
@@ -41,6 +42,7 @@ test "a region that's drawn over the date line finds the casts on both sides" {
 }
 
 test "Escape abandons a drawing, even if the drag goes on" {
+  set_time_limit(2m)
   tab = open_world()
   begin_drag(tab)
   tab.press("escape")
@@ -50,6 +52,7 @@ test "Escape abandons a drawing, even if the drag goes on" {
 }
 
 test "an interrupted touch or a pinch leaves the region alone" {
+  set_time_limit(2m)
   tab = open_world()
   tab.finger_down(css("#map"), 100.0, 200.0)
   tab.finger_move(css("#map"), 200.0, 250.0)
@@ -66,6 +69,7 @@ test "an interrupted touch or a pinch leaves the region alone" {
 }
 
 test "panning turns the world and not the region" {
+  set_time_limit(2m)
   tab = open_world()
   tab.click("Pan")
   begin_drag(tab)

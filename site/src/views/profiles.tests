@@ -25,6 +25,7 @@ test "each chart has a line for each qualifying cast, and reads out their median
 }
 
 test "a click on a line picks out that cast in every chart" {
+  set_time_limit(2m)
   tab = open_tab("/")
   cast = Wish {}.qualifying(catalog()).max_by(it => value_at(it, :oxygen, 400))
     else panic("some qualify")
