@@ -40,6 +40,23 @@ pub fn find(casts: [Cast], search: Search, thinning: Thinning) -> Findings {
     }
   }
 
+  // It has only one, and no qualifying cast there has a smaller widest gap.
+  claim if thinning.is_on {
+    every later in 0..result.kept.size {
+      every earlier in 0..later {
+        result.kept[earlier].area_year != result.kept[later].area_year
+      }
+    }
+  }
+
+  claim every cast in casts {
+    if thinning.is_on and search.accepts(cast) and search.widest_gap(cast) is some(gap) {
+      any kept in result.kept {
+        kept.area_year == thinning.area_year(cast, search.season) and kept.widest_gap <= gap
+      }
+    }
+  }
+
   verdicts = casts.map(cast => search.judge(cast))
   var matches = List<Match>()
   for index, cast in casts {
