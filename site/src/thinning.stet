@@ -65,6 +65,8 @@ pub fn thin(matches: [Match]) -> List<Match> {
   var best = Map<AreaYear, Match>()
   for at, challenger in matches {
     invariant every area_year, holder in best { holder.area_year == area_year }
+
+    // Each cast so far is stood for by one that's at least as good.
     invariant every seen in matches[..at] {
       best.get(seen.area_year) is some(holder) and not seen.beats(holder)
     }
