@@ -91,3 +91,10 @@ test "edges can be typed in any order, and the map goes to them" {
     == Wish { west: 60, east: 100, south: -40, north: -10 }.funnel(catalog())
   expect tab.attribute(css(".turn0"), "transform") == "translate(-120 30) scale(6 -6)"
 }
+
+test "the grid's labels are beside their own lines" {
+  tab = open_world()
+  expect tab.attribute(css("#map text", text: "30°N"), "y") == "117"
+  expect tab.attribute(css("#map text", text: "150°W"), "x") == "420"
+  expect tab.attribute(css(".date-line"), "d") == "M360 0V360"
+}

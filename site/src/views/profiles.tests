@@ -47,3 +47,17 @@ test "the depth that's read stays inside the range" {
   enter(tab, "From depth", "899")
   expect tab.texts(css(".reader b")) == ["899 m"]
 }
+
+test "the axes' labels are where the chart draws those values" {
+  set_time_limit(2m)
+  tab = open_tab("/")
+  chart = tab.bounding_box(css(".chart-oxygen svg"))
+  depth_line = tab.bounding_box(css(".chart-oxygen .depth", text: "200 m"))
+  expect (depth_line.y - chart.y - chart.height / 8.0).abs() < 1.0
+
+  view_box = tab.attribute(css(".chart-oxygen svg"), "viewBox") else ""
+  [low, _, width, _] =
+    view_box.words().list().filter_map(it => it.to_float()) else panic("a viewBox has four numbers")
+  mark = tab.bounding_box(css(".chart-oxygen .mark", text: "200"))
+  expect (mark.x + mark.width / 2.0 - chart.x - chart.width * (200.0 - low) / width).abs() < 1.0
+}

@@ -31,3 +31,17 @@ test "the kind of year is only asked for while the season crosses New Year" {
   tab.click("Dec")
   expect not tab.is_visible("Calendar years")
 }
+
+test "the map outlines just the areas that had a qualifying cast" {
+  tab = open_tab("/")
+  tab.click("Keep the best per area and year")
+  tab.click("2°")
+  squares = Set.of(
+    Wish {}.qualifying(catalog()).map(
+      it => "M{it.position.longitude.floor_div(200) * 2} {it.position.latitude / 200 * 2}h2v2h-2Z"
+    )
+  )
+  drawn = tab.attribute(css(".turn0 .areas"), "d") else ""
+  expect drawn.bytes.count(byte => byte == 'M') == squares.size
+  for square in squares { expect drawn.contains(square) }
+}
