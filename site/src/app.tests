@@ -1,6 +1,6 @@
 import test_tabs { css, open_tab }
 import ./cruises { catalog }
-import ./plain { Wish }
+import ./plain { Wish, southern_summer }
 
 with test_tabs
 
@@ -27,19 +27,7 @@ test "the funnel accounts for each of the 6,000 casts" {
 test "an example replaces the whole search" {
   tab = open_tab("/")
   tab.click("Southern Ocean summer")
-  wish = Wish {
-    west: -180,
-    east: 180,
-    south: -72,
-    north: -50,
-    months: [11, 12, 1, 2],
-    variables: [:oxygen, :temperature, :salinity],
-    top: 0,
-    bottom: 1000,
-    max_gap: 120,
-  }
-
-  expect tab.texts(css(".funnel b")) == wish.funnel(catalog())
+  expect tab.texts(css(".funnel b")) == southern_summer.funnel(catalog())
 }
 
 test "the download has the thinned casts, and each one's readings span the range with no wide gap" {

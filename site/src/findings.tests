@@ -1,4 +1,5 @@
 import ./samples { sample_cast, winter_search }
+import ./season { Season }
 
 fn names_kept(casts: [Cast], thinning: Thinning = Thinning { is_on: true }) -> List<Text> {
   find(casts, winter_search(), thinning).kept.map(kept => casts[kept.index].name)
@@ -33,6 +34,15 @@ test "a winter is one year, unless years go by the calendar" {
   expect names_kept(casts) == ["Dec 2019", "Dec 2020"]
   by_calendar = Thinning { is_on: true, years: :calendar }
   expect names_kept(casts, thinning: by_calendar) == ["Dec 2019", "Jan 2020"]
+}
+
+test "a winter that begins before December is one year too" {
+  asked = Search { ..winter_search(), season: Season([11, 12, 1, 2]) }
+  casts = ["2019-02-28", "2019-11-01", "2019-12-01", "2020-02-29", "2020-11-01"].map(
+    date => sample_cast(name: date, date: date)
+  )
+  expect find(casts, asked, Thinning { is_on: true }).kept.map(kept => casts[kept.index].name)
+    == ["2019-02-28", "2019-11-01", "2020-11-01"]
 }
 
 test "the date line divides areas as any other grid line does" {

@@ -16,6 +16,18 @@ pub data Wish {
   max_gap: Int = 100,
 }
 
+pub const southern_summer = Wish {
+  west: -180,
+  east: 180,
+  south: -72,
+  north: -50,
+  months: [11, 12, 1, 2],
+  variables: [:oxygen, :temperature, :salinity],
+  top: 0,
+  bottom: 1000,
+  max_gap: 120,
+}
+
 pub fn good_readings(cast: Cast, variable: Variable) -> List<Reading> {
   profile = cast.profiles.get(variable) else return []
   (profile.flagged + profile.good).filter(it => it.flag == :good).sorted_by(it => it.depth)

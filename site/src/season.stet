@@ -54,6 +54,13 @@ pub fn Season.year_start(self) -> Month {
   1
 }
 
+// A date is counted with the year before if the season runs through New Year, and that run hasn't
+// begun yet. This makes no use of `year_start` or `year_from`, so that it can judge them.
+pub spec fn Season.year_of(self, year: Int, month: Month) -> Int {
+  is_before_the_run = any later: Month { later >= month and not @has(later) }
+  if @has(12) and @has(1) and is_before_the_run { year - 1 } else { year }
+}
+
 // A year that begins in `start` is known by the calendar year in which it begins.
 pub fn year_from(start: Month, year: Int, month: Month) -> Int {
   if month >= start { year } else { year - 1 }

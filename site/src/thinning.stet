@@ -34,11 +34,58 @@ pub fn area_of(place: Position, size: AreaSize) -> Area {
 
 pub data AreaYear { area: Area, year: Int }
 
+// The cast was made in this square of the chosen grid, and in this year of the chosen kind.
+pub spec fn Thinning.puts_in(self, slot: AreaYear, cast: Cast, months: Season) -> Bool {
+  (area, place, date) = (slot.area, cast.position, cast.date)
+  area.south % @area_size == 0
+    and area.west % @area_size == 0
+    and area.west * 100 <= place.longitude < (area.west + @area_size) * 100
+    and area.south * 100 <= min(place.latitude, 8999) < (area.south + @area_size) * 100
+    and slot.year
+      == if @years == :calendar { date.year } else { months.year_of(date.year, date.month) }
+}
+
 pub fn Thinning.area_year(self, cast: Cast, months: Season) -> AreaYear {
+  claim every slot: AreaYear { @puts_in(slot, cast, months) == (slot == result) }
+
   AreaYear {
     area: area_of(cast.position, @area_size),
     year: year_from(@year_start(months), cast.date.year, cast.date.month),
   }
+}
+
+spec fn months_between(earlier: Cast, later: Cast) -> Int {
+  12 * (later.date.year - earlier.date.year) + later.date.month - earlier.date.month
+}
+
+// One harm is that a winter is counted twice. So two casts of one area compete if every month from
+// the one to the other is chosen. All twelve months have to be cut somewhere, so they're left out.
+pub proof fn one_run_of_months_is_one_year(
+  thinning: Thinning,
+  months: Season,
+  earlier: Cast,
+  later: Cast,
+  left_out: Month,
+) {
+  require thinning.years == :season and not months.has(left_out)
+  require area_of(earlier.position, thinning.area_size)
+    == area_of(later.position, thinning.area_size)
+  require months_between(earlier, later) >= 0
+  require every month: Month {
+    if (month - earlier.date.month).floor_mod(12) <= months_between(earlier, later) {
+      months.has(month)
+    }
+  }
+
+  claim thinning.area_year(earlier, months) == thinning.area_year(later, months)
+}
+
+// The other is that a cast is dropped for one from another winter, or from far away.
+pub proof fn only_neighbors_compete(thinning: Thinning, months: Season, one: Cast, other: Cast) {
+  require thinning.area_year(one, months) == thinning.area_year(other, months)
+  claim -12 < months_between(one, other) < 12
+  claim (one.position.longitude - other.position.longitude).abs() < 100 * thinning.area_size
+  claim (one.position.latitude - other.position.latitude).abs() <= 100 * thinning.area_size
 }
 
 // A qualifying cast, known by its index in the catalog.

@@ -1,7 +1,7 @@
 import test_tabs { BrowserTab, css, open_tab }
 import ../cast { Cast }
 import ../cruises { catalog }
-import ../plain { Wish, dots }
+import ../plain { Wish, dots, southern_summer }
 
 with test_tabs
 
@@ -22,6 +22,18 @@ test "thinning keeps the best casts, by the area and the kind of year that are c
   expect dots(Wish {}.thinned(qualifying, 10, 1)) != dots(Wish {}.thinned(qualifying, 10, 12))
   tab.click("Keep the best per area and year")
   expect_kept(tab, qualifying)
+}
+
+test "a southern summer is thinned in years from November" {
+  tab = open_tab("/")
+  tab.click("Southern Ocean summer")
+  tab.click("Keep the best per area and year")
+  tab.click("10°")
+  qualifying = southern_summer.qualifying(catalog())
+  kept = southern_summer.thinned(qualifying, 10, 11)
+  expect_kept(tab, kept)
+  expect dots(kept) != dots(southern_summer.thinned(qualifying, 10, 12))
+  expect tab.texts(css("aside .segmented [aria-pressed=true]")) == ["10°", "Years from Nov"]
 }
 
 test "the kind of year is only asked for while the season crosses New Year" {
