@@ -13,6 +13,17 @@ spec fn describes(found: Match, casts: [Cast], search: Search, thinning: Thinnin
     and found.area_year == thinning.area_year(cast, search.season)
     and search.widest_gap(cast) == found.widest_gap
     and found.good_readings == search.count_good(cast)
+    and found.date == cast.date
+}
+
+// The cast has a smaller widest gap than the kept one, or ties and has more good readings, or ties
+// on both and is earlier.
+spec fn is_better(cast: Cast, kept: Match, search: Search) -> Bool {
+  gap = search.widest_gap(cast) else return false
+  count = search.count_good(cast)
+  gap < kept.widest_gap
+    or (gap == kept.widest_gap and count > kept.good_readings)
+    or (gap == kept.widest_gap and count == kept.good_readings and cast.date < kept.date)
 }
 
 pub fn find(casts: [Cast], search: Search, thinning: Thinning) -> Findings {
@@ -20,6 +31,11 @@ pub fn find(casts: [Cast], search: Search, thinning: Thinning) -> Findings {
 
   // Nothing is kept that doesn't qualify.
   claim every kept in result.kept { describes(kept, casts, search, thinning) }
+
+  // No cast is kept twice, which would double its lines in the file and its weight in the median.
+  claim every later in 0..result.kept.size {
+    every earlier in 0..later { result.kept[earlier].index != result.kept[later].index }
+  }
 
   // Without thinning, nothing that qualifies is lost.
   claim if not thinning.is_on {
@@ -40,7 +56,7 @@ pub fn find(casts: [Cast], search: Search, thinning: Thinning) -> Findings {
     }
   }
 
-  // It has only one, and no qualifying cast there has a smaller widest gap.
+  // It has only one, and no qualifying cast there is better.
   claim if thinning.is_on {
     every later in 0..result.kept.size {
       every earlier in 0..later {
@@ -50,9 +66,10 @@ pub fn find(casts: [Cast], search: Search, thinning: Thinning) -> Findings {
   }
 
   claim every cast in casts {
-    if thinning.is_on and search.accepts(cast) and search.widest_gap(cast) is some(gap) {
+    if thinning.is_on and search.accepts(cast) {
       any kept in result.kept {
-        kept.area_year == thinning.area_year(cast, search.season) and kept.widest_gap <= gap
+        kept.area_year == thinning.area_year(cast, search.season)
+          and not is_better(cast, kept, search)
       }
     }
   }
@@ -69,7 +86,8 @@ pub fn find(casts: [Cast], search: Search, thinning: Thinning) -> Findings {
 
     :qualifies(widest_gap) = verdicts[index] else continue
     area_year = thinning.area_year(cast, search.season)
-    matches.push(Match { index, area_year, widest_gap, good_readings: search.count_good(cast) })
+    good_readings = search.count_good(cast)
+    matches.push(Match { index, area_year, widest_gap, good_readings, date: cast.date })
   }
 
   Findings { verdicts, kept: if thinning.is_on { thin(matches) } else { matches } }

@@ -20,6 +20,13 @@ test "a tie goes to more good readings in the range, and then to the first" {
   expect names_kept([sample_cast(name: "first"), padded]) == ["first"]
 }
 
+test "a full tie goes to the earlier date, wherever it is in the catalog" {
+  late = sample_cast(name: "late", date: "2020-01-01")
+  early = sample_cast(name: "early", date: "2019-12-31")
+  expect names_kept([late, early]) == ["early"]
+  expect names_kept([early, late]) == ["early"]
+}
+
 test "a finer cast that doesn't qualify can't push out one that does" {
   summer = sample_cast(name: "summer", date: "2020-07-01", oxygen: [100, 125, 150, 175, 200])
   expect names_kept([summer, sample_cast(name: "winter")]) == ["winter"]

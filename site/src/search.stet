@@ -63,6 +63,11 @@ fn Search.is_listed(self, cast: Cast) -> Bool {
 
 // Counts the good readings of the requested variables in the depth range.
 pub fn Search.count_good(self, cast: Cast) -> Int {
+  claim result == @variables.sum(variable => match cast.profiles.get(variable) {
+    some(profile) => profile.good.count(reading => @range.top <= reading.depth <= @range.bottom)
+    none => 0
+  })
+
   @variables.sum(variable => cast.profiles.get(variable)?.count_good(@range) else 0)
 }
 

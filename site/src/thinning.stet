@@ -1,4 +1,5 @@
 // Thinning keeps the best qualifying cast of each area and year.
+import time
 import ./cast { Cast }
 import ./region { Position, per_degree }
 import ./season { Month, Season, year_from }
@@ -89,12 +90,19 @@ pub proof fn only_neighbors_compete(thinning: Thinning, months: Season, one: Cas
 }
 
 // A qualifying cast, known by its index in the catalog.
-pub data Match { index: Size, area_year: AreaYear, widest_gap: Int, good_readings: Int }
+pub data Match {
+  index: Size,
+  area_year: AreaYear,
+  widest_gap: Int,
+  good_readings: Int,
+  date: time.Date,
+}
 
-// The narrower gap wins, and then the greater number of good readings.
+// The narrower gap wins, then the greater number of good readings, and then the earlier date.
 pub fn Match.beats(self, other: Match) -> Bool {
   if @widest_gap != other.widest_gap { return @widest_gap < other.widest_gap }
-  @good_readings > other.good_readings
+  if @good_readings != other.good_readings { return @good_readings > other.good_readings }
+  @date < other.date
 }
 
 // If two casts tie, the one that comes first is kept.
