@@ -1,6 +1,8 @@
 // What became of each cast, and the totals that the page shows.
-import ./findings { Findings }
-import ./search { Verdict }
+import ./cast { Cast }
+import ./findings { Findings, find }
+import ./search { Search, Verdict }
+import ./thinning { Thinning }
 
 // These are in order of how far the cast got.
 pub table Outcome | label: Str {
@@ -17,6 +19,15 @@ pub fn Outcome.got_as_far_as(self, other: Outcome) -> Bool { Int(self) >= Int(ot
 
 // There's one for each cast of the catalog.
 pub fn outcomes_of(found: Findings) -> List<Outcome> {
+  claim result.size == found.verdicts.size
+  claim every index in 0..result.size {
+    (result[index] == :kept) == any kept in found.kept { kept.index == index }
+  }
+
+  claim every index in 0..result.size {
+    result[index] == :kept or result[index] == unless_kept(found.verdicts[index])
+  }
+
   var outcomes = found.verdicts.map(unless_kept)
   for kept in found.kept { outcomes[kept.index] = :kept }
   outcomes
@@ -51,6 +62,21 @@ pub fn Funnel.new(outcomes: [Outcome]) -> Funnel {
     spanning: count_from(outcomes, :gappy),
     qualifying: count_from(outcomes, :thinned),
     kept: count_from(outcomes, :kept),
+  }
+}
+
+// The headline's figure is the number of casts that qualify, however they're thinned.
+pub proof fn total_is_of_the_qualifying_casts(
+  casts: [Cast],
+  search: Search,
+  thinning: Thinning,
+  outcomes: [Outcome],
+) {
+  require outcomes == outcomes_of(find(casts, search, thinning))
+  claim Funnel(outcomes).qualifying == casts.count(cast => search.accepts(cast))
+
+  prove every index in 0..casts.size {
+    outcomes[index].got_as_far_as(:thinned) == search.accepts(casts[index])
   }
 }
 

@@ -69,6 +69,22 @@ pub fn Region.has(self, place: Position) -> Bool {
   eastward <= @width * per_degree and @south * per_degree <= place.latitude <= @north * per_degree
 }
 
+// This goes by the edges as she types them, so it doesn't rely on a region's own `west` or `east`.
+pub proof fn typed_edges_are_the_edges(
+  west: Longitude,
+  east: Longitude,
+  south: Latitude,
+  north: Latitude,
+  place: Position,
+) {
+  spec width = (east - west).floor_mod(360)
+  spec is_inside = south * 100 <= place.latitude <= north * 100
+    and (width == 0 or (place.longitude - west * 100).floor_mod(36_000) <= width * 100)
+  claim if Region.between(west, east, south, north) is some(region) {
+    region.has(place) == is_inside
+  }
+}
+
 // Turn the globe by any number of degrees, and a region still has the same places. So it makes no
 // difference where the date line falls.
 pub proof fn date_line_is_not_special(

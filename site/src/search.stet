@@ -34,6 +34,19 @@ pub fn Search.judge(self, cast: Cast) -> Verdict {
   claim (result is :qualifies(_)) == @accepts(cast)
   claim if result is :qualifies(gap) { @widest_gap(cast) == gap }
 
+  // The reason that's given for turning a cast away is true.
+  spec is_in_season = @region.encloses(cast.position) and @season.has(cast.date.month)
+  spec is_offered = cast.lowered_to >= @range.bottom
+    and every variable in @variables { cast.profiles.has(variable) }
+  claim match result {
+    :elsewhere => not @region.encloses(cast.position)
+    :out_of_season => @region.encloses(cast.position) and not is_in_season
+    :unlisted => is_in_season and not is_offered
+    :falls_short => is_in_season and is_offered and not @is_covered(cast, 11_000)
+    :gappy(gap) => is_in_season and gap > @max_gap and @widest_gap(cast) == gap
+    :qualifies(gap) => gap <= @max_gap
+  }
+
   if not @region.has(cast.position) { return :elsewhere }
   if not @season.has(cast.date.month) { return :out_of_season }
   match @widest_gap(cast) {

@@ -3,8 +3,19 @@ import ./cast { Cast }
 import ./search { Search, Verdict }
 import ./season { Season, all_months }
 
+spec fn would_qualify(cast: Cast, asked: Search, month: Int) -> Bool {
+  cast.date.month == month
+    and asked.region.encloses(cast.position)
+    and asked.is_covered(cast, asked.max_gap)
+}
+
 // Returns how many casts would qualify in each month, from January on.
 pub fn count_by_month(casts: [Cast], asked: Search) -> List<Int> {
+  claim result.size == 12
+  claim every month in 1..13 {
+    result[month - 1] == casts.count(cast => would_qualify(cast, asked, month))
+  }
+
   all_year = Search { ..asked, season: Season(all_months) }
   var counts = List.filled(12, 0)
   for cast in casts {
