@@ -118,3 +118,36 @@ pub fn value_at(cast: Cast, variable: Variable, depth: Int) -> F64 {
   (upper.value * F64(lower.depth - depth) + lower.value * F64(depth - upper.depth))
     / F64(lower.depth - upper.depth)
 }
+
+// The lines that the download should have for these casts.
+pub fn Wish.file_lines(self, casts: [Cast]) -> List<Text> {
+  var lines: List<Text> = ["cast,date,latitude,longitude,variable,depth_m,value,unit"]
+  for cast in casts {
+    date = "{cast.date.year}-{cast.date.month.zero_pad(2)}-{cast.date.day.zero_pad(2)}"
+    place = "{from_hundredths(cast.position.latitude)},{from_hundredths(cast.position.longitude)}"
+    for variable in @variables {
+      readings = good_readings(cast, variable)
+      for reading in readings {
+        if readings.any(it => reading.depth < it.depth <= @top) { continue }
+        if readings.any(it => @bottom <= it.depth < reading.depth) { continue }
+        lines.push("{cast.name},{date},{place},{measurement(variable, reading)}")
+      }
+    }
+  }
+
+  lines
+}
+
+fn from_hundredths(count: Int) -> Text {
+  "{if count < 0 { "-" } else { "" }}{count.abs() / 100}.{(count.abs() % 100).zero_pad(2)}"
+}
+
+// The units and decimals are spelled out, so that a slip in Variable's table isn't shared.
+fn measurement(variable: Variable, reading: Reading) -> Text {
+  match variable {
+    :oxygen => "oxygen,{reading.depth},{reading.value.to_fixed(1)},umol/kg"
+    :temperature => "temperature,{reading.depth},{reading.value.to_fixed(2)},degC"
+    :salinity => "salinity,{reading.depth},{reading.value.to_fixed(3)},PSU"
+    :nitrate => "nitrate,{reading.depth},{reading.value.to_fixed(1)},umol/kg"
+  }
+}

@@ -25,6 +25,7 @@ pub type Profile { pub readonly good: List<Reading>, pub readonly flagged: List<
 // The readings may come in any order.
 pub fn Profile.new(readings: [Reading]) -> Profile {
   claim is_permutation(result.good, readings.filter(reading => reading.flag == :good))
+  claim is_permutation(result.flagged, readings.filter(reading => reading.flag != :good))
 
   var good = readings.filter(reading => reading.flag == :good)
   good.sort_by(reading => reading.depth)
@@ -91,6 +92,13 @@ pub fn Profile.excerpt(self, range: Span) -> Profile {
 
   claim every kept in result.good {
     any reading in @good { identical(kept, reading) }
+  }
+
+  // A reading from beyond an end only comes if there's none nearer to that end.
+  claim every kept in result.good {
+    every other in @good {
+      not (kept.depth < other.depth <= range.top or range.bottom <= other.depth < kept.depth)
+    }
   }
 
   top = @good.last_where(reading => reading.depth <= range.top)?.depth else range.top
