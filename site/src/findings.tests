@@ -1,5 +1,9 @@
-import ./samples { sample_cast, winter_search }
-import ./season { Season }
+import random { Rng }
+import ./cast { Variable }
+import ./plain { Wish }
+import ./profile { Depth }
+import ./samples { box, profile_at, sample_cast, winter_search }
+import ./season { Month, Season, all_months }
 
 fn names_kept(casts: [Cast], thinning: Thinning = Thinning { is_on: true }) -> List<Text> {
   find(casts, winter_search(), thinning).kept.map(kept => casts[kept.index].name)
@@ -61,3 +65,64 @@ test "the date line divides areas as any other grid line does" {
 }
 
 expect names_kept([]) == []
+
+// Depths, places and dates come from so few that casts often tie, and often lie on an edge.
+fn crowded_cast(edit rng: Rng, name: Str) -> Cast {
+  offsets = [-501, -500, -100, -1, 0, 99, 500, 501]
+  var cast = sample_cast(
+    name: name,
+    latitude: offsets[rng.below(offsets.size)],
+    longitude: offsets[rng.below(offsets.size)].floor_mod(36_000) - 18_000,
+    date: "{rng.between(2019, 2020)}-{rng.between(1, 12).zero_pad(2)}-0{rng.between(1, 2)}",
+  )
+  for variable in [Variable.oxygen, Variable.nitrate] {
+    var good = List<Depth>(), bad = List<Depth>()
+    for depth in 80..=220 by 20 {
+      if rng.chance(0.85) { good.push(depth) } else { bad.push(depth) }
+    }
+
+    cast.profiles[variable] = profile_at(good, bad: bad)
+  }
+
+  cast
+}
+
+test "where the equator meets the date line, any season keeps what the plain finder does" (
+  seed: Int,
+  thinning: Thinning,
+) {
+  var rng = random.new(seed), casts = List<Cast>(), months = List<Month>()
+  for number in 0..40 { casts.push(crowded_cast(edit rng, "{number}")) }
+  for month in all_months {
+    if rng.chance(0.75) { months.push(month) }
+  }
+
+  variables: List<Variable> = [:oxygen, :nitrate]
+  asked = Search {
+    ..winter_search(),
+    region: box(175, -175, -5, 5),
+    season: Season(months),
+    variables,
+  }
+
+  wish = Wish {
+    west: 175,
+    east: -175,
+    south: -5,
+    north: 5,
+    months: months.map(month => Int(month)),
+    variables,
+    bottom: 200,
+    max_gap: 50,
+  }
+
+  expected = if thinning.is_on {
+    year_start = if thinning.years == :season { wish.year_start() } else { 1 }
+    wish.thinned(casts.sorted_by(cast => cast.date), thinning.area_size, year_start)
+  } else {
+    wish.qualifying(casts)
+  }
+
+  expect find(casts, asked, thinning).kept.map(kept => casts[kept.index].name).sorted()
+    == expected.map(cast => cast.name).sorted()
+}

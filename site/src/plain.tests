@@ -88,6 +88,14 @@ pub fn Wish.count_good(self, cast: Cast) -> Int {
   @variables.sum(variable => good_readings(cast, variable).count(it => @top <= it.depth <= @bottom))
 }
 
+// Walks back from January for as long as the months are chosen.
+pub fn Wish.year_start(self) -> Int {
+  if not (@months.has(1) and @months.has(12)) { return 1 }
+  var start = 12
+  while @months.has(start - 1) { start -= 1 }
+  start
+}
+
 // Goes through the casts from best to worst, and keeps the first of each area and year.
 pub fn Wish.thinned(self, casts: [Cast], degrees: Int, year_start: Int) -> List<Cast> {
   var taken = List<(Int, Int, Int)>(), names = List<Text>()
