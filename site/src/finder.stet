@@ -36,7 +36,7 @@ pub fn kept_in_place_of(index: Size) -> Size? {
 }
 
 // The changes that one drag of a slider makes have the same `gesture`, so Back undoes them
-// together.
+// together. Any other change has none, and is a step of its own.
 pub fn ask(next: Search, gesture: Str = "") {
   router.step(Link { asked: next, thinned_by: @thinned_by }.address(), name: gesture)
 }
@@ -47,9 +47,9 @@ pub fn set_thinning(next: Thinning) {
 
 pub fn set_region(region: Region) { ask(Search { ..@asked, region }) }
 
-pub fn set_range(range: Span) { ask(Search { ..@asked, range }, gesture: "range") }
+pub fn set_range(range: Span, gesture: Str = "") { ask(Search { ..@asked, range }, gesture: gesture) }
 
-pub fn set_max_gap(max_gap: Gap) { ask(Search { ..@asked, max_gap }, gesture: "gap") }
+pub fn set_max_gap(max_gap: Gap, gesture: Str = "") { ask(Search { ..@asked, max_gap }, gesture: gesture) }
 
 pub fn toggle_month(month: Month) {
   var next = copy @asked

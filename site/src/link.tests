@@ -2,6 +2,7 @@ import test_tabs { css, open_tab, role }
 import ./cruises { catalog }
 import ./plain { Wish }
 import ./samples { winter_search }
+import ./views/steps { enter }
 
 const shared =
   "/?region=100_-90_-30_60&months=1_11_12&vars=nitrate&depths=0_450&gap=90&thin=off_2_season"
@@ -63,6 +64,56 @@ test "a search outlasts a reload, and Back undoes one change" with test_tabs {
   expect tab.texts(css(".dial b")) == ["Nov–Mar"]
   tab.back()
   expect tab.texts(css(".dial b")) == ["Nov–Feb"]
+}
+
+test "Back undoes one typed number at a time, with no click between them" with test_tabs {
+  set_time_limit(2m)
+  tab = open_tab("/")
+  for (field, first, second) in [
+    ("Largest gap", "80", "150"), ("From depth", "50", "200"), ("To depth", "600", "1200"),
+    ("West edge", "160", "170"), ("East edge", "-160", "-170"), ("South edge", "30", "35"),
+    ("North edge", "50", "45"),
+  ] {
+    before = tab.value(field)
+    enter(tab, field, first)
+    enter(tab, field, second)
+    tab.back()
+    expect tab.value(field) == first
+    tab.back()
+    expect tab.value(field) == before
+  }
+}
+
+test "Back undoes one slider's moves together, and nothing that came before them" with test_tabs {
+  tab = open_tab("/")
+  enter(tab, "Largest gap", "80")
+  for stop in ["90", "110", "120"] { tab.type("Largest gap slider", stop) }
+  enter(tab, "From depth", "50")
+  for stop in ["60", "70"] { tab.type("Shallow end", stop) }
+  for stop in ["800", "700"] { tab.type("Deep end", stop) }
+  for earlier in ["70 900 120", "50 900 120", "100 900 120", "100 900 80", "100 900 100"] {
+    tab.back()
+    expect ["From depth", "To depth", "Largest gap"].map(field => tab.value(field)).join(" ")
+      == earlier
+  }
+}
+
+test "a slider that's moved again after Back makes a new step" with test_tabs {
+  tab = open_tab("/")
+  enter(tab, "Largest gap", "80")
+  for stop in ["90", "70"] {
+    tab.type("Largest gap slider", stop)
+    tab.back()
+    expect tab.value("Largest gap") == "80"
+  }
+}
+
+test "choosing what's already chosen gives Back nothing to undo" with test_tabs {
+  tab = open_tab("/")
+  tab.click("Arabian Sea monsoon")
+  tab.click("Arabian Sea monsoon")
+  tab.back()
+  expect tab.texts(css(".dial b")) == ["Dec–Feb"]
 }
 
 test "she's told if her link is damaged, until she changes the search" with test_tabs {

@@ -85,7 +85,12 @@ view DepthRange() {
   fn slide() {
     low = if @thumbs.low == @stops.low { @top } else { @thumbs.low }
     high = if @thumbs.high == @stops.high { @bottom } else { @thumbs.high }
-    if low < high { finder.set_range(Span { top: low, bottom: high }) } else { @thumbs = @stops }
+    thumb = if low == @top { "deep end" } else { "shallow end" }
+    if low < high {
+      finder.set_range(Span { top: low, bottom: high }, gesture: thumb)
+    } else {
+      @thumbs = @stops
+    }
   }
 
   <fieldset>
@@ -169,7 +174,7 @@ view GapLimit() {
         max="300"
         step="10"
         value={@max_gap}
-        on.input={finder.set_max_gap(value)}
+        on.input={finder.set_max_gap(value, gesture: "gap")}
       />
       <small class="muted">"The bars show how many casts each limit keeps."</small>
     </div>
