@@ -4,7 +4,7 @@ import ./cast { Variable }
 import ./cruises
 import ./examples
 import ./findings { find }
-import ./link { Link }
+import ./link { Link, mentions_a_search }
 import ./outcomes { Funnel, indexes_from, outcomes_of }
 import ./profile { Span }
 import ./region { Region }
@@ -16,7 +16,7 @@ import ./what_if
 pub live casts = cruises.catalog()
 
 live linked = Link.read(name => router.query(name))
-pub live is_link_damaged = @linked is none and router.query("region") is not none
+pub live is_link_damaged = @linked is none and mentions_a_search(name => router.query(name))
 pub live asked = @linked?.asked else examples.all[0].search
 pub live thinned_by = @linked?.thinned_by else Thinning {}
 

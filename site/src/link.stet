@@ -19,6 +19,14 @@ pub fn Link.address(self) -> Href {
   "?region={edges}&months={months}&vars={names}&depths={depths}&gap={@asked.max_gap}&thin={thin}"
 }
 
+const part_names: List<Text> = ["region", "months", "vars", "depths", "gap", "thin"]
+
+// An address with any part of a search was meant to hold one. Other parameters, such as those that
+// a mail program adds, don't count.
+pub fn mentions_a_search(part: fn(Str) -> Text?) -> Bool {
+  part_names.any(name => part(name) is not none)
+}
+
 // `part` gives one of the address's parameters. If any is missing or damaged, this returns none,
 // since part of a search could be mistaken for the whole.
 pub fn Link.read(part: fn(Str) -> Text?) -> Link? {

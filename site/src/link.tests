@@ -7,19 +7,38 @@ import ./views/steps { enter }
 const shared =
   "/?region=100_-90_-30_60&months=1_11_12&vars=nitrate&depths=0_450&gap=90&thin=off_2_season"
 
-fn read_address(address: Str) -> Link? {
-  pairs = (address.cut('?').1 else "").split('&').list()
-  Link.read(
-    name => pairs.filter_map(pair => pair.strip_prefix("{name}=")).first().map(it => Text(it))
-  )
+fn pairs_of(address: Str) -> List<Text> {
+  (address.cut('?').1 else "").split('&').list().map(pair => Text(pair))
 }
 
-test "any region, season and thinning read back the same" (
+fn part_of(address: Str, name: Str) -> Text? {
+  pairs = pairs_of(address)
+  pairs.filter_map(pair => pair.strip_prefix("{name}=")).first().map(it => Text(it))
+}
+
+fn read_address(address: Str) -> Link? { Link.read(name => part_of(address, name)) }
+
+// The page offers no deeper range than this.
+data Depths { top: Int, bottom: Int } where 0 <= top < bottom <= 2000
+
+test "any search and thinning read back the same" (
   region: Region,
   months: List<Month>,
+  variable: Variable,
+  others: List<Variable>,
+  depths: Depths,
+  max_gap: Gap,
   thinned_by: Thinning,
 ) {
-  link = Link { asked: Search { ..winter_search(), region, season: Season(months) }, thinned_by }
+  asked = Search {
+    region,
+    season: Season(months),
+    variables: Variable.all.filter(it => it == variable or others.has(it)),
+    range: Span { top: depths.top, bottom: depths.bottom },
+    max_gap,
+  }
+
+  link = Link { asked, thinned_by }
   expect read_address("{link.address()}") == link
 }
 
@@ -35,9 +54,25 @@ test "a link with any part damaged isn't read" {
     ("gap=90", "gap=0"),
     ("_2_", "_3_"),
     ("&thin", "&thi"),
+    ("-30_60", "-30"),
+    ("-30_60", "-30_91"),
+    ("0_450", "450"),
+    ("0_450", "-1_450"),
+    ("gap=90", "gap=9O"),
+    ("off_", "of_"),
   )
   expect read_address(shared) is not none
   expect read_address(shared.replace(good, damaged)) is none
+}
+
+test "a link that's cut short anywhere isn't read" {
+  for size in 0..shared.size { expect read_address(shared.first_bytes(size)) is none }
+}
+
+test "any one part of a link shows that it was meant to hold a search" {
+  for pair in pairs_of("{Link { asked: winter_search() }.address()}") {
+    expect mentions_a_search(name => part_of("?{pair}", name))
+  }
 }
 
 test "a shared link opens its search" with test_tabs {
@@ -120,6 +155,20 @@ test "she's told if her link is damaged, until she changes the search" with test
   tab = open_tab("/?region=100_-90")
   expect tab.has_text(role(:alert), "couldn't be read")
   tab.click("Nov")
+  expect tab.count(css(".alert")) == 0
+}
+
+test "she's told if her link has lost any one part" with test_tabs {
+  set_time_limit(2m)
+  lost = each("region", "months", "vars", "depths", "gap", "thin")
+  tab = open_tab("/?{pairs_of(shared).filter(pair => not pair.starts_with(lost)).join("&")}")
+  expect tab.texts(role(:alert))
+    == ["The search in this link couldn't be read, so this is an example."]
+  expect tab.texts(css(".examples [aria-pressed=true]")) == ["North Pacific winter"]
+}
+
+test "she isn't warned of a link that has no search, or a whole one" with test_tabs {
+  tab = open_tab(each("/", "/?utm_source=mail", "{shared}&utm_source=mail"))
   expect tab.count(css(".alert")) == 0
 }
 
