@@ -82,4 +82,7 @@ main > section:not(.chart-room) { display: grid; grid-template-columns: minmax(0
 @media (width < 50rem) {
   .page { grid-template-columns: minmax(0, 1fr) }
   main { padding: 1rem 0.875rem 5rem }
+
+  /* At the bottom, a toast would cover the button that opens or closes the controls. */
+  .toasts { --toasts-inset: 0.875rem 0.875rem auto auto }
 }

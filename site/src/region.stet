@@ -11,8 +11,8 @@ pub fn Position.degrees_north(self) -> F64 { F64(@latitude) / F64(per_degree) }
 
 pub fn Position.degrees_east(self) -> F64 { F64(@longitude) / F64(per_degree) }
 
-pub type Latitude = Int where -90 <= it <= 90, "Enter whole degrees from -90 to 90."
-pub type Longitude = Int where -180 <= it <= 180, "Enter whole degrees from -180 to 180."
+pub type Latitude = Int where -90 <= it <= 90
+pub type Longitude = Int where -180 <= it <= 180
 
 // A region runs eastward from its west edge. It has a width and not an east edge, so one that
 // crosses the date line is no special case. All four are in whole degrees.

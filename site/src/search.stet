@@ -4,7 +4,9 @@ import ./profile { Span }
 import ./region { Region }
 import ./season { Season }
 
-pub type Gap = Int where 1 <= it <= 11_000, "Enter whole meters from 1 to 11000."
+pub const largest_gap = 11_000
+
+pub type Gap = Int where 1 <= it <= largest_gap
 
 pub data Search {
   region: Region,
@@ -42,7 +44,7 @@ pub fn Search.judge(self, cast: Cast) -> Verdict {
     :elsewhere => not @region.encloses(cast.position)
     :out_of_season => @region.encloses(cast.position) and not is_in_season
     :unlisted => is_in_season and not is_offered
-    :falls_short => is_in_season and is_offered and not @is_covered(cast, 11_000)
+    :falls_short => is_in_season and is_offered and not @is_covered(cast, largest_gap)
     :gappy(gap) => is_in_season and gap > @max_gap and @widest_gap(cast) == gap
     :qualifies(gap) => gap <= @max_gap
   }

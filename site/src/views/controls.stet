@@ -6,12 +6,14 @@ import ../cast { Variable }
 import ../cruises { deepest }
 import ../finder
 import ../profile { Span }
+import ../search { largest_gap }
 import ../wording
 import ./month_dial { MonthDial }
+import ./number_field { NumberField }
 import ./thinning_controls { ThinningControls }
 
-type Top = Int where 0 <= it < deepest, "Enter whole meters from 0 to 1999."
-type Bottom = Int where 0 < it <= deepest, "Enter whole meters from 1 to 2000."
+type Top = Int where 0 <= it < deepest
+type Bottom = Int where 0 < it <= deepest
 
 const depth_step = 10
 
@@ -96,21 +98,24 @@ view DepthRange() {
   <fieldset>
     <legend>"Depth range"</legend>
     <div class="pair">
-      <label class="input">
-        "From"
-        <input inputmode="numeric" aria-label="From depth" value={@top} on.change={set_top(value)}/>
-        "m"
-      </label>
-      <label class="input">
-        "To"
-        <input
-          inputmode="numeric"
-          aria-label="To depth"
-          value={@bottom}
-          on.change={set_bottom(value)}
-        />
-        "m"
-      </label>
+      <NumberField
+        caption="From"
+        label="From depth"
+        number={@top}
+        least={0}
+        most={deepest - 1}
+        unit={:meters}
+        on.enter={set_top(value)}
+      />
+      <NumberField
+        caption="To"
+        label="To depth"
+        number={@bottom}
+        least={1}
+        most={deepest}
+        unit={:meters}
+        on.enter={set_bottom(value)}
+      />
     </div>
     <range_slider.Slider
       aria-label="Depth range"
@@ -146,16 +151,15 @@ view GapLimit() {
 
   <fieldset>
     <legend>"Largest gap between good readings"</legend>
-    <label class="input">
-      "At most"
-      <input
-        inputmode="numeric"
-        aria-label="Largest gap"
-        value={@max_gap}
-        on.change={finder.set_max_gap(value)}
-      />
-      "m"
-    </label>
+    <NumberField
+      caption="At most"
+      label="Largest gap"
+      number={@max_gap}
+      least={1}
+      most={largest_gap}
+      unit={:meters}
+      on.enter={finder.set_max_gap(value)}
+    />
     <div>
       <div class="yields" role="img" aria-label="How many casts qualify at each limit">
         for stop in gap_stops {

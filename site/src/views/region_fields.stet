@@ -1,35 +1,16 @@
 // The region's edges as numbers, for exact work and for the keyboard.
 import ../finder
 import ../region { Latitude, Longitude, Region }
+import ./number_field { NumberField }
 
 pub view RegionFields() {
   live box = finder.asked.region
 
   <div class="edges" role="group" aria-label="Region">
-    <label class="input">
-      "West"
-      <input
-        aria-label="West edge"
-        value={@box.west}
-        on.change={set_meridians(value, @box.east())}
-      />
-      "°E"
-    </label>
-    <label class="input">
-      "East"
-      <input
-        aria-label="East edge"
-        value={@box.east()}
-        on.change={set_meridians(@box.west, value)}
-      />
-      "°E"
-    </label>
-    <label class="input">
-      "South" <input aria-label="South edge" value={@box.south} on.change={set_south(value)}/> "°N"
-    </label>
-    <label class="input">
-      "North" <input aria-label="North edge" value={@box.north} on.change={set_north(value)}/> "°N"
-    </label>
+    <NumberField caption="West" label="West edge" number={@box.west} least={-180} most={180} unit={:degrees_east} on.enter={set_meridians(value, @box.east())}/>
+    <NumberField caption="East" label="East edge" number={@box.east()} least={-180} most={180} unit={:degrees_east} on.enter={set_meridians(@box.west, value)}/>
+    <NumberField caption="South" label="South edge" number={@box.south} least={-90} most={90} unit={:degrees_north} on.enter={set_south(value)}/>
+    <NumberField caption="North" label="North edge" number={@box.north} least={-90} most={90} unit={:degrees_north} on.enter={set_north(value)}/>
   </div>
 }
 
