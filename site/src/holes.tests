@@ -13,6 +13,8 @@ expect reason([90, 150, 400]) == "Oxygen has a gap of 250 m, at 150–400 m."
 test "holes are cut to the depth range" {
   holes = holes_in(sample_cast(oxygen: [0, 120, 160]), winter_search())
   expect holes.map(hole => hole.span) == [span(160, 200), span(100, 120)]
+  late_start = holes_in(sample_cast(oxygen: [130, 170, 400]), winter_search())
+  expect late_start.map(hole => hole.span) == [span(100, 130), span(170, 200)]
 }
 
 test "a cast has holes just when the search and the plain finder turn it away" (

@@ -25,3 +25,14 @@ test "no months, and a region on land, each get their own advice" {
   expect tab.has_text(css(".advice"), "No ship has worked here.")
   expect tab.is_visible("The catalog lists no such casts.")
 }
+
+test "when no cast reaches both ends, she isn't offered a wider gap" {
+  wish = Wish { months: [1], variables: [:nitrate], bottom: 2000 }
+  counts = wish.funnel(catalog())
+  expect counts[1] != "0" and counts[3] == "0"
+  tab = open_tab(
+    "/?region=155_-155_28_53&months=1&vars=nitrate&depths=100_2000&gap=100&thin=off_5_season"
+  )
+  expect tab.texts(css(".advice"))
+    == ["No cast has good readings at both ends. Ask for fewer variables, or a narrower range."]
+}

@@ -21,6 +21,14 @@ test "a click on a stripe shows that cast's good readings apart from the rest" {
   expect tab.texts(css(".record-oxygen small"))[0].starts_with("{good.size} good, ")
   expect tab.attribute(css(".record-oxygen .is-kept"), "d")
     == good.map(it => "M{it.value.to_fixed(3)} {it.depth}h0").join("")
+  flagged = listed[column].profiles.get(:oxygen)?.flagged else panic("it's listed")
+  expect tab.attribute(css(".record-oxygen .flagged"), "d")
+    == flagged.map(it => "M{it.value.to_fixed(3)} {it.depth}h0").join("")
+  expect tab.has_text(
+    css("dialog .caption"),
+    "lowered to {listed[column].lowered_to.with_commas()} m",
+  )
+  expect tab.count(css(".record-oxygen .wanted[y='100'][height='800']")) == 1
   expect tab.count(css(".record-oxygen .hole.is-falls_short")) == 1
   tab.press("escape")
   expect tab.count(css("dialog")) == 0
@@ -44,8 +52,10 @@ test "a cast that was thinned out leads to the one that was kept" {
   (tab, listed) = (open_tab("/"), Wish {}.listed(catalog()))
   tab.click("Keep the best per area and year")
   kept = Wish {}.thinned(listed, 5, 12)
-  column = listed.find_where(it => Wish {}.can_climb(it, 100) and not kept.has(it))
-    else panic("one is thinned")
+
+  // The latest one's area has kept casts from other years too.
+  thinned = Wish {}.qualifying(listed).filter(it => not kept.has(it))
+  column = listed.find(thinned[each(0, thinned.size - 1)]) else panic("it's listed")
   winner = kept.first_where(it => Wish {}.thinned([it, listed[column]], 5, 12).size == 1)
     else panic("one is kept")
   click_at(tab, ".coverage .plot svg", F64(column) + 0.5, 500.0)

@@ -1,6 +1,7 @@
 import test_tabs { css, open_tab }
 import ../cast { Cast }
 import ../cruises { catalog }
+import ../examples
 import ../plain { Wish, dots }
 
 with test_tabs
@@ -38,6 +39,34 @@ test "a thinned table names each cast's area, and counts February with the Decem
     == "{place.latitude / 500 * 5}°N {place.longitude / 500 * 5}°E, {year - 1}–{year - 2000}"
 }
 
+test "by the calendar, a thinned table gives the year of each cast's own date" {
+  tab = open_tab("/")
+  tab.click("Keep the best per area and year")
+  tab.click("Calendar years")
+  expect tab.texts(css("tbody tr > :nth-child(4)")).map(cell => Text(cell.cut_last(' ').1 else ""))
+    == Wish {}.thinned(catalog(), 5, 1)[..10].map(cast => "{cast.date.year}")
+}
+
+test "each cast that's left out has its own reason, and those that were thinned say so" {
+  (tab, listed) = (open_tab("/"), Wish {}.listed(catalog()))
+  tab.click("Keep the best per area and year")
+  kept = Wish {}.thinned(listed, 5, 12)
+  tab.click("Left out ({listed.size - kept.size})")
+  reasons = listed.filter(cast => not kept.has(cast))[..30].map(cast => {
+    if Wish {}.can_climb(cast, 100) {
+      "Thinned out. Its widest gap is {Wish {}.widest_gap(cast)} m."
+    } else {
+      explain(cast, examples.all[0].search)
+    }
+  })
+
+  expect 0 < reasons.count(reason => reason.starts_with("Thinned")) < reasons.size
+  for page in reasons.chunks(10) {
+    expect tab.texts(css("tbody .why")) == page
+    tab.click("Next page")
+  }
+}
+
 test "a seventh pick is refused until there's room, and the others keep their colors" {
   (tab, casts) = (open_tab("/"), Wish {}.qualifying(catalog()))
   for cast in casts[..7] { tab.click("Compare {cast.name}") }
@@ -57,4 +86,13 @@ test "a pick isn't plotted while it doesn't qualify" {
   tab.click(wording.month(cast.date.month))
   expect tab.count(css("path.picked")) == 2
   expect tab.attribute(css(".turn0 .pin"), "d") == dots([cast])
+}
+
+test "picks that no longer qualify make room for new ones" {
+  tab = open_tab("/")
+  for cast in Wish {}.qualifying(catalog())[..6] { tab.click("Compare {cast.name}") }
+  tab.click("Arabian Sea monsoon")
+  name = tab.texts(css("tbody button"))[0]
+  tab.click("Compare {name}")
+  expect tab.is_visible("Remove {name}") and tab.count(css(".picks button")) == 1
 }

@@ -26,6 +26,8 @@ test "each control changes what's found" {
     and tab.value("Largest gap") == "130"
   expect tab.texts(css(".funnel b")) == wish.funnel(catalog())
   expect tab.texts(css(".dial b")) == ["Nov–Jan"]
+  expect tab.texts(css(".dial [aria-pressed=true]")).map(text => Text(text.first_bytes(3)))
+    == ["Jan", "Nov", "Dec"]
 }
 
 test "the dial and the bars say what other months and limits would find" {

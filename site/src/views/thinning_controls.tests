@@ -36,6 +36,19 @@ test "a southern summer is thinned in years from November" {
   expect tab.texts(css("aside .segmented [aria-pressed=true]")) == ["10°", "Years from Nov"]
 }
 
+test "thinning outlasts a change of search, and what it drops still counts as holding up" {
+  tab = open_tab("/")
+  tab.click("Keep the best per area and year")
+  tab.click("Mar")
+  wish = Wish { months: [12, 1, 2, 3] }
+  qualifying = wish.qualifying(catalog())
+  kept = wish.thinned(qualifying, 5, 12)
+  expect_kept(tab, kept)
+  expect tab.texts(css(".headline strong")) == ["{qualifying.size} hold up."]
+  expect tab.texts(css(".funnel li:last-child small"))
+    == ["{qualifying.size - kept.size} thinned out"]
+}
+
 test "the kind of year is only asked for while the season crosses New Year" {
   tab = open_tab("/")
   tab.click("Keep the best per area and year")
