@@ -4,8 +4,8 @@ test "a seed always gives the same casts" {
 }
 
 test "casts have names of their own, are in order of date, and read no deeper than they went" {
-  casts = make_casts(7, 400)
-  expect Set.of(casts.map(cast => cast.name)).size == 400
+  (casts, count) = if each(true, false) { (catalog(), 6000) } else { (make_casts(7, 400), 400) }
+  expect Set.of(casts.map(cast => cast.name)).size == count
   for i in 1..casts.size { expect casts[i - 1].date <= casts[i].date }
   for cast in casts {
     for _, profile in cast.profiles {

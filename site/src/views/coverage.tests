@@ -48,3 +48,17 @@ test "a narrower search doesn't leave her on a page that has gone" {
   tab.click("North Pacific winter")
   expect tab.count(css(".stripe")) == Wish {}.listed(catalog()).size
 }
+
+test "a stripe on a later page has its own year, and opens its own cast" {
+  set_time_limit(2m)
+  tab = open_tab("/")
+  tab.click("Mar")
+  tab.click("Apr")
+  tab.click(css(".coverage button", text: "2"))
+  cast = Wish { months: [12, 1, 2, 3, 4] }.listed(catalog())[240]
+  expect tab.texts(css(".coverage .mark"))[0] == "{cast.date.year}"
+  tab.point_at(css(".coverage .plot svg"), 0.5, 500.0)
+  tab.pointer_down()
+  tab.pointer_up()
+  expect tab.texts(css("dialog h2")) == ["Cast {cast.name}"]
+}

@@ -41,6 +41,32 @@ test "a region that's drawn over the date line finds the casts on both sides" {
   expect tab.attribute(css(".turn0"), "transform") == "translate(0 180) scale(2 -2)"
 }
 
+test "the casts east of the date line are drawn beside those west of it" {
+  tab = open_world()
+  expect tab.attribute(css(".turn360"), "transform") == "translate(720 180) scale(2 -2)"
+  expect tab.attribute(css(".turn360 .is-kept"), "d") == dots(Wish {}.qualifying(catalog()))
+}
+
+test "pulling a corner leaves the opposite one where it is" {
+  set_time_limit(2m)
+  tab = open_world()
+  tab.point_at(css("#map"), 410.0, 74.0)
+  tab.pointer_down()
+  tab.point_at(css("#map"), 440.0, 60.0)
+  tab.pointer_up()
+  expect edges(tab) == "155 -140 28 60"
+}
+
+test "a plain turn of the wheel leaves the map still, and an arrow key moves it" {
+  set_time_limit(2m)
+  tab = open_tab("/")
+  before = tab.attribute(css(".turn0"), "transform")
+  tab.scroll_by(css("#map"), 0.0, -100.0)
+  expect tab.attribute(css(".turn0"), "transform") == before
+  tab.press_in(css("#map"), "left")
+  expect tab.attribute(css(".turn0"), "transform") != before
+}
+
 test "Escape abandons a drawing, even if the drag goes on" {
   set_time_limit(2m)
   tab = open_world()
@@ -90,6 +116,17 @@ test "edges can be typed in any order, and the map goes to them" {
   expect tab.texts(css(".funnel b"))
     == Wish { west: 60, east: 100, south: -40, north: -10 }.funnel(catalog())
   expect tab.attribute(css(".turn0"), "transform") == "translate(-120 30) scale(6 -6)"
+}
+
+test "an edge that's typed past the other takes it along, as far as the pole" {
+  tab = open_tab("/")
+  for (side, degrees, expected) in [
+    ("South", "60", "60 85"), ("North", "-70", "-90 -70"), ("South", "90", "89 90"),
+    ("North", "-90", "-90 -89"),
+  ] {
+    enter(tab, "{side} edge", degrees)
+    expect edges(tab) == "155 -155 {expected}"
+  }
 }
 
 test "the grid's labels are beside their own lines" {

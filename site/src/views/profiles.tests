@@ -24,6 +24,28 @@ test "each chart has a line for each qualifying cast, and reads out their median
   }
 }
 
+test "every chart names its unit, and draws each cast through its good readings from end to end" {
+  tab = open_tab("/")
+  tab.click("Salinity")
+  tab.click("Nitrate")
+  enter(tab, "Largest gap", "130")
+  expect tab.texts(css(".profiles figcaption"))
+    == ["Oxygen µmol/kg", "Temperature °C", "Salinity PSU", "Nitrate µmol/kg"]
+
+  // So few lines have a path each.
+  casts = Wish { variables: Variable.all, max_gap: 130 }.qualifying(catalog())
+  expect 0 < casts.size <= bundle_count
+  for variable in Variable.all {
+    for i, cast in casts {
+      line = tab.attribute(css(".chart-{variable.name} .bundle:nth-child({i + 1})"), "d") else ""
+      knots = line.split('L').list().map(knot => Text(knot))
+      inside = good_readings(cast, variable).filter(it => 100 < it.depth < 900)
+      expect knots[0].ends_with(" 100") and line.ends_with(" 900")
+      expect knots[1..knots.size - 1] == inside.map(it => "{it.value.to_fixed(3)} {it.depth}")
+    }
+  }
+}
+
 test "a click on a line picks out that cast in every chart" {
   set_time_limit(2m)
   tab = open_tab("/")
