@@ -25,21 +25,35 @@ The brief leaves some things open, and these are the answers that the page gives
 - **An area** is a square of 1°, 2°, 5° or 10° on a fixed grid. The best cast has the smallest widest gap, then the most good readings in the range, and then the earliest date.
 - **A season that crosses New Year is one year** for thinning, so December 2019 competes with January 2020. That can leave an area with no cast dated 2019, so you can choose calendar years instead.
 - **The download** has the good readings in the range, and the nearest one beyond an end that has none exactly on it.
+- **Back undoes one change,** such as a click, a typed number or a drag. Key presses in a row on one slider's thumb count as one.
+- **A link is read whole or not at all.** If any part of its search is missing or unreadable, the page says so and shows the first example. Other parameters are ignored.
+- **A field takes a whole number within its limits,** written as 1500 or 1,500. Given anything else, it names those limits and goes back to its last value.
 
 ## What's proved
 
-These hold for every catalog and search, whenever the code returns an answer.
+These hold for every catalog and search, whenever the code returns an answer. The proofs assume that counting a cast's good readings returns.
 
-- Every cast that's kept qualifies, and without thinning every cast that qualifies is kept (`findings.stet`, `search.stet`, `profile.stet`).
+- Every cast that's kept qualifies, none is kept twice, and without thinning every cast that qualifies is kept (`findings.stet`, `search.stet`, `profile.stet`).
 - In a qualifying cast, every stretch of the range that's as long as the limit has a good reading of each requested variable (`search.stet`).
-- A region has just the places between its edges, and turning the globe under it and them changes nothing, wherever that puts the date line (`region.stet`).
-- Unless all twelve are chosen, two chosen months in a row fall in the same season's year, even December and January (`season.stet`).
-- After thinning, each area and year that had a qualifying cast has exactly one, and no qualifying cast there has a smaller widest gap (`findings.stet`, `thinning.stet`). A position's area is the grid square that it lies in. Giving each cast its area and year from the chosen settings is only tested, as are the tie-breaks.
-- The readings that are chosen for download are all good, include every good one in the range, and still cover it (`profile.stet`). Writing them as CSV is only tested.
+- A cast that's turned away really fails the test that its verdict names (`search.stet`). The sentence that explains it is only tested.
+- A region has just the places between the edges that it was made from, and turning the globe under it and them changes nothing, wherever that puts the date line (`region.stet`).
+- Thinning gives each cast the square of the chosen grid that it lies in, and its year by the season or the calendar, as chosen (`thinning.stet`, `season.stet`).
+- With years by season, an area's casts from one unbroken run of chosen months all compete, across New Year too, unless all twelve are chosen. Casts never compete if their months are a year or more apart, or if they're more than an area's size apart in latitude or longitude (`thinning.stet`).
+- After thinning, each area and year that had a qualifying cast has exactly one, and no qualifying cast there is better, by widest gap, then good readings, and then date (`findings.stet`).
+- The headline's count of casts that hold up is the number that qualify, thinned or not, and the dial's count for a month is the number that would qualify in it (`outcomes.stet`, `what_if.stet`). Showing those counts, and working out the other totals, is only tested.
+- The readings that are chosen from a profile for download are all good, include every one in the range and only the nearest beyond it, and still cover it (`profile.stet`). Writing them as CSV is only tested.
 
 ## What's only tested
 
-Everything between those rules and the screen is only tested: gestures, fields, links, totals, the map, the stripes and their explanations, the charts and the table. Page tests read these back, and compare them with a slow, separate finder in `plain.tests`. The toy ocean is only checked for plausible values, and the coasts are sketched by hand.
+The proofs begin with a search and end with its answer, so all that's between those and the screen is only tested.
+
+- **Going in:** gestures, links, Back, and each field's limits and what it says when it refuses.
+- **Coming out:** totals, the map, the stripes and their explanations, the charts and the table. Page tests read these back, and compare them with a slow, separate finder in `plain.tests`. That finder also checks the search on generated catalogs and seasons.
+- **The download** is compared line for line with that finder's, and with lines written by hand for each variable and hemisphere.
+
+The toy ocean is only checked for plausible values, and the coasts are sketched by hand. Zooming by Ctrl and the wheel isn't tested, since the test browser's wheel carries no held keys.
+
+The limits on values, such as that a range's top is above its bottom or that a search has a variable, are checked at run time wherever the compiler hasn't proved them.
 
 ## The code
 
