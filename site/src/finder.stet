@@ -47,9 +47,13 @@ pub fn set_thinning(next: Thinning) {
 
 pub fn set_region(region: Region) { ask(Search { ..@asked, region }) }
 
-pub fn set_range(range: Span, gesture: Str = "") { ask(Search { ..@asked, range }, gesture: gesture) }
+pub fn set_range(range: Span, gesture: Str = "") {
+  ask(Search { ..@asked, range }, gesture: gesture)
+}
 
-pub fn set_max_gap(max_gap: Gap, gesture: Str = "") { ask(Search { ..@asked, max_gap }, gesture: gesture) }
+pub fn set_max_gap(max_gap: Gap, gesture: Str = "") {
+  ask(Search { ..@asked, max_gap }, gesture: gesture)
+}
 
 pub fn toggle_month(month: Month) {
   var next = copy @asked

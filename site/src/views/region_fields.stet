@@ -7,10 +7,42 @@ pub view RegionFields() {
   live box = finder.asked.region
 
   <div class="edges" role="group" aria-label="Region">
-    <NumberField caption="West" label="West edge" number={@box.west} least={-180} most={180} unit={:degrees_east} on.enter={set_meridians(value, @box.east())}/>
-    <NumberField caption="East" label="East edge" number={@box.east()} least={-180} most={180} unit={:degrees_east} on.enter={set_meridians(@box.west, value)}/>
-    <NumberField caption="South" label="South edge" number={@box.south} least={-90} most={90} unit={:degrees_north} on.enter={set_south(value)}/>
-    <NumberField caption="North" label="North edge" number={@box.north} least={-90} most={90} unit={:degrees_north} on.enter={set_north(value)}/>
+    <NumberField
+      caption="West"
+      label="West edge"
+      number={@box.west}
+      least={-180}
+      most={180}
+      unit={:degrees_east}
+      on.enter={set_meridians(value, @box.east())}
+    />
+    <NumberField
+      caption="East"
+      label="East edge"
+      number={@box.east()}
+      least={-180}
+      most={180}
+      unit={:degrees_east}
+      on.enter={set_meridians(@box.west, value)}
+    />
+    <NumberField
+      caption="South"
+      label="South edge"
+      number={@box.south}
+      least={-90}
+      most={90}
+      unit={:degrees_north}
+      on.enter={set_south(value)}
+    />
+    <NumberField
+      caption="North"
+      label="North edge"
+      number={@box.north}
+      least={-90}
+      most={90}
+      unit={:degrees_north}
+      on.enter={set_north(value)}
+    />
   </div>
 }
 
