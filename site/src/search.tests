@@ -28,3 +28,10 @@ test "every requested variable has to cover the range by itself, and no other ha
   expect both.count_good(cast) == 6
   expect winter_search().judge(cast) == :qualifies(50)
 }
+
+test "a cast with no good reading between her depths doesn't qualify, however small the gap" {
+  narrow = Search { ..winter_search(), range: Span { top: 110, bottom: 140 } }
+  expect narrow.judge(sample_cast(oxygen: [100, 150])) == :falls_short
+  expect narrow.judge(sample_cast(oxygen: [100, 150], bad: [125])) == :falls_short
+  expect narrow.judge(sample_cast(oxygen: [100, each(110, 125, 140), 150])) is :qualifies(_)
+}
