@@ -101,3 +101,17 @@ pub proof fn no_hole_in_a_qualifying_cast(
     reading.flag == :good and stretch.top <= reading.depth <= stretch.bottom
   }
 }
+
+// A range that's narrower than her limit has no such stretch. Even so, what she downloads of a
+// qualifying cast has a good reading of each variable between her depths.
+pub proof fn a_qualifying_cast_has_what_she_came_for(
+  search: Search,
+  cast: Cast,
+  variable: Variable,
+) {
+  require search.judge(cast) is :qualifies(_) and search.variables.has(variable)
+  claim cast.profiles.get(variable) is some(profile)
+    and any reading in profile.excerpt(search.range).good {
+      reading.flag == :good and search.range.top <= reading.depth <= search.range.bottom
+    }
+}
