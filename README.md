@@ -19,7 +19,7 @@ A catalog says that a cast measured oxygen and went down to 2,000 m. It doesn't 
 The brief leaves some things open, and these are the answers that the page gives.
 
 - **Only a reading that's flagged good counts.** Suspect, bad and unchecked ones don't.
-- **A variable covers the range** if it has a good reading at or above the top, one at or below the bottom, and no gap over the limit on the way. A gap equal to the limit is allowed, and one that straddles an end counts in full. So a range that's narrower than the limit can be covered by two readings just outside it.
+- **A variable covers the range** if it has a good reading at or above the top, one at or below the bottom, at least one in the range, and no gap over the limit on the way. A gap equal to the limit is allowed, and one that straddles an end counts in full. Two readings just outside a narrow range don't cover it, however close they are.
 - **A cast qualifies** if it's in the region and the months, and each requested variable covers the range by itself. At least one variable is always requested.
 - **A region** is a box in whole degrees that includes its edges. It runs eastward from its west edge, and all the way round if both edges are the same meridian.
 - **An area** is a square of 1°, 2°, 5° or 10° on a fixed grid. The best cast has the smallest widest gap, then the most good readings in the range, and then the earliest date.
@@ -34,7 +34,7 @@ The brief leaves some things open, and these are the answers that the page gives
 These hold for every catalog and search, whenever the code returns an answer. The proofs assume that counting a cast's good readings returns.
 
 - Every cast that's kept qualifies, none is kept twice, and without thinning every cast that qualifies is kept (`findings.stet`, `search.stet`, `profile.stet`).
-- In a qualifying cast, every stretch of the range that's as long as the limit has a good reading of each requested variable (`search.stet`).
+- In a qualifying cast, each requested variable has a good reading in the range, and one in every stretch of it that's as long as the limit (`search.stet`).
 - A cast that's turned away really fails the test that its verdict names (`search.stet`). The sentence that explains it is only tested.
 - A region has just the places between the edges that it was made from, and turning the globe under it and them changes nothing, wherever that puts the date line (`region.stet`).
 - Thinning gives each cast the square of the chosen grid that it lies in, and its year by the season or the calendar, as chosen (`thinning.stet`, `season.stet`).

@@ -61,8 +61,8 @@ view Rules() {
     <p class="caption">
       <b>"What qualifies. "</b>
       "Each variable needs a good reading at or above your top depth, one at or below your bottom "
-      "depth, and no gap between them that's over your limit. Suspect, bad and unchecked readings "
-      "don't count."
+      "depth, at least one within your range, and no gap that's over your limit. Suspect, bad and "
+      "unchecked readings don't count."
     </p>
     <p class="caption">
       <b>"What thinning keeps. "</b>

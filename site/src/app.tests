@@ -24,6 +24,19 @@ test "the funnel accounts for each of the 6,000 casts" {
   expect left == Wish {}.qualifying(catalog()).size
 }
 
+test "a range that's narrower than the limit keeps only casts with a reading in it" {
+  tab = open_tab(
+    "/?region=155_-155_28_53&months=1_2_12&vars=oxygen&depths=800_830&gap=100&thin=off_5_season"
+  )
+  expect tab.texts(css(".funnel b"))
+    == Wish { variables: [:oxygen], top: 800, bottom: 830 }.funnel(catalog())
+  tab.click("Download 79 casts")
+  rows = tab.downloads()[0].text().lines()[1..].map(line => line.split(',').list())
+  inside = rows.filter(row => row[5].to_int() is some(depth) and 800 <= depth <= 830)
+  expect Set.of(inside.map(row => Text(row[0]))).size == 79
+  expect tab.count(css(".stripe:has(.hole)")) == 204 - 79
+}
+
 test "an example replaces the whole search" {
   tab = open_tab("/")
   tab.click("Southern Ocean summer")

@@ -4,7 +4,7 @@ import ./profile { Depth, Profile, Span }
 import ./search { Search }
 import ./wording
 
-pub type Fault = no_good_readings | starts_at(Depth) | stops_at(Depth) | gap(Span)
+pub type Fault = no_good_readings | starts_at(Depth) | stops_at(Depth) | skips(Span) | gap(Span)
 
 // `span` is the part of the depth range that the fault leaves uncovered.
 pub data Hole { variable: Variable, fault: Fault, span: Span }
@@ -32,7 +32,9 @@ fn faults_in(profile: Profile, range: Span, max_gap: Int) -> List<Fault> {
   if last < range.bottom { faults.push(:stops_at(last)) }
   for i in 1..good.size {
     (top, bottom) = (good[i - 1].depth, good[i].depth)
-    if bottom - top > max_gap and top < range.bottom and bottom > range.top {
+    if top < range.top and bottom > range.bottom {
+      faults.push(:skips(Span { top, bottom }))
+    } else if bottom - top > max_gap and top < range.bottom and bottom > range.top {
       faults.push(:gap(Span { top, bottom }))
     }
   }
@@ -42,14 +44,14 @@ fn faults_in(profile: Profile, range: Span, max_gap: Int) -> List<Fault> {
 
 fn Fault.part_of(self, range: Span) -> Span {
   match self {
-    :no_good_readings => range
+    :no_good_readings | :skips(_) => range
     :starts_at(first) => Span { ..range, bottom: min(first, range.bottom) }
     :stops_at(last) => Span { ..range, top: max(last, range.top) }
     :gap(gap) => Span { top: max(gap.top, range.top), bottom: min(gap.bottom, range.bottom) }
   }
 }
 
-// No limit on gaps would mend a missing end, so that's worse than any gap.
+// No limit on gaps would mend a missing end or a skipped range, so those are worse than any gap.
 fn Fault.severity(self) -> Int {
   if self is :gap(gap) { gap.size() } else { Int.max_value() }
 }
@@ -66,6 +68,7 @@ pub fn explain(cast: Cast, asked: Search) -> Text {
     :no_good_readings => "It has no good {name} readings."
     :starts_at(depth) => "Good {name} readings only start at {wording.meters(depth)}."
     :stops_at(depth) => "Good {name} readings stop at {wording.meters(depth)}."
+    :skips(gap) => "Good {name} readings skip your depths, from {wording.meters(gap.top)} to {wording.meters(gap.bottom)}."
     :gap(gap) =>
       "{worst.variable.label} has a gap of {wording.meters(gap.size())}, at {wording.depths(gap)}."
   }

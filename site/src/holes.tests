@@ -9,6 +9,8 @@ expect reason([]) == "It has no good oxygen readings."
 expect reason([101, 150, 200]) == "Good oxygen readings only start at 101 m."
 expect reason([0, 190]) == "Good oxygen readings stop at 190 m."
 expect reason([90, 150, 400]) == "Oxygen has a gap of 250 m, at 150–400 m."
+expect reason([99, 201]) == "Good oxygen readings skip your depths, from 99 m to 201 m."
+expect reason([99, 200]) == "Oxygen has a gap of 101 m, at 99–200 m."
 
 test "holes are cut to the depth range" {
   holes = holes_in(sample_cast(oxygen: [0, 120, 160]), winter_search())

@@ -33,7 +33,8 @@ pub fn good_readings(cast: Cast, variable: Variable) -> List<Reading> {
   (profile.flagged + profile.good).filter(it => it.flag == :good).sorted_by(it => it.depth)
 }
 
-// Climbs down the good readings as down a ladder, with no step longer than `reach`.
+// Climbs down the good readings as down a ladder, with no step longer than `reach`, and at least
+// one rung in the range.
 pub fn Wish.can_climb(self, cast: Cast, reach: Int) -> Bool {
   @variables.all(variable => {
     depths = good_readings(cast, variable).map(it => Int(it.depth))
@@ -42,7 +43,7 @@ pub fn Wish.can_climb(self, cast: Cast, reach: Int) -> Bool {
       at = depths.filter(depth => at < depth <= at + reach).max() else return false
     }
 
-    true
+    depths.any(depth => @top <= depth <= @bottom)
   })
 }
 

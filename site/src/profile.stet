@@ -41,20 +41,21 @@ pub spec fn Profile.bridges(self, depth: Int, max_gap: Int) -> Bool {
   }
 }
 
-// This is what it means to cover a range: every meter of it is bridged.
+// This is what it means to cover a range: it has a good reading, and every meter of it is bridged.
 pub spec fn Profile.covers(self, range: Span, max_gap: Int) -> Bool {
-  every depth in range.top..range.bottom { @bridges(depth, max_gap) }
+  is_sampled = any reading in @good { range.top <= reading.depth <= range.bottom }
+  is_sampled and every depth in range.top..range.bottom { @bridges(depth, max_gap) }
 }
 
 // Returns the widest gap between good readings that the range touches, or none if they don't reach
-// both of its ends. A gap that straddles an end counts in full, since a value at that end would be
-// interpolated across all of it.
+// both of its ends, or skip it altogether. A gap that straddles an end counts in full, since a
+// value at that end would be interpolated across all of it.
 pub fn Profile.widest_gap(self, range: Span) -> Int? {
   claim every max_gap: Int {
     @covers(range, max_gap) == (result is some(gap) and gap <= max_gap)
   }
 
-  if @good.is_empty() { return none }
+  if not @good.any(reading => range.has(reading.depth)) { return none }
   if @good[0].depth > range.top or @good[@good.size - 1].depth < range.bottom { return none }
   var widest = 0
   for i in 1..@good.size {

@@ -12,12 +12,14 @@ pub view Advice() {
     } else if @left.in_season == 0 {
       <p>"No cast here was made in your months. Pick some more on the dial."</p>
     } else if finder.limits_needed.min() is some(least) and Gap.of(least) is some(gap) {
-      <p>"Every cast that reaches both depths has a gap of {wording.meters(gap)} or more."</p>
+      <p>
+        "Every cast that's good at the ends and between has a gap of {wording.meters(gap)} or more."
+      </p>
       <button class="small" on.click={finder.set_max_gap(gap)}>
         "Allow {wording.meters(gap)}"
       </button>
     } else {
-      <p>"No cast has good readings at both ends. Ask for fewer variables, or a narrower range."</p>
+      <p>"No cast is good at the ends and between. Ask for fewer variables, or other depths."</p>
     }
   </div>
 }

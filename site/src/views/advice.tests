@@ -34,5 +34,5 @@ test "when no cast reaches both ends, she isn't offered a wider gap" {
     "/?region=155_-155_28_53&months=1&vars=nitrate&depths=100_2000&gap=100&thin=off_5_season"
   )
   expect tab.texts(css(".advice"))
-    == ["No cast has good readings at both ends. Ask for fewer variables, or a narrower range."]
+    == ["No cast is good at the ends and between. Ask for fewer variables, or other depths."]
 }

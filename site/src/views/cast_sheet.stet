@@ -41,7 +41,7 @@ pub view CastSheet() {
       <span class="key flagged">"Didn't pass"</span>
       <span class="key wanted">"Your depths"</span>
       <span class="key is-gappy">"Gap too wide"</span>
-      <span class="key is-falls_short">"Beyond the good readings"</span>
+      <span class="key is-falls_short">"Missed by the good readings"</span>
     </div>
   </dialog.Dialog>
 }

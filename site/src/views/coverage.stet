@@ -28,7 +28,7 @@ pub view Coverage() {
         if finder.thinned_by.is_on { <span class="key is-thinned">"Thinned out"</span> }
         <span class="key is-covered">"Covered in part"</span>
         <span class="key is-gappy">"Gap over {wording.meters(finder.asked.max_gap)}"</span>
-        <span class="key is-falls_short">"Beyond the good readings"</span>
+        <span class="key is-falls_short">"Missed by the good readings"</span>
       </div>
     </header>
     <DepthPlot

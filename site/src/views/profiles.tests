@@ -66,8 +66,10 @@ test "a click on a line picks out that cast in every chart" {
 
 test "the depth that's read stays inside the range" {
   tab = open_tab("/")
-  enter(tab, "From depth", "899")
-  expect tab.texts(css(".reader b")) == ["899 m"]
+  enter(tab, "From depth", "799")
+  expect tab.texts(css(".reader b")) == ["799 m"]
+  enter(tab, "To depth", "1")
+  expect tab.texts(css(".reader b")) == ["1 m"]
 }
 
 test "the axes' labels are where the chart draws those values" {

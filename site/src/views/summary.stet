@@ -42,7 +42,12 @@ pub view FunnelSteps() {
       lost={:unlisted}
       why="too shallow or lacking a variable"
     />
-    <Step label="Good at both ends" count={@left.spanning} lost={:falls_short} why="falling short"/>
+    <Step
+      label="Good at the ends and between"
+      count={@left.spanning}
+      lost={:falls_short}
+      why="falling short"
+    />
     <Step
       label="No gap over {wording.meters(finder.asked.max_gap)}"
       count={@left.qualifying}
