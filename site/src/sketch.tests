@@ -20,3 +20,9 @@ test "a drag that's flat, or that runs off the world, still gives a region" {
   expect drag((100.0, 90.0), (100.1, 95.0)) == box(100, 101, 89, 90)
   expect drag((100.0, 50.0), (900.0, -200.0)) == box(100, 100, -90, 50)
 }
+
+test "of a small region's corners, the one that's pressed is the one that's pulled" {
+  start = Sketch(Point { east: 173.0, north: 33.0 }, box(170, 173, 30, 33), 4.5)
+  expect Sketch { ..start, pointer: Point { east: 193.0, north: 50.0 } }.region()
+    == box(170, -167, 30, 50)
+}
