@@ -1,3 +1,4 @@
+import ./region { Latitude }
 import ./samples { box }
 
 fn drag(from: (F64, F64), to: (F64, F64)) -> Region {
@@ -25,4 +26,25 @@ test "of a small region's corners, the one that's pressed is the one that's pull
   start = Sketch(Point { east: 173.0, north: 33.0 }, box(170, 173, 30, 33), 4.5)
   expect Sketch { ..start, pointer: Point { east: 193.0, north: 50.0 } }.region()
     == box(170, -167, 30, 50)
+}
+
+// A press misses its corner by less than half of the 1° that corners are at least apart.
+type Miss = Int where -4 <= it <= 4
+
+test "whatever the region and the zoom, pulling a corner north or south moves only its own edge" (
+  region: Region,
+  is_east: Bool,
+  is_north: Bool,
+  tenths_east: Miss,
+  tenths_north: Miss,
+  to: Latitude,
+) {
+  (turn, reach) = (each(0, 360), each(1.0, 9.0))
+  (held, fixed) = if is_north { (region.north, region.south) } else { (region.south, region.north) }
+  if to == fixed { return }
+  east =
+    F64(turn + region.west + (if is_east { region.width } else { 0 })) + F64(tenths_east) / 10.0
+  start = Sketch(Point { east, north: F64(held) + F64(tenths_north) / 10.0 }, region, reach)
+  expect Sketch { ..start, pointer: Point { east, north: F64(to) } }.region()
+    == Region { ..region, south: min(fixed, to), north: max(fixed, to) }
 }
