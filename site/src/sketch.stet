@@ -5,20 +5,22 @@ import ./region { Region, wrap }
 // The longitudes aren't wrapped, so a drag from 170 to 190 is 20° wide, and not 340°.
 pub data Sketch { anchor: Point, pointer: Point }
 
-// A press near a corner of the region takes hold of that corner. Any other starts a new region.
+// A press near the region's corners takes hold of the nearest. Any other starts a new region.
 pub fn Sketch.new(pointer: Point, current: Region, reach: F64) -> Sketch {
   width = F64(current.width)
   (south, north) = (F64(current.south), F64(current.north))
+  var anchor = pointer, least_distance = reach
   for (edge, across) in [(F64(current.west), width), (F64(current.west) + width, -width)] {
     for (held, opposite) in [(south, north), (north, south)] {
       corner = Point { east: edge, north: held }.beside(pointer)
-      if corner.distance_to(pointer) <= reach {
-        return Sketch { anchor: Point { east: corner.east + across, north: opposite }, pointer }
+      if corner.distance_to(pointer) <= least_distance {
+        anchor = Point { east: corner.east + across, north: opposite }
+        least_distance = corner.distance_to(pointer)
       }
     }
   }
 
-  Sketch { anchor: pointer, pointer }
+  Sketch { anchor, pointer }
 }
 
 // The edges snap to whole degrees, and are always at least one apart.
