@@ -94,6 +94,18 @@ test "an interrupted touch or a pinch leaves the region alone" {
   expect edges(tab) == "155 -155 28 53"
 }
 
+test "a pinch keeps the water that was under each finger there" {
+  set_time_limit(2m)
+  tab = open_world()
+  tab.finger_down(css("#map"), 300.0, 180.0)
+  tab.finger_down(css("#map"), 340.0, 180.0, finger: 2)
+  tab.finger_move(css("#map"), 460.0, 180.0, finger: 2)
+  for (meridian, x) in [("150°E", 300.0), ("170°E", 460.0)] {
+    drawn_at = tab.attribute(css("#map text", text: meridian), "x")?.to_float()
+    expect drawn_at is some(at) and (at - x).abs() < 1.0
+  }
+}
+
 test "panning turns the world and not the region" {
   set_time_limit(2m)
   tab = open_world()
