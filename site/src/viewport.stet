@@ -1,5 +1,6 @@
 // The part of the world that the map shows. The map has no east or west edge: its longitudes run on
 // past 180°, and are only wrapped when they go into a region.
+import extra/gestures { Motion }
 import ./land { Point }
 import ./region { Region }
 
@@ -40,7 +41,7 @@ pub fn Viewport.point_at(self, x: F64, y: F64) -> Point {
   }
 }
 
-pub fn Viewport.panned(self, dx: F64, dy: F64) -> Viewport {
+fn Viewport.panned(self, dx: F64, dy: F64) -> Viewport {
   Viewport(@center.east - dx / @scale, @center.north + dy / @scale, @scale)
 }
 
@@ -49,6 +50,13 @@ pub fn Viewport.zoomed(self, factor: F64, x: F64 = width / 2.0, y: F64 = height 
   fixed = @point_at(x, y)
   scale = (@scale * factor).clamp(least_scale, most_scale)
   Viewport(fixed.east - (x - width / 2.0) / scale, fixed.north + (y - height / 2.0) / scale, scale)
+}
+
+// Follows a drag, a pinch, the wheel or a key, on a map that's drawn this many pixels across.
+pub fn Viewport.followed(self, motion: Motion, pixels_across: F64) -> Viewport {
+  unit = width / pixels_across
+  zoomed = @zoomed(motion.scale, x: motion.x * unit, y: motion.y * unit)
+  zoomed.panned(motion.dx * unit, motion.dy * unit)
 }
 
 fn Viewport.grid_lines(self, low: F64, high: F64) -> List<Int> {

@@ -82,11 +82,7 @@ fn abandon_draft() {
   @draft = none
 }
 
-fn follow(motion: Motion, pixels_across: F64) {
-  unit = width / pixels_across
-  zoomed = @sight.zoomed(motion.scale, x: motion.x * unit, y: motion.y * unit)
-  @sight = zoomed.panned(motion.dx * unit, motion.dy * unit)
-}
+fn follow(motion: Motion, pixels_across: F64) { @sight = @sight.followed(motion, pixels_across) }
 
 // A plain turn of the wheel is left to scroll the page.
 fn turn_wheel(event: PointerEvent) {
