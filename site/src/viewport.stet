@@ -55,8 +55,10 @@ pub fn Viewport.zoomed(self, factor: F64, x: F64 = width / 2.0, y: F64 = height 
 // Follows a drag, a pinch, the wheel or a key, on a map that's drawn this many pixels across.
 pub fn Viewport.followed(self, motion: Motion, pixels_across: F64) -> Viewport {
   unit = width / pixels_across
-  zoomed = @zoomed(motion.scale, x: motion.x * unit, y: motion.y * unit)
-  zoomed.panned(motion.dx * unit, motion.dy * unit)
+
+  // The pan comes first, since a motion's x and y are where it ends.
+  panned = @panned(motion.dx * unit, motion.dy * unit)
+  panned.zoomed(motion.scale, x: motion.x * unit, y: motion.y * unit)
 }
 
 fn Viewport.grid_lines(self, low: F64, high: F64) -> List<Int> {
