@@ -151,6 +151,14 @@ test "choosing what's already chosen gives Back nothing to undo" with test_tabs 
   expect tab.texts(css(".dial b")) == ["Dec–Feb"]
 }
 
+test "choosing the example that the page opened on gives Back nothing to undo" with test_tabs {
+  tab = open_tab(shared)
+  tab.visit("/")
+  tab.click("North Pacific winter")
+  tab.back()
+  expect tab.address() == shared
+}
+
 test "she's told if her link is damaged, until she changes the search" with test_tabs {
   tab = open_tab("/?region=100_-90")
   expect tab.has_text(role(:alert), "couldn't be read")
