@@ -159,6 +159,32 @@ test "choosing the example that the page opened on gives Back nothing to undo" w
   expect tab.address() == shared
 }
 
+test "however a link is spelled, nothing that leaves the search as it is makes a step"
+    with test_tabs {
+  set_time_limit(2m)
+  address = each(
+    "/",
+    "/?utm_source=mail",
+    "/?thin=on_5_season&gap=100&depths=100_900&vars=temperature_oxygen&months=12_1_2&region=155_-155_28_53",
+  )
+  tab = open_tab(address)
+  for field in ["From depth", "To depth", "Largest gap", "West edge", "North edge"] {
+    enter(tab, field, " {tab.value(field)}")
+    expect tab.address() == address
+  }
+
+  for chosen in tab.texts(css(":is(.examples, aside .segmented) [aria-pressed=true]")) {
+    tab.click(chosen)
+    expect tab.address() == address
+  }
+}
+
+test "choosing the example that's shown for a damaged link puts the warning away" with test_tabs {
+  tab = open_tab("/?region=100_-90")
+  tab.click("North Pacific winter")
+  expect tab.count(css(".alert")) == 0
+}
+
 test "she's told if her link is damaged, until she changes the search" with test_tabs {
   tab = open_tab("/?region=100_-90")
   expect tab.has_text(role(:alert), "couldn't be read")
