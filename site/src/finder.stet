@@ -17,8 +17,9 @@ pub live casts = cruises.catalog()
 
 live linked = Link.read(name => router.query(name))
 pub live is_link_damaged = @linked is none and mentions_a_search(name => router.query(name))
-pub live asked = @linked?.asked else examples.all[0].search
-pub live thinned_by = @linked?.thinned_by else Thinning {}
+live shown = @linked else Link { asked: examples.all[0].search }
+pub live asked = @shown.asked
+pub live thinned_by = @shown.thinned_by
 
 pub live found = find(@casts, @asked, @thinned_by)
 pub live cast_outcomes = outcomes_of(@found)
@@ -37,13 +38,15 @@ pub fn kept_in_place_of(index: Size) -> Size? {
 
 // The changes that one drag of a slider makes have the same `gesture`, so Back undoes them
 // together. Any other change has none, and is a step of its own.
-pub fn ask(next: Search, gesture: Str = "") {
-  router.step(Link { asked: next, thinned_by: @thinned_by }.address(), name: gesture)
+fn step_to(next: Link, gesture: Str = "") {
+  if next != @shown or @is_link_damaged { router.step(next.address(), name: gesture) }
 }
 
-pub fn set_thinning(next: Thinning) {
-  router.step(Link { asked: @asked, thinned_by: next }.address())
+pub fn ask(next: Search, gesture: Str = "") {
+  step_to(Link { ..@shown, asked: next }, gesture: gesture)
 }
+
+pub fn set_thinning(next: Thinning) { step_to(Link { ..@shown, thinned_by: next }) }
 
 pub fn set_region(region: Region) { ask(Search { ..@asked, region }) }
 
