@@ -1,5 +1,6 @@
 import test_tabs { css, open_tab, role }
 import ./cruises { catalog }
+import ./examples
 import ./plain { Wish }
 import ./samples { winter_search }
 import ./views/steps { enter }
@@ -211,4 +212,10 @@ test "the link that's copied is to the search on the screen" with test_tabs {
   tab.click("Feb")
   tab.click("Copy link")
   expect (tab.copied() else "").ends_with(shared.replace("months=1_", "months=1_2_"))
+}
+
+test "the link that's copied from a damaged one is whole" with test_tabs {
+  tab = open_tab("/?region=100_-90")
+  tab.click("Copy link")
+  expect read_address(tab.copied() else "") == Link { asked: examples.all[0].search }
 }
