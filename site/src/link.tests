@@ -219,3 +219,20 @@ test "the link that's copied from a damaged one is whole" with test_tabs {
   tab.click("Copy link")
   expect read_address(tab.copied() else "") == Link { asked: examples.all[0].search }
 }
+
+test "whatever address she came by, the link that's copied spells out the search and no more"
+    with test_tabs {
+  set_time_limit(2m)
+  opening = "/?region=155_-155_28_53&months=1_2_12&vars=oxygen_temperature&depths=100_900&gap=100&thin=off_5_season"
+  (address, expected) = each(
+    ("/", opening),
+    ("/#top", opening),
+    (shared.replace("gap=90", "gap=9O"), opening),
+    ("{shared}&utm_source=mail", shared),
+    (shared.replace("1_11_12", "11_12_1"), shared),
+  )
+  tab = open_tab(address)
+  tab.click("Copy link")
+  (scheme, some(rest)) = (tab.copied() else "").cut_text("://") else panic("it's a whole link")
+  expect scheme.starts_with("http") and "/{rest.cut('/').1 else ""}" == expected
+}
