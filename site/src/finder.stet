@@ -17,7 +17,7 @@ pub live casts = cruises.catalog()
 
 live linked = Link.read(name => router.query(name))
 pub live is_link_damaged = @linked is none and mentions_a_search(name => router.query(name))
-live shown = @linked else Link { asked: examples.all[0].search }
+pub live shown = @linked else Link { asked: examples.all[0].search }
 pub live asked = @shown.asked
 pub live thinned_by = @shown.thinned_by
 

@@ -93,7 +93,9 @@ pub view DownloadButton() {
 
 pub view ShareButton() {
   fn share() {
-    if await Clipboard.write(window.location.href) {
+    // The address bar may hold a damaged link, and it lags behind a slider.
+    link = "{window.origin}{window.location.pathname}{finder.shown.address()}"
+    if await Clipboard.write(link) {
       toasts.show("The link to this search is copied.", kind: :success)
     } else {
       toasts.show("This browser wouldn't copy it. The address bar has the same link.", kind: :error)
