@@ -1,3 +1,4 @@
+import random { Rng }
 import test_tabs { BrowserTab, css, open_tab }
 import ./cruises { catalog }
 import ./plain { Wish }
@@ -29,4 +30,41 @@ test "she's told when a hidden pick has to make room, and Back brings it back" {
   tab.back()
   tab.back()
   expect colors(tab) == before
+}
+
+// All that she has chosen, as the page shows it.
+fn choices(tab: BrowserTab) -> (List<Text>, List<Text?>) {
+  (tab.texts(css(".headline p, .funnel li")), colors(tab))
+}
+
+fn change_something(edit rng: Rng, tab: BrowserTab) {
+  match rng.below(8) {
+    0 => tab.click(["Dec", "Feb"][rng.below(2)])
+    1 => tab.click("Keep the best per area and year")
+    else => {
+      names = tab.texts(css("tbody button"))
+      tab.click("Compare {names[rng.below(names.size)]}")
+    }
+  }
+}
+
+test "whatever she does, its link has all that she chose, and Back retraces every step" {
+  set_time_limit(3m)
+  var rng = random.new(each(1, 2, 3))
+  tab = open_tab("/")
+  var earlier: List<(List<Text>, List<Text?>)> = [choices(tab)]
+  for _ in 0..20 {
+    change_something(edit rng, tab)
+
+    // A seventh pick is refused, and so isn't a step.
+    if earlier.last() != choices(tab) { earlier.push(choices(tab)) }
+  }
+
+  tab.click("Copy link")
+  query = (tab.copied() else "").cut('?').1 else panic("a link has a search")
+  expect choices(open_tab("/?{query}", browser: "colleague")) == earlier.pop()
+  for before in reverse earlier {
+    tab.back()
+    expect choices(tab) == before
+  }
 }
