@@ -12,7 +12,7 @@ A catalog says that a cast measured oxygen and went down to 2,000 m. It doesn't 
 2. Pick months, variables, a depth range and the largest gap that you can tolerate. The dial and the bars say what other choices would find.
 3. See where the other casts were lost. Each stripe under the map is a cast that a catalog would have offered, with its holes marked. Click one for its readings.
 4. Thin the casts to the best one per area and year, and pick out up to six profiles to compare with the median.
-5. Download the good readings as CSV. The search is in the address, so you can share it, and Back undoes a change. Picks aren't saved.
+5. Download the good readings as CSV. The search and your picks are in the address, so you can share them, and Back undoes a change.
 
 ## Its rules
 
@@ -25,8 +25,9 @@ The brief leaves some things open, and these are the answers that the page gives
 - **An area** is a square of 1°, 2°, 5° or 10° on a fixed grid. The best cast has the smallest widest gap, then the most good readings in the range, and then the earliest date.
 - **A season that crosses New Year is one year** for thinning, so December 2019 competes with January 2020. That can leave an area with no cast dated 2019, so you can choose calendar years instead.
 - **The download** has the good readings in the range, and the nearest one beyond an end that has none exactly on it.
-- **Back undoes one change,** such as a click, a typed number or a drag. Key presses in a row on one slider's thumb count as one.
-- **A link is read whole or not at all.** If any part of its search is missing or unreadable, the page says so and shows the first example. Other parameters are ignored.
+- **Back undoes one change,** such as a click, a typed number, a drag or a pick. Key presses in a row on one slider's thumb count as one.
+- **A pick that the search doesn't keep is hidden,** and comes back with the search. If a new pick needs its color, it's dropped, and the page says so.
+- **A link is read whole or not at all.** If any part of its search is missing or unreadable, or its picks are unreadable, the page says so and shows the first example. Other parameters are ignored.
 - **A field takes a whole number within its limits,** written as 1500 or 1,500. Given anything else, it names those limits and goes back to its last value.
 
 ## What's proved

@@ -1,11 +1,10 @@
 // The casts that she has picked out to compare.
 import widgets/toasts
 import ./finder
-
-const color_count = 6
+import ./link { color_count }
 
 // A cast keeps its slot, and so its color, while others come and go.
-var slots: List<Size?> = List.filled(color_count, none)
+live slots = finder.shown.slots
 
 pub data Pick { key index: Size, color: Int }
 
@@ -20,12 +19,24 @@ pub fn is_picked(index: Size) -> Bool { @picks.any(pick => pick.index == index) 
 
 pub fn toggle(index: Size) {
   if @slots.find(some(index)) is some(color) {
-    @slots[color] = none
+    set_slot(color, none)
   } else if free_slot() is some(color) {
-    @slots[color] = index
+    if @slots[color] is some(hidden) {
+      toasts.show(
+        "To make room, {finder.casts[hidden].name} is no longer picked. Back undoes this."
+      )
+    }
+
+    set_slot(color, index)
   } else {
     toasts.show("You can compare {color_count} casts at once. Remove one first.")
   }
+}
+
+fn set_slot(color: Int, index: Size?) {
+  var next = copy @slots
+  next[color] = index
+  finder.set_slots(next)
 }
 
 fn free_slot() -> Int? {

@@ -10,6 +10,7 @@ import ./region { Position }
 import ./water { Water }
 
 pub const deepest: Depth = 2000
+pub const catalog_size = 6000
 
 const ships: List<Text> = [
   "Albatross", "Fulmar", "Gannet", "Kittiwake", "Petrel", "Shearwater", "Skua", "Tern",
@@ -42,7 +43,7 @@ data Cruise {
 }
 
 // The page's catalog. Its seed is the year in which the Challenger sailed.
-pub fn catalog() -> List<Cast> { make_casts(1872, 6000) }
+pub fn catalog() -> List<Cast> { make_casts(1872, catalog_size) }
 
 // The casts are in order of date.
 pub fn make_casts(seed: Int, count: Size) -> List<Cast> {

@@ -4,7 +4,7 @@ import ./cast { Variable }
 import ./cruises
 import ./examples
 import ./findings { find }
-import ./link { Link, mentions_a_search }
+import ./link { Link, Slots, mentions_a_search }
 import ./outcomes { Funnel, indexes_from, outcomes_of }
 import ./profile { Span }
 import ./region { Region }
@@ -47,6 +47,8 @@ pub fn ask(next: Search, gesture: Str = "") {
 }
 
 pub fn set_thinning(next: Thinning) { step_to(Link { ..@shown, thinned_by: next }) }
+
+pub fn set_slots(slots: Slots) { step_to(Link { ..@shown, slots }) }
 
 pub fn set_region(region: Region) { ask(Search { ..@asked, region }) }
 

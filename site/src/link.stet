@@ -1,13 +1,21 @@
-// A search is kept in the page's address, so it can be shared, reloaded, and undone with Back.
+// A search and its picks are kept in the page's address, so they can be shared, reloaded, and
+// undone with Back.
 import ./cast { Variable }
-import ./cruises { deepest }
+import ./cruises { catalog_size, deepest }
 import ./profile { Span }
 import ./region { Latitude, Longitude, Region }
 import ./search { Gap, Search }
 import ./season { Month, Season }
 import ./thinning { AreaSize, Thinning, Years }
 
-pub data Link { asked: Search, thinned_by: Thinning = Thinning {} }
+pub const color_count = 6
+
+// Each color has a slot, which may hold the index of a cast that's picked out to compare.
+pub type Slots = List<Size?> where it.size == color_count
+
+const no_picks: Slots = List.filled(color_count, none)
+
+pub data Link { asked: Search, thinned_by: Thinning = Thinning {}, slots: Slots = no_picks }
 
 pub fn Link.address(self) -> Href {
   (box, range) = (@asked.region, @asked.range)
@@ -16,10 +24,16 @@ pub fn Link.address(self) -> Href {
   names = @asked.variables.map(variable => variable.name).join("_")
   depths = "{range.top}_{range.bottom}"
   thin = "{if @thinned_by.is_on { "on" } else { "off" }}_{@thinned_by.area_size}_{@thinned_by.years.name}"
-  "?region={edges}&months={months}&vars={names}&depths={depths}&gap={@asked.max_gap}&thin={thin}"
+  if @slots == no_picks {
+    return "?region={edges}&months={months}&vars={names}&depths={depths}&gap={@asked.max_gap}&thin={thin}"
+  }
+
+  // A link can do without picks, so they come first, where cutting it short can't lose just them.
+  picks = @slots.map(slot => slot.map(index => "{index}") else "").join("_")
+  "?picks={picks}&region={edges}&months={months}&vars={names}&depths={depths}&gap={@asked.max_gap}&thin={thin}"
 }
 
-const part_names: List<Text> = ["region", "months", "vars", "depths", "gap", "thin"]
+const part_names: List<Text> = ["picks", "region", "months", "vars", "depths", "gap", "thin"]
 
 // An address with any part of a search was meant to hold one. Other parameters, such as those that
 // a mail program adds, don't count.
@@ -39,7 +53,24 @@ pub fn Link.read(part: fn(Str) -> Text?) -> Link? {
     max_gap: try Gap.of(try (try part("gap")).to_int()),
   }
 
-  Link { asked, thinned_by: try read_thinning(try part("thin")) }
+  slots = if part("picks") is some(picks) { try read_slots(picks) } else { no_picks }
+  Link { asked, thinned_by: try read_thinning(try part("thin")), slots }
+}
+
+fn read_slots(text: Str) -> Slots? {
+  var slots = List<Size?>()
+  for word in text.split('_') {
+    if word.is_empty() {
+      slots.push(none)
+      continue
+    }
+
+    index = try Size.of(try word.to_int())
+    if index >= catalog_size or slots.has(some(index)) { return none }
+    slots.push(index)
+  }
+
+  Slots.of(slots)
 }
 
 fn read_numbers(text: Str) -> List<Int>? {

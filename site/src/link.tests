@@ -43,6 +43,30 @@ test "any search and thinning read back the same" (
   expect read_address("{link.address()}") == link
 }
 
+type CastIndex = Int where 0 <= it < 6000
+
+test "any picks read back the same, and a link that's cut short never just loses them" (
+  picks: List<CastIndex?>,
+) {
+  var slots = no_picks
+  for color, pick in picks {
+    if color < color_count and pick is some(index) and not slots.has(some(index)) {
+      slots[color] = index
+    }
+  }
+
+  link = Link { asked: winter_search(), slots }
+  address = "{link.address()}"
+  expect read_address(address) == link
+  for size in 0..address.size { expect read_address(address.first_bytes(size)) is none }
+}
+
+test "a link with damaged picks isn't read" {
+  expect read_address("{shared}&picks=0__5999___") is not none
+  picks = each("", "0__5999__", "0__5999____", "0__6000___", "-1_____", "7__7___", "x_____")
+  expect read_address("{shared}&picks={picks}") is none
+}
+
 test "a link with any part damaged isn't read" {
   (good, damaged) = each(
     ("100_", "181_"),
@@ -71,7 +95,8 @@ test "a link that's cut short anywhere isn't read" {
 }
 
 test "any one part of a link shows that it was meant to hold a search" {
-  for pair in pairs_of("{Link { asked: winter_search() }.address()}") {
+  link = Link { asked: winter_search(), slots: [7, none, none, none, none, none] }
+  for pair in pairs_of("{link.address()}") {
     expect mentions_a_search(name => part_of("?{pair}", name))
   }
 }
