@@ -42,7 +42,7 @@ These hold for every catalog and search, whenever the code returns an answer. Th
 - With years by season, an area's casts from one unbroken run of chosen months all compete, across New Year too, unless all twelve are chosen. Casts never compete if their months are a year or more apart, or if they're more than an area's size apart in latitude or longitude (`thinning.stet`).
 - After thinning, each area and year that had a qualifying cast has exactly one, and no qualifying cast there is better, by widest gap, then good readings, and then date (`findings.stet`).
 - The headline's count of casts that hold up is the number that qualify, thinned or not, and the dial's count for a month is the number that would qualify in it (`outcomes.stet`, `what_if.stet`). Showing those counts, and working out the other totals, is only tested.
-- The readings that are chosen from a profile for download are all good, include every one in the range and only the nearest beyond it, and still cover it (`profile.stet`). Writing them as CSV is only tested.
+- The readings that are chosen from a profile for download are all good, include every one in the range and only the nearest beyond it, have none twice, and still cover it (`profile.stet`). Writing them as CSV is only tested.
 
 ## What's only tested
 

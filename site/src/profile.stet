@@ -95,6 +95,11 @@ pub fn Profile.excerpt(self, range: Span) -> Profile {
     any reading in @good { identical(kept, reading) }
   }
 
+  // None comes twice, which would double its weight in her analysis.
+  claim every depth: Int {
+    result.good.count(kept => kept.depth == depth) <= @good.count(reading => reading.depth == depth)
+  }
+
   // A reading from beyond an end only comes if there's none nearer to that end.
   claim every kept in result.good {
     every other in @good {
