@@ -61,6 +61,19 @@ test "any picks read back the same, and a link that's cut short never just loses
   for size in 0..address.size { expect read_address(address.first_bytes(size)) is none }
 }
 
+test "a link that's edited anywhere is refused, or holds a search that the page can show" (
+  at: u8,
+  number: Int,
+  text: Text,
+) {
+  whole = "{shared}&picks=0__5999___"
+  cut = Int(at) % whole.size
+  insert = each("", "_", "-", "{number}", text)
+  link = read_address("{whole[..cut]}{insert}{whole[cut + each(0, 1)..]}") else return
+  expect link.asked.range.bottom <= 2000 and link.slots.all(slot => (slot else 0) < 6000)
+  expect read_address("{link.address()}") == link
+}
+
 test "a link with damaged picks isn't read" {
   expect read_address("{shared}&picks=0__5999___") is not none
   picks = each("", "0__5999__", "0__5999____", "0__6000___", "-1_____", "7__7___", "x_____")
