@@ -180,7 +180,7 @@ view GapLimit() {
         value={@max_gap}
         on.input={finder.set_max_gap(value, gesture: "gap")}
       />
-      <small class="muted">"The bars show how many casts each limit keeps."</small>
+      <small class="muted">"The bars show how many qualify at each limit."</small>
     </div>
   </fieldset>
 }
