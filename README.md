@@ -6,6 +6,11 @@ A catalog says that a cast measured oxygen and went down to 2,000 m. It doesn't 
     stet prove          # proves the claims
     stet test           # runs the tests, some of them in Chromium
 
+## Questions for the owner
+
+- **Should a cast qualify with no reading between the two depths?** It doesn't, since the brief asks for readings between them. So a very narrow range finds few casts or none. The alternative is to accept two close readings on either side, which suits someone who wants to interpolate. For winter oxygen at 800–830 m in the opening region, that's 162 casts in place of 79.
+- **Which year must thinning never empty?** By default it's the season's, so a winter is one year, and an area can be left with no cast dated in some calendar year. At 5°, that happens to 1 of the 25 areas and calendar years in the Southern Ocean example. The alternative is to default to calendar years, which can empty a winter instead: 1 of 41 in the North Pacific example. The page offers both.
+
 ## Using it
 
 1. Drag out a region on the map, pull one of its corners, or type its edges. Escape abandons a drag.
@@ -23,7 +28,7 @@ The brief leaves some things open, and these are the answers that the page gives
 - **A cast qualifies** if it's in the region and the months, and each requested variable covers the range by itself. At least one variable is always requested.
 - **A region** is a box in whole degrees that includes its edges. It runs eastward from its west edge, and all the way round if both edges are the same meridian.
 - **An area** is a square of 1°, 2°, 5° or 10° on a fixed grid. The best cast has the smallest widest gap, then the most good readings in the range, and then the earliest date.
-- **A season that crosses New Year is one year** for thinning, so December 2019 competes with January 2020. That can leave an area with no cast dated 2019, so you can choose calendar years instead.
+- **A season that crosses New Year is one year** for thinning, so December 2019 competes with January 2020. You can choose calendar years instead.
 - **The download** has the good readings in the range, and the nearest one beyond an end that has none exactly on it.
 - **Back undoes one change,** such as a click, a typed number, a drag or a pick. Key presses in a row on one slider's thumb count as one.
 - **A pick that the search doesn't keep is hidden,** and comes back with the search. If a new pick needs its color, it's dropped, and the page says so.
@@ -36,7 +41,7 @@ These hold for every catalog and search, whenever the code returns an answer. Th
 
 - Every cast that's kept qualifies, none is kept twice, and without thinning every cast that qualifies is kept (`findings.stet`, `search.stet`, `profile.stet`).
 - In a qualifying cast, each requested variable has a good reading in the range, and one in every stretch of it that's as long as the limit (`search.stet`).
-- A cast that's turned away really fails the test that its verdict names (`search.stet`). The sentence that explains it is only tested.
+- A cast that's turned away really fails the test that its verdict names (`search.stet`). The label and the sentence that explain it are only tested.
 - A region has just the places between the edges that it was made from, and turning the globe under it and them changes nothing, wherever that puts the date line (`region.stet`).
 - Thinning gives each cast the square of the chosen grid that it lies in, and its year by the season or the calendar, as chosen (`thinning.stet`, `season.stet`).
 - With years by season, an area's casts from one unbroken run of chosen months all compete, across New Year too, unless all twelve are chosen. Casts never compete if their months are a year or more apart, or if they're more than an area's size apart in latitude or longitude (`thinning.stet`).
@@ -48,11 +53,11 @@ These hold for every catalog and search, whenever the code returns an answer. Th
 
 The proofs begin with a search and end with its answer, so all that's between those and the screen is only tested.
 
-- **Going in:** gestures, links, Back, and each field's limits and what it says when it refuses.
+- **Going in:** gestures, links, picks, Back, and each field's limits and what it says when it refuses.
 - **Coming out:** totals, the map, the stripes and their explanations, the charts and the table. Page tests read these back, and compare them with a slow, separate finder in `plain.tests`. That finder also checks the search on generated catalogs and seasons.
 - **The download** is compared line for line with that finder's, and with lines written by hand for each variable and hemisphere.
 
-The toy ocean is only checked for plausible values, and the coasts are sketched by hand. Zooming by Ctrl and the wheel isn't tested, since the test browser's wheel carries no held keys.
+The toy ocean is only checked for plausible values, and the coasts are sketched by hand. The sums for zooming by Ctrl and the wheel are tested, but the event itself has only been tried by hand, since the test browser's wheel carries no held keys.
 
 The limits on values, such as that a range's top is above its bottom or that a search has a variable, are checked at run time wherever the compiler hasn't proved them.
 
