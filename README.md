@@ -6,11 +6,6 @@ A catalog says that a cast measured oxygen and went down to 2,000 m. It doesn't 
     stet prove          # proves the claims
     stet test           # runs the tests, some of them in Chromium
 
-## Questions for the owner
-
-- **Should a cast qualify with no reading between the two depths?** It doesn't, since the brief asks for readings between them. So a very narrow range finds few casts or none. The alternative is to accept two close readings on either side, which suits someone who wants to interpolate. For winter oxygen at 800–830 m in the opening region, that's 162 casts in place of 79.
-- **Which year must thinning never empty?** By default it's the season's, so a winter is one year, and an area can be left with no cast dated in some calendar year. At 5°, that happens to 1 of the 25 areas and calendar years in the Southern Ocean example. The alternative is to default to calendar years, which can empty a winter instead: 1 of 41 in the North Pacific example. The page offers both.
-
 ## Using it
 
 1. Drag out a region on the map, pull one of its corners, or type its edges. Escape abandons a drag.
@@ -24,16 +19,18 @@ A catalog says that a cast measured oxygen and went down to 2,000 m. It doesn't 
 The brief leaves some things open, and these are the answers that the page gives.
 
 - **Only a reading that's flagged good counts.** Suspect, bad and unchecked ones don't.
-- **A variable covers the range** if it has a good reading at or above the top, one at or below the bottom, at least one in the range, and no gap over the limit on the way. A gap equal to the limit is allowed, and one that straddles an end counts in full. Two readings just outside a narrow range don't cover it, however close they are.
+- **A variable covers the range** if it has a good reading at or above the top, one at or below the bottom, at least one in the range, and no gap over the limit on the way. A gap equal to the limit is allowed, and one that straddles an end counts in full.
+- **A cast needs a good reading between your depths.** Two readings just outside a narrow range don't cover it, however close they are, so a very narrow range finds few casts or none.
 - **A cast qualifies** if it's in the region and the months, and each requested variable covers the range by itself. At least one variable is always requested.
 - **A region** is a box in whole degrees that includes its edges. It runs eastward from its west edge, and all the way round if both edges are the same meridian.
 - **An area** is a square of 1°, 2°, 5° or 10° on a fixed grid. The best cast has the smallest widest gap, then the most good readings in the range, and then the earliest date.
-- **A season that crosses New Year is one year** for thinning, so December 2019 competes with January 2020. You can choose calendar years instead.
+- **Thinning counts years by season,** unless you choose calendar years. So a season that crosses New Year is one year, and December 2019 competes with January 2020.
+- **Thinning never empties an area's year of the kind that's chosen.** It may empty one of the other kind.
 - **The download** has the good readings in the range, and the nearest one beyond an end that has none exactly on it.
 - **Back undoes one change,** such as a click, a typed number, a drag or a pick. Key presses in a row on one slider's thumb count as one.
 - **A pick that the search doesn't keep is hidden,** and comes back with the search. If a new pick needs its color, it's dropped, and the page says so.
 - **A link is read whole or not at all.** If any part of its search is missing or unreadable, or its picks are unreadable, the page says so and shows the first example. Other parameters are ignored.
-- **A field takes a whole number within its limits,** written as 1500 or 1,500. Given anything else, it names those limits and goes back to its last value.
+- **A field takes a whole number within its limits,** written as 1500 or 1,500. Given anything else, it names those limits and goes back to its last value. It needn't take other scripts' digits, or other ways to group them.
 
 ## What's proved
 
