@@ -1,4 +1,4 @@
-import test_tabs { css, open_tab }
+import test_tabs { BoundingBox, BrowserTab, css, open_tab }
 import ../cruises { catalog }
 import ../plain { Wish, good_readings }
 import ./steps { enter }
@@ -61,4 +61,49 @@ test "a stripe on a later page has its own year, and opens its own cast" {
   tab.pointer_down()
   tab.pointer_up()
   expect tab.texts(css("dialog h2")) == ["Cast {cast.name}"]
+}
+
+// A year's mark as it's drawn, at the left edge of a stripe. Stripes are counted from 1.
+data Mark { stripe: Int, label: Text, box: BoundingBox }
+
+fn drawn_marks(tab: BrowserTab) -> List<Mark> {
+  stripes = tab.bounding_boxes(css(".stripe > rect:first-child"))
+  labels = tab.texts(css(".coverage .mark"))
+  var marks = List<Mark>()
+  for i, box in tab.bounding_boxes(css(".coverage .mark")) {
+    column = stripes.find_where(stripe => (box.x + box.width / 2.0 - stripe.x).abs() < 0.25)
+      else panic("a mark is where a stripe begins")
+    marks.push(Mark { stripe: column + 1, label: labels[i], box })
+  }
+
+  marks
+}
+
+fn expect_marks(tab: BrowserTab, expected: [(Int, Int)]) {
+  marks = drawn_marks(tab)
+  expect marks.map(mark => mark.stripe) == expected.map(it => it.0)
+  for i, mark in marks { expect mark.label == "" or mark.label == "{expected[i].1}" }
+}
+
+test "each year of the opening search is marked at its first stripe, on a phone too" {
+  set_time_limit(2m)
+  tab = open_tab("/")
+  for (width, labels) in [(1280, "2014 2018 2020 2022 2025"), (390, "2014 2018 2020 2022 2023")] {
+    tab.resize(width, 800)
+    expect_marks(tab, [
+      (1, 2014), (41, 2016), (47, 2017), (53, 2018), (118, 2020), (136, 2021), (145, 2022),
+      (179, 2023), (193, 2025),
+    ])
+    for label in labels.words() { expect tab.is_visible(css(".coverage .mark", text: label)) }
+  }
+}
+
+test "a later page marks its own years, and the one that runs on from the page before" {
+  set_time_limit(2m)
+  tab = open_tab("/")
+  tab.resize(1280, 800)
+  tab.click("Mar")
+  tab.click("Apr")
+  tab.click(css(".coverage button", text: "2"))
+  expect_marks(tab, [(1, 2021), (9, 2022), (52, 2023), (66, 2024), (92, 2025)])
 }
