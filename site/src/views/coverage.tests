@@ -1,3 +1,4 @@
+import random
 import test_tabs { BoundingBox, BrowserTab, css, open_tab }
 import ../cruises { catalog }
 import ../plain { Wish, good_readings }
@@ -106,4 +107,48 @@ test "a later page marks its own years, and the one that runs on from the page b
   tab.click("Apr")
   tab.click(css(".coverage button", text: "2"))
   expect_marks(tab, [(1, 2021), (9, 2022), (52, 2023), (66, 2024), (92, 2025)])
+}
+
+// `years` has the year of each stripe on the page.
+fn expect_years_marked(tab: BrowserTab, years: [Int], screen_width: Int) {
+  starts = Set.of(years).keys().map(year => (1 + years.count(it => it < year), year))
+  expect_marks(tab, starts)
+  marks = drawn_marks(tab)
+  labeled = marks.filter(mark => mark.label != "")
+  for mark in labeled {
+    expect 0.0 <= mark.box.x and mark.box.x + mark.box.width <= F64(screen_width)
+    expect labeled.all(other => other == mark or not other.box.overlaps(mark.box))
+  }
+
+  // A label is only given up if it would crowd that of a year with at least as many stripes.
+  for mark in marks.filter(it => it.label == "") {
+    expect labeled.any(other => {
+      distance = (other.box.x + other.box.width / 2.0 - mark.box.x).abs()
+      distance < 1.35 * other.box.width
+        and years.count(it => it == years[other.stripe - 1])
+          >= years.count(it => it == years[mark.stripe - 1])
+    })
+  }
+}
+
+test "whatever the search, page and screen, every year has its mark, and a label if there's room" {
+  set_time_limit(3m)
+  degrees = each(4, 12, 30, 70, 140)
+  var rng = random.new(degrees)
+  wish = Wish {
+    west: rng.between(170, 178),
+    east: -180 + degrees,
+    months: rng.sample(List.filled_by(12, i => i + 1), rng.between(3, 9)),
+  }
+
+  tab = open_tab(
+    "/?region={wish.west}_{wish.east}_28_53&months={wish.months.map(it => "{it}").join("_")}&vars=oxygen_temperature&depths=100_900&gap=100&thin=off_5_season"
+  )
+  for page, years in wish.listed(catalog()).map(cast => Int(cast.date.year)).chunks(240) {
+    if page > 0 { tab.click(css(".coverage button", text: "{page + 1}")) }
+    for width in [320, rng.between(321, 799), rng.between(800, 1100), 1600] {
+      tab.resize(width, 800)
+      expect_years_marked(tab, years, width)
+    }
+  }
 }
