@@ -4,7 +4,7 @@ A catalog says that a cast measured oxygen and went down to 2,000 m. It doesn't 
 
     stet run --watch    # serves the page
     stet prove          # proves the claims
-    stet test           # runs the tests, some of them in Chromium
+    stet test           # runs the tests, and needs Chromium for those of the page
 
 ## Using it
 
@@ -26,6 +26,7 @@ The brief leaves some things open, and these are the answers that the page gives
 - **An area** is a square of 1°, 2°, 5° or 10° on a fixed grid. The best cast has the smallest widest gap, then the most good readings in the range, and then the earliest date.
 - **Thinning counts years by season,** unless you choose calendar years. So a season that crosses New Year is one year, and December 2019 competes with January 2020.
 - **Thinning never empties an area's year of the kind that's chosen.** It may empty one of the other kind.
+- **Every calendar year on a page of stripes has a mark** at its first stripe there, and its label is only ever at that mark. Labels never overlap or leave the screen. Where there's no room, the years with fewest stripes give up their labels, and of two with as many, the later one does.
 - **The download** has the good readings in the range, and the nearest one beyond an end that has none exactly on it.
 - **Back undoes one change,** such as a click, a typed number, a drag or a pick. Key presses in a row on one slider's thumb count as one.
 - **A pick that the search doesn't keep is hidden,** and comes back with the search. If a new pick needs its color, it's dropped, and the page says so.
@@ -45,10 +46,11 @@ These hold for every catalog and search, whenever the code returns an answer. Th
 - After thinning, each area and year that had a qualifying cast has exactly one, and no qualifying cast there is better, by widest gap, then good readings, and then date (`findings.stet`).
 - The headline's count of casts that hold up is the number that qualify, thinned or not, and the dial's count for a month is the number that would qualify in it (`outcomes.stet`, `what_if.stet`). Showing those counts, and working out the other totals, is only tested.
 - The readings that are chosen from a profile for download are all good, include every one in the range and only the nearest beyond it, have none twice, and still cover it (`profile.stet`). Writing them as CSV is only tested.
+- Every year on a page of stripes gets a mark, and only at its first stripe. Given how many stripes wide a label is, no two labels overlap, and a year only loses its label to one in the way that has at least as many stripes (`year_marks.stet`). Measuring a label, and drawing the marks and labels on the screen, are only tested.
 
 ## What's only tested
 
-The proofs begin with a search and end with its answer, so all that's between those and the screen is only tested.
+Apart from the years' marks, the proofs begin with a search and end with its answer. All that's between those and the screen is only tested.
 
 - **Going in:** gestures, links, picks, Back, and each field's limits and what it says when it refuses.
 - **Coming out:** totals, the map, the stripes and their explanations, the charts and the table. Page tests read these back, and compare them with a slow, separate finder in `plain.tests`. That finder also checks the search on generated catalogs and seasons.

@@ -4,3 +4,6 @@
 .stripe { cursor: pointer }
 rect { fill: var(--tone) }
 .pointed rect { stroke: var(--foreground); stroke-width: 2.5px; vector-effect: non-scaling-stroke }
+
+/* Only one year's label is measured, so they all have to be as wide. */
+.coverage :global(.mark) { font-variant-numeric: tabular-nums }

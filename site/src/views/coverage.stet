@@ -1,8 +1,11 @@
 // Every listed cast side by side, with the holes that a catalog's summary hides.
+import browser
+import page { rect }
 import extra/data_table/pagination { Pagination }
 import ../finder
 import ../holes { explain, holes_in }
 import ../wording
+import ../year_marks { labeled_among, marks_of }
 import ./cast_sheet
 import ./depth_plot { DepthPlot, HoleBand, Spot }
 
@@ -10,6 +13,8 @@ const casts_per_page = 240
 
 // With only a few casts, the columns would otherwise be as wide as doors.
 const fewest_columns = 40
+
+const pixels_between_labels = 4.0
 
 pub view Coverage() {
   var wanted_page = 1
@@ -20,7 +25,18 @@ pub view Coverage() {
     finder.listed[(@page - 1) * casts_per_page..min(finder.listed.size, @page * casts_per_page)]
   live columns = max(fewest_columns, @shown.size)
 
-  <section class="coverage">
+  // This is how much of the plot's width a year's label needs. However wide that is, one year has
+  // a label that can be measured.
+  var label_share = 1.0
+  live label_columns = (@label_share * F64(@columns)).ceil().to_int_clamped()
+
+  fn measure_label() {
+    plot = rect(".coverage .plot") else return
+    label = rect(".coverage .mark:not(.bare)") else return
+    @label_share = (label.width + pixels_between_labels) / plot.width
+  }
+
+  <section class="coverage" on.mount={ResizeObserver(_ => measure_label()).observe(element)}>
     <header class="section-head">
       <h2>"What the catalog doesn't tell you"</h2>
       <div class="row">
@@ -36,7 +52,7 @@ pub view Coverage() {
       range={finder.asked.range}
       low={0.0}
       high={F64(@columns)}
-      marks={year_marks(@shown, @columns)}
+      marks={year_marks(@shown, @label_columns)}
       on.point={@pointed = value.map(column_at)}
       on.choose={if @shown.get(column_at(value)) is some(index) { cast_sheet.open(index) }}
     >
@@ -81,15 +97,9 @@ view Column(index: Size, x: F64, is_pointed: Bool) {
 
 fn column_at(spot: Spot) -> Int { spot.x.floor().to_int_clamped() }
 
-// Marks the first stripe of each year that's far enough from the last mark to be read.
-fn year_marks(shown: [Size], columns: Int) -> List<(F64, Text)> {
-  var marks = List<(F64, Text)>(), next_free = 0, last_year = 0
-  for column, index in shown {
-    year = finder.casts[index].date.year
-    if column < next_free or year == last_year { continue }
-    marks.push((F64(column), "{year}"))
-    (next_free, last_year) = (column + columns / 9, year)
-  }
-
-  marks
+// A year that has no room for its label has a bare mark.
+fn year_marks(shown: [Size], label_columns: Int) -> List<(F64, Text)> {
+  marks = marks_of(shown.map(index => Int(finder.casts[index].date.year)))
+  labeled = labeled_among(marks, label_columns)
+  marks.map(mark => (F64(mark.column), if labeled.has(mark) { "{mark.year}" } else { "" }))
 }

@@ -152,3 +152,14 @@ test "whatever the search, page and screen, every year has its mark, and a label
     }
   }
 }
+
+test "a year that begins at a page's last stripe has its label on the screen" {
+  set_time_limit(2m)
+  tab = open_tab("/")
+  for month in ["Jan", "Feb", "Mar", "Aug"] { tab.click(month) }
+  years = Wish { months: [3, 8, 12] }.listed(catalog())[..240].map(cast => Int(cast.date.year))
+  expect years[238] < years[239]
+  tab.resize(320, 800)
+  expect tab.is_visible(css(".coverage .mark", text: "{years[239]}"))
+  expect_years_marked(tab, years, 320)
+}

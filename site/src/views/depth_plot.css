@@ -6,5 +6,9 @@
 .depth span { position: absolute; right: calc(100% + 0.375rem); translate: 0 -50% }
 .mark { position: absolute; top: 100%; padding-top: 0.5rem; translate: -50% }
 .mark::before { content: ""; position: absolute; top: 0; left: 50%; height: 0.3rem; border-left: 1px solid }
+.mark.bare { width: 1px }
+
+/* Among marks with no label, a longer line shows which one a label belongs to. */
+.plot:has(.bare) .mark:not(.bare)::before { height: 0.5rem }
 
 .hole { fill: var(--tone); fill-opacity: var(--hole-opacity, 1) }

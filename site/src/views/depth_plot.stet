@@ -37,7 +37,13 @@ pub view DepthPlot(
       </div>
     }
     for i, mark in marks key i {
-      <span class="mark" style.left="{100.0 * (mark.0 - low) / (high - low)}%">{mark.1}</span>
+      <span
+        class="mark"
+        class.bare={mark.1.is_empty()}
+        style.left="{100.0 * (mark.0 - low) / (high - low)}%"
+      >
+        {mark.1}
+      </span>
     }
     <svg
       viewBox="{low} {range.top} {high - low} {range.size()}"
