@@ -45,3 +45,66 @@ test "the table's tab, order and rows per page outlast a search that lists nothi
   tab.back()
   expect rows_shown(tab) == "1–25 of 137" and tab.texts(css("tbody button")) == before
 }
+
+// Each part of a search or of thinning has a step here, and so does each way to pick or open a
+// cast.
+table Step   | asks_anew: Bool {
+  region     | true
+  month      | true
+  variable   | true
+  depth      | true
+  gap        | true
+  thinning   | true
+  area_size  | true
+  years      | true
+  same_gap   | false
+  tick       | false
+  sheet_tick | false
+}
+
+fn take_step(tab: BrowserTab, step: Step) {
+  match step {
+    :region => enter(tab, "North edge", "52")
+    :month => tab.click("May")
+    :variable => tab.click("Salinity")
+    :depth => tab.type("Deep end", "800")
+    :gap => enter(tab, "Largest gap", "101")
+    :thinning => tab.click("Keep the best per area and year")
+    :area_size => tab.click("2°")
+    :years => tab.click("Calendar years")
+    :same_gap => enter(tab, "Largest gap", " 100")
+    :tick => tab.click("Compare {tab.texts(css("tbody button"))[0]}")
+    :sheet_tick => {
+      tab.click(css("tbody tr:first-child button"))
+      tab.click("Compare it")
+      tab.click("Close")
+    }
+  }
+}
+
+fn expect_both_on_page(tab: BrowserTab, page: Int) {
+  expect tab.texts(css(":is(.coverage, .casts) nav [aria-current]")) == ["{page}", "{page}"]
+  expect rows_shown(tab).starts_with("{25 * page - 24}–")
+  expect tab.texts(css("[aria-sort=descending]")) == ["Widest gap"]
+}
+
+test "both go to their first page just when the search or thinning changes, by Back too" {
+  set_time_limit(3m)
+  asks_anew = each(true, false)
+  start = "/?region=155_-155_28_53&months=1_2_3_4_12&vars=oxygen_temperature&depths=100_900&gap=100&thin=on_5_season"
+  tab = open_tab(start)
+  tab.click("Widest gap")
+  tab.click("Widest gap")
+  tab.type("Rows per page", "25")
+  for step in Step.all.filter(it => it.asks_anew == asks_anew) {
+    for section in [".coverage", ".casts"] { turn_to(tab, section, 2) }
+    take_step(tab, step)
+    expect_both_on_page(tab, if asks_anew { 1 } else { 2 })
+    if step == :same_gap { continue }
+
+    for section in [".coverage", ".casts"] { turn_to(tab, section, 2) }
+    tab.back()
+    expect tab.address() == start
+    expect_both_on_page(tab, if asks_anew { 1 } else { 2 })
+  }
+}
