@@ -27,6 +27,7 @@ The brief leaves some things open, and these are the answers that the page gives
 - **Thinning counts years by season,** unless you choose calendar years. So a season that crosses New Year is one year, and December 2019 competes with January 2020.
 - **Thinning never empties an area's year of the kind that's chosen.** It may empty one of the other kind.
 - **Every calendar year on a page of stripes has a mark** at its first stripe there, and its label is only ever at that mark. Labels never overlap or leave the screen. Where there's no room, the years with fewest stripes give up their labels, and of two with as many, the later one does.
+- **Any change to the search or to thinning returns the table and the stripes to their first page,** by Back too. The table's order, rows per page and tab stay. Picking or opening a cast leaves both pages alone.
 - **The download** has the good readings in the range, and the nearest one beyond an end that has none exactly on it.
 - **Back undoes one change,** such as a click, a typed number, a drag or a pick. Key presses in a row on one slider's thumb count as one.
 - **A pick that the search doesn't keep is hidden,** and comes back with the search. If a new pick needs its color, it's dropped, and the page says so.
@@ -52,7 +53,7 @@ These hold for every catalog and search, whenever the code returns an answer. Th
 
 Apart from the years' marks, the proofs begin with a search and end with its answer. All that's between those and the screen is only tested.
 
-- **Going in:** gestures, links, picks, Back, and each field's limits and what it says when it refuses.
+- **Going in:** gestures, links, picks, Back, paging, and each field's limits and what it says when it refuses.
 - **Coming out:** totals, the map, the stripes and their explanations, the charts and the table. Page tests read these back, and compare them with a slow, separate finder in `plain.tests`. That finder also checks the search on generated catalogs and seasons.
 - **The download** is compared line for line with that finder's, and with lines written by hand for each variable and hemisphere.
 

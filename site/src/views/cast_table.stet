@@ -14,11 +14,26 @@ type Pile = kept | left_out
 data Row { index: Size, name: Text, date: time.Date, widest_gap: Int?, good_readings: Int }
 pub Row is fields.Fields
 
+const fresh_query = data_table.Query { page_size: 10 }
+
+// These aren't the views' own, since those go while a search lists nothing.
+var pile = Pile.kept
+var query = fresh_query
+
 live left_out = finder.listed.filter(index => finder.cast_outcomes[index] != :kept)
 
-pub view CastTables() {
-  var pile = Pile.kept
+task return_to_first_page {
+  restart on finder.asked, finder.thinned_by
 
+  @query.page = 1
+}
+
+// Each pile has its own columns, so its table starts afresh.
+fn choose_pile(chosen: Pile) {
+  if chosen != @pile { (@pile, @query) = (chosen, fresh_query) }
+}
+
+pub view CastTables() {
   <section class="casts">
     <header class="section-head"><h2>"Cast by cast"</h2></header>
     <tabs.Tabs
@@ -26,7 +41,7 @@ pub view CastTables() {
       aria-label="Casts"
       items={Pile.all}
       selected={@pile}
-      on.select={@pile = value}
+      on.select={choose_pile(value)}
     >
       view label(tab) {
         match tab {
@@ -35,14 +50,13 @@ pub view CastTables() {
         }
       }
     </tabs.Tabs>
-    <tabs.Panel id="piles"><CastTable key={@pile} pile={@pile}/></tabs.Panel>
+    <tabs.Panel id="piles"><CastTable key={@pile}/></tabs.Panel>
   </section>
 }
 
-view CastTable(pile: Pile) {
-  var query = data_table.Query { page_size: 10 }
-  live rows = (if pile == :kept { finder.kept } else { @left_out }).map(index => row_for(index))
-  live columns = columns_for(pile)
+view CastTable() {
+  live rows = (if @pile == :kept { finder.kept } else { @left_out }).map(index => row_for(index))
+  live columns = columns_for(@pile)
   live table = data_table.table(
     @rows,
     row => row.name,

@@ -30,6 +30,12 @@ pub view Coverage() {
   var label_share = 1.0
   live label_columns = (@label_share * F64(@columns)).ceil().to_int_clamped()
 
+  task return_to_first_page {
+    restart on finder.asked, finder.thinned_by
+
+    @wanted_page = 1
+  }
+
   fn measure_label() {
     plot = rect(".coverage .plot") else return
     label = rect(".coverage .mark:not(.bare)") else return

@@ -108,3 +108,14 @@ test "both go to their first page just when the search or thinning changes, by B
     expect_both_on_page(tab, if asks_anew { 1 } else { 2 })
   }
 }
+
+test "the other tab's table starts afresh, and choosing the same tab changes nothing" {
+  set_time_limit(2m)
+  tab = open_tab("/")
+  tab.click("Widest gap")
+  turn_to(tab, ".casts", 2)
+  tab.click("Kept (67)")
+  expect rows_shown(tab) == "11–20 of 67"
+  tab.click("Left out (137)")
+  expect rows_shown(tab) == "1–10 of 137" and tab.texts(css("[aria-sort]")) == ["Date"]
+}
