@@ -36,3 +36,10 @@ test "when no cast reaches both ends, she isn't offered a wider gap" {
   expect tab.texts(css(".advice"))
     == ["No cast is good at the ends and between. Ask for fewer variables, or other depths."]
 }
+
+test "taking the offer leaves the focus on the headline" {
+  tab = open_tab("/")
+  enter(tab, "Largest gap", "5")
+  tab.press_in("Allow 46 m", "enter")
+  expect tab.texts(css("h2:focus")) == ["The catalog lists 204 casts. 1 holds up."]
+}

@@ -62,3 +62,17 @@ test "a cast that was thinned out leads to the one that was kept" {
   tab.click("{winner.name} was kept instead")
   expect tab.texts(css("dialog h2, .verdict b")) == ["Cast {winner.name}", "Qualifies."]
 }
+
+test "going on to the kept cast keeps the focus in the sheet, which gives it back on closing" {
+  set_time_limit(2m)
+  tab = open_tab("/")
+  tab.click("Keep the best per area and year")
+  tab.click(css("[role=tab]", showing: "Left out"))
+  while not tab.is_visible("KIT243-03") { tab.click("Next page") }
+  tab.press_in("KIT243-03", "enter")
+  tab.press_in("KIT243-04 was kept instead", "enter")
+  expect tab.texts(css("dialog h2")) == ["Cast KIT243-04"]
+  expect tab.count(css("dialog :focus")) == 1
+  if each(true, false) { tab.press("escape") } else { tab.press_in("Close", "enter") }
+  expect tab.count(css("dialog")) == 0 and tab.is_focused(css("tbody button", text: "KIT243-03"))
+}
