@@ -31,6 +31,7 @@ The brief leaves some things open, and these are the answers that the page gives
 - **The download** has the good readings in the range, and the nearest one beyond an end that has none exactly on it.
 - **Back undoes one change,** such as a click, a typed number, a drag or a pick. Key presses in a row on one slider's thumb count as one.
 - **A pick that the search doesn't keep is hidden,** and comes back with the search. If a new pick needs its color, it's dropped, and the page says so.
+- **A button that vanishes hands on the focus.** "Allow … m" leaves it on the headline. "… was kept instead" leaves it in the sheet, and closing that returns it to where it was before a sheet was opened.
 - **A link is read whole or not at all.** If any part of its search is missing or unreadable, or its picks are unreadable, the page says so and shows the first example. Other parameters are ignored.
 - **A field takes a whole number within its limits,** written as 1500 or 1,500. Given anything else, it names those limits and goes back to its last value. It needn't take other scripts' digits, or other ways to group them.
 
@@ -53,7 +54,7 @@ These hold for every catalog and search, whenever the code returns an answer. Th
 
 Apart from the years' marks, the proofs begin with a search and end with its answer. All that's between those and the screen is only tested.
 
-- **Going in:** gestures, links, picks, Back, paging, and each field's limits and what it says when it refuses.
+- **Going in:** gestures, links, picks, Back, paging, the focus, and each field's limits and what it says when it refuses.
 - **Coming out:** totals, the map, the stripes and their explanations, the charts and the table. Page tests read these back, and compare them with a slow, separate finder in `plain.tests`. That finder also checks the search on generated catalogs and seasons.
 - **The download** is compared line for line with that finder's, and with lines written by hand for each variable and hemisphere.
 

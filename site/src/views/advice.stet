@@ -2,6 +2,7 @@
 import ../finder
 import ../search { Gap }
 import ../wording
+import ./summary { focus_headline }
 
 pub view Advice() {
   live left = finder.funnel
@@ -15,11 +16,15 @@ pub view Advice() {
       <p>
         "Every cast that's good at the ends and between has a gap of {wording.meters(gap)} or more."
       </p>
-      <button class="small" on.click={finder.set_max_gap(gap)}>
-        "Allow {wording.meters(gap)}"
-      </button>
+      <button class="small" on.click={allow(gap)}>"Allow {wording.meters(gap)}"</button>
     } else {
       <p>"No cast is good at the ends and between. Ask for fewer variables, or other depths."</p>
     }
   </div>
+}
+
+// The button goes with the advice, so the focus moves to the new count.
+fn allow(gap: Gap) {
+  finder.set_max_gap(gap)
+  focus_headline()
 }

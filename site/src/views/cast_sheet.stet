@@ -49,7 +49,8 @@ pub view CastSheet() {
 view Verdict(index: Size) {
   live outcome = finder.cast_outcomes[index]
 
-  <div class="verdict is-{@outcome.name}">
+  // This takes the focus when its control goes, as that does for another cast or after Back.
+  <div class="verdict is-{@outcome.name}" tabindex="-1">
     <p><b>"{@outcome.label}. "</b>{explain(finder.casts[index], finder.asked)}</p>
     if @outcome == :kept {
       <label>

@@ -76,3 +76,13 @@ test "going on to the kept cast keeps the focus in the sheet, which gives it bac
   if each(true, false) { tab.press("escape") } else { tab.press_in("Close", "enter") }
   expect tab.count(css("dialog")) == 0 and tab.is_focused(css("tbody button", text: "KIT243-03"))
 }
+
+test "when Back takes away the sheet's focused control, the focus stays in the sheet" {
+  tab = open_tab("/")
+  tab.click("Dec")
+  tab.click("Dec")
+  tab.press_in("ALB104-04", "enter")
+  tab.focus("Compare it")
+  tab.back()
+  expect tab.texts(css(".verdict:focus b")) == ["Out of season."]
+}

@@ -7,11 +7,13 @@ import ../finder
 import ../outcomes { Outcome }
 import ../wording
 
+pub fn focus_headline() { Window.focus("headline") }
+
 pub view Headline() {
   live funnel = finder.funnel
 
   <hgroup class="headline">
-    <h2 aria-live="polite">
+    <h2 id="headline" tabindex="-1" aria-live="polite">
       if @funnel.listed == 0 {
         "The catalog lists no such casts."
       } else {
