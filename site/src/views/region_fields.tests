@@ -1,0 +1,38 @@
+import test_tabs { BrowserTab, css, open_tab }
+import ./steps { enter }
+
+with test_tabs
+
+const edge_fields: List<Text> = ["West edge", "East edge", "South edge", "North edge"]
+
+fn edges(tab: BrowserTab) -> List<Text> { edge_fields.map(field => tab.value(field)) }
+
+test "the edges are written as on the rest of the page, with nothing after them" {
+  tab = open_tab("/")
+  expect edges(tab) == ["155°E", "155°W", "28°N", "53°N"]
+  expect tab.texts(css(".edges label")) == ["West", "East", "South", "North"]
+  tab.click("Southern Ocean summer")
+  expect edges(tab) == ["180°", "180°", "72°S", "50°S"]
+}
+
+test "an edge takes a letter or a minus, and is east with neither" {
+  set_time_limit(2m)
+  tab = open_tab("/")
+  for (typed, shown, in_region) in [
+    ("150°W", "150°W", "1,230"), ("150", "150°E", "1,559"), ("150 w", "150°W", "1,230"),
+    ("150e", "150°E", "1,559"), ("-150", "150°W", "1,230"), ("150 W", "150°W", "1,230"),
+  ] {
+    enter(tab, "East edge", typed)
+    expect tab.value("East edge") == shown and tab.texts(css(".funnel b"))[0] == in_region
+  }
+
+  expect tab.address().starts_with("/?region=155_-150_28_53&")
+}
+
+test "a minus with a letter, the other axis's letter and too many degrees are refused" {
+  set_time_limit(2m)
+  tab = open_tab("/")
+  enter(tab, "East edge", each("-150W", "150N", "181W"))
+  expect tab.is_visible("East edge: Enter whole degrees from 180°W to 180°E, or from -180 to 180.")
+  expect tab.value("East edge") == "155°W" and tab.address() == "/"
+}
