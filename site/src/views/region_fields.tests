@@ -1,3 +1,4 @@
+import random
 import test_tabs { BrowserTab, css, open_tab }
 import ./steps { enter }
 
@@ -35,4 +36,33 @@ test "a minus with a letter, the other axis's letter and too many degrees are re
   enter(tab, "East edge", each("-150W", "150N", "181W"))
   expect tab.is_visible("East edge: Enter whole degrees from 180°W to 180°E, or from -180 to 180.")
   expect tab.value("East edge") == "155°W" and tab.address() == "/"
+}
+
+test "every edge reads as in the headline, and typing any field back leaves the search as it was" {
+  set_time_limit(3m)
+  var rng = random.new(4), regions: List<Text> = ["-180_0_-90_0", "0_180_0_90", "179_-179_-1_1"]
+  for _ in 0..4 {
+    south = rng.between(-90, 89)
+    regions.push(
+      "{rng.between(-180, 180)}_{rng.between(-180, 180)}_{south}_{rng.between(south + 1, 90)}"
+    )
+  }
+
+  tab = open_tab("/")
+  for region in regions + ["-180_180_10_20", "-35_-35_10_20"] {
+    address = "/?region={region}&months=1&vars=oxygen&depths=1000_2000&gap=11000&thin=off_5_season"
+    tab.visit(address)
+    [west, east, south, north] = edges(tab) else panic("there are four")
+    across = if west == east { "all longitudes" } else { "{west} to {east}" }
+    expect tab.texts(css(".headline p"))[0].ends_with(" · {south} to {north}, {across}")
+
+    // The space makes it a change, which the field then has to read.
+    for field in edge_fields + ["From depth", "To depth", "Largest gap"] {
+      shown = tab.value(field)
+      enter(tab, field, "{shown} ")
+      expect tab.value(field) == shown and tab.address() == address
+    }
+
+    expect tab.count(css(".toast")) == 0
+  }
 }
