@@ -34,6 +34,8 @@ The brief leaves some things open, and these are the answers that the page gives
 - **A button that vanishes hands on the focus.** "Allow … m" leaves it on the headline. "… was kept instead" leaves it in the sheet, and closing that returns it to where it was before a sheet was opened.
 - **A link is read whole or not at all.** If any part of its search is missing or unreadable, or its picks are unreadable, the page says so and shows the first example. Other parameters are ignored.
 - **A field takes a whole number within its limits,** written as 1500 or 1,500. Given anything else, it names those limits and goes back to its last value. It needn't take other scripts' digits, or other ways to group them.
+- **An edge is written as on the rest of the page,** such as 155°W, 72°S, 0° or 180°. Its field takes that in either case, with or without the degree sign or a space. A number with no letter is east or north, unless it has a minus. A sign together with a letter is refused, as is a letter of the other axis, and the refusal shows both forms.
+- **Whatever a field shows, typing it back leaves the search as it was.**
 
 ## What's proved
 
@@ -54,7 +56,7 @@ These hold for every catalog and search, whenever the code returns an answer. Th
 
 Apart from the years' marks, the proofs begin with a search and end with its answer. All that's between those and the screen is only tested.
 
-- **Going in:** gestures, links, picks, Back, paging, the focus, and each field's limits and what it says when it refuses.
+- **Going in:** gestures, links, picks, Back, paging, the focus, and each field's forms, its limits and what it says when it refuses.
 - **Coming out:** totals, the map, the stripes and their explanations, the charts and the table. Page tests read these back, and compare them with a slow, separate finder in `plain.tests`. That finder also checks the search on generated catalogs and seasons.
 - **The download** is compared line for line with that finder's, and with lines written by hand for each variable and hemisphere.
 

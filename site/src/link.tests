@@ -145,8 +145,8 @@ test "Back undoes one typed number at a time, with no click between them" with t
   tab = open_tab("/")
   for (field, first, second) in [
     ("Largest gap", "80", "150"), ("From depth", "50", "200"), ("To depth", "600", "1200"),
-    ("West edge", "160", "170"), ("East edge", "-160", "-170"), ("South edge", "30", "35"),
-    ("North edge", "50", "45"),
+    ("West edge", "160°E", "170°E"), ("East edge", "160°W", "170°W"),
+    ("South edge", "30°N", "35°N"), ("North edge", "50°N", "45°N"),
   ] {
     before = tab.value(field)
     enter(tab, field, first)

@@ -44,7 +44,7 @@ test "a click on the map opens the cast there, east of the date line too, and ke
   expect tab.texts(css("dialog h2")) == ["Cast {cast.name}"]
   tab.click("Compare it")
   tab.click("Close")
-  expect tab.is_visible("Remove {cast.name}") and tab.value("West edge") == "155"
+  expect tab.is_visible("Remove {cast.name}") and tab.value("West edge") == "155°E"
 }
 
 test "a cast that was thinned out leads to the one that was kept" {

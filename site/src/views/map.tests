@@ -35,7 +35,7 @@ test "a region that's drawn over the date line finds the casts on both sides" {
   begin_drag(tab)
   expect tab.texts(css(".hint")) == ["30°N to 50°N, 170°E to 160°W"]
   tab.pointer_up()
-  expect edges(tab) == "170 -160 30 50"
+  expect edges(tab) == "170°E 160°W 30°N 50°N"
   expect tab.texts(css(".funnel b"))
     == Wish { west: 170, east: -160, south: 30, north: 50 }.funnel(catalog())
   expect tab.attribute(css(".turn0"), "transform") == "translate(0 180) scale(2 -2)"
@@ -54,7 +54,7 @@ test "pulling a corner leaves the opposite one where it is" {
   tab.pointer_down()
   tab.point_at(css("#map"), 440.0, 60.0)
   tab.pointer_up()
-  expect edges(tab) == "155 -140 28 60"
+  expect edges(tab) == "155°E 140°W 28°N 60°N"
 }
 
 test "a plain turn of the wheel leaves the map still, and an arrow key moves it" {
@@ -74,7 +74,7 @@ test "Escape abandons a drawing, even if the drag goes on" {
   tab.press("escape")
   tab.point_at(css("#map"), 420.0, 140.0)
   tab.pointer_up()
-  expect edges(tab) == "155 -155 28 53"
+  expect edges(tab) == "155°E 155°W 28°N 53°N"
 }
 
 test "an interrupted touch or a pinch leaves the region alone" {
@@ -91,7 +91,7 @@ test "an interrupted touch or a pinch leaves the region alone" {
   tab.finger_up(finger: 2)
   tab.finger_move(css("#map"), 150.0, 200.0)
   tab.finger_up()
-  expect edges(tab) == "155 -155 28 53"
+  expect edges(tab) == "155°E 155°W 28°N 53°N"
 }
 
 test "a pinch keeps the water that was under each finger there" {
@@ -112,11 +112,11 @@ test "panning turns the world and not the region" {
   tab.click("Pan")
   begin_drag(tab)
   tab.pointer_up()
-  expect edges(tab) == "155 -155 28 53"
+  expect edges(tab) == "155°E 155°W 28°N 53°N"
   tab.click("Draw")
   begin_drag(tab)
   tab.pointer_up()
-  expect edges(tab) == "140 170 30 50"
+  expect edges(tab) == "140°E 170°E 30°N 50°N"
 }
 
 test "edges can be typed in any order, and the map goes to them" {
@@ -133,11 +133,11 @@ test "edges can be typed in any order, and the map goes to them" {
 test "an edge that's typed past the other takes it along, as far as the pole" {
   tab = open_tab("/")
   for (side, degrees, expected) in [
-    ("South", "60", "60 85"), ("North", "-70", "-90 -70"), ("South", "90", "89 90"),
-    ("North", "-90", "-90 -89"),
+    ("South", "60", "60°N 85°N"), ("North", "-70", "90°S 70°S"), ("South", "90", "89°N 90°N"),
+    ("North", "-90", "90°S 89°S"),
   ] {
     enter(tab, "{side} edge", degrees)
-    expect edges(tab) == "155 -155 {expected}"
+    expect edges(tab) == "155°E 155°W {expected}"
   }
 }
 

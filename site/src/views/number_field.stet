@@ -1,11 +1,8 @@
 // A field for a whole number, which says what it takes when it refuses something.
 import widgets/toasts
+import ../wording
 
-pub table Unit  | word: Str | symbol: Str {
-  meters        | "meters"  | "m"
-  degrees_east  | "degrees" | "°E"
-  degrees_north | "degrees" | "°N"
-}
+pub type Unit = meters | degrees_east | degrees_north
 
 // It's given text and reads that itself. Outside a form, a field that's given a number says only
 // "This isn't valid.", and inside one it stops following the search once she has typed in it.
@@ -19,10 +16,10 @@ pub view NumberField(
   on.enter: Int,
 ) {
   fn submit(typed: Str) {
-    if read_number(typed) is some(entered) and least <= entered <= most {
+    if unit.read(typed) is some(entered) and least <= entered <= most {
       on.enter(entered)
     } else {
-      toasts.show("{label}: Enter whole {unit.word} from {least} to {most}.", kind: :error)
+      toasts.show("{label}: Enter whole {unit.limits(least, most)}.", kind: :error)
     }
   }
 
@@ -32,12 +29,50 @@ pub view NumberField(
     <input
       inputmode={if least < 0 { "text" } else { "numeric" }}
       aria-label={label}
-      value="{number}"
+      value={unit.write(number)}
       on.change={submit(value)}
     />
-    {unit.symbol}
+    if unit == :meters { "m" }
   </label>
 }
+
+fn Unit.write(self, number: Int) -> Text {
+  match self {
+    :meters => "{number}"
+    :degrees_east => wording.longitude(number)
+    :degrees_north => wording.latitude(number)
+  }
+}
+
+fn Unit.read(self, typed: Str) -> Int? {
+  match self {
+    :meters => read_number(typed)
+    :degrees_east => read_degrees(typed, "E", "W")
+    :degrees_north => read_degrees(typed, "N", "S")
+  }
+}
+
+fn Unit.limits(self, least: Int, most: Int) -> Text {
+  match self {
+    :meters => "meters from {least} to {most}"
+    :degrees_east => "degrees from {-least}°W to {most}°E, or from {least} to {most}"
+    :degrees_north => "degrees from {-least}°S to {most}°N, or from {least} to {most}"
+  }
+}
+
+// A letter takes the place of a sign, so a number can't have both.
+fn read_degrees(typed: Str, plus_letter: Str, minus_letter: Str) -> Int? {
+  text = typed.trim().upper_ascii()
+  for (letter, sign) in [(plus_letter, "+"), (minus_letter, "-")] {
+    if text.strip_suffix(letter) is some(unsigned) {
+      return read_number("{sign}{without_degree_sign(unsigned)}")
+    }
+  }
+
+  read_number(without_degree_sign(text))
+}
+
+fn without_degree_sign(text: Str) -> Str { text.trim().strip_suffix("°") else text }
 
 // A comma has to mark thousands, as it does on the page, so that "28,5" isn't taken for 285.
 fn read_number(typed: Str) -> Int? {
