@@ -30,7 +30,7 @@ The brief leaves some things open, and these are the answers that the page gives
 - **Any change to the search or to thinning returns the table and the stripes to their first page,** by Back too. The table's order, rows per page and tab stay. Picking or opening a cast leaves both pages alone.
 - **The download** has the good readings in the range, and the nearest one beyond an end that has none exactly on it.
 - **Back undoes one change,** such as a click, a typed number, a drag or a pick. Key presses in a row on one slider's thumb count as one.
-- **A pick that the search doesn't keep is hidden,** and comes back with the search. If a new pick needs its color, it's dropped, and the page says so.
+- **Changing the search or thinning keeps your picks.** One whose cast isn't kept is hidden, and comes back in its color when the cast does. If a new pick needs its color, it's dropped, and the page says so.
 - **A button that vanishes hands on the focus.** "Allow … m" leaves it on the headline. "… was kept instead" leaves it in the sheet, and closing that returns it to where it was before a sheet was opened.
 - **A link is read whole or not at all.** If any part of its search is missing or unreadable, or its picks are unreadable, the page says so and shows the first example. Other parameters are ignored.
 - **A field takes a whole number within its limits,** written as 1500 or 1,500. Given anything else, it names those limits and goes back to its last value. It needn't take other scripts' digits, or other ways to group them.

@@ -2,6 +2,7 @@ import random { Rng }
 import test_tabs { BrowserTab, css, open_tab }
 import ./cruises { catalog }
 import ./plain { Wish }
+import ./views/steps { Step, take_step }
 
 with test_tabs
 
@@ -29,6 +30,32 @@ test "she's told when a hidden pick has to make room, and Back brings it back" {
   expect tab.is_visible("To make room, {casts[0].name} is no longer picked. Back undoes this.")
   tab.back()
   tab.back()
+  expect colors(tab) == before
+}
+
+test "thinning hides a pick that it drops, and keeps each pick's color" {
+  tab = open_tab("/")
+  tab.click("Compare ALB104-04")
+  tab.click("Compare ALB104-05")
+  both: List<Text?> = ["ALB104-04, 2 Dec 2014", "ALB104-05, 3 Dec 2014", none, none, none, none]
+  expect colors(tab) == both
+  tab.click("Keep the best per area and year")
+  expect colors(tab) == [none, "ALB104-05, 3 Dec 2014", none, none, none, none]
+  tab.click("Keep the best per area and year")
+  expect colors(tab) == both
+}
+
+test "no change to the search or to thinning loses a pick" {
+  set_time_limit(2m)
+  tab = open_tab("/")
+  for name in tab.texts(css("tbody button"))[..6] { tab.click("Compare {name}") }
+  before = colors(tab)
+  expect not before.has(none)
+  for step in Step.all.filter(it => it.asks_anew) { take_step(tab, step) }
+
+  // This shows the hidden ones again, without the help of Back.
+  tab.click("Keep the best per area and year")
+  tab.click("North Pacific winter")
   expect colors(tab) == before
 }
 

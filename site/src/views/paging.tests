@@ -1,6 +1,6 @@
 // The stripes and the table each have pages, which follow the same rules.
 import test_tabs { BrowserTab, css, open_tab }
-import ./steps { enter }
+import ./steps { Step, enter, take_step }
 
 with test_tabs
 
@@ -44,42 +44,6 @@ test "the table's tab, order and rows per page outlast a search that lists nothi
   expect tab.is_visible("The catalog lists no such casts.")
   tab.back()
   expect rows_shown(tab) == "1–25 of 137" and tab.texts(css("tbody button")) == before
-}
-
-// Each part of a search or of thinning has a step here, and so does each way to pick or open a
-// cast.
-table Step   | asks_anew: Bool {
-  region     | true
-  month      | true
-  variable   | true
-  depth      | true
-  gap        | true
-  thinning   | true
-  area_size  | true
-  years      | true
-  same_gap   | false
-  tick       | false
-  sheet_tick | false
-}
-
-fn take_step(tab: BrowserTab, step: Step) {
-  match step {
-    :region => enter(tab, "North edge", "52")
-    :month => tab.click("May")
-    :variable => tab.click("Salinity")
-    :depth => tab.type("Deep end", "800")
-    :gap => enter(tab, "Largest gap", "101")
-    :thinning => tab.click("Keep the best per area and year")
-    :area_size => tab.click("2°")
-    :years => tab.click("Calendar years")
-    :same_gap => enter(tab, "Largest gap", " 100")
-    :tick => tab.click("Compare {tab.texts(css("tbody button"))[0]}")
-    :sheet_tick => {
-      tab.click(css("tbody tr:first-child button"))
-      tab.click("Compare it")
-      tab.click("Close")
-    }
-  }
 }
 
 fn expect_both_on_page(tab: BrowserTab, page: Int) {

@@ -1,7 +1,42 @@
 // Steps that several views' tests take.
-import test_tabs { BrowserTab }
+import test_tabs { BrowserTab, css }
 
 pub fn enter(tab: BrowserTab, field: Str, text: Str) {
   tab.type(field, text)
   tab.press("enter")
+}
+
+// There's a step for each part of a search and of thinning, and some that change neither.
+pub table Step | asks_anew: Bool {
+  region       | true
+  month        | true
+  variable     | true
+  depth        | true
+  gap          | true
+  thinning     | true
+  area_size    | true
+  years        | true
+  same_gap     | false
+  tick         | false
+  sheet_tick   | false
+}
+
+pub fn take_step(tab: BrowserTab, step: Step) {
+  match step {
+    :region => enter(tab, "North edge", "52")
+    :month => tab.click("May")
+    :variable => tab.click("Salinity")
+    :depth => tab.type("Deep end", "800")
+    :gap => enter(tab, "Largest gap", "101")
+    :thinning => tab.click("Keep the best per area and year")
+    :area_size => tab.click("2°")
+    :years => tab.click("Calendar years")
+    :same_gap => enter(tab, "Largest gap", " 100")
+    :tick => tab.click("Compare {tab.texts(css("tbody button"))[0]}")
+    :sheet_tick => {
+      tab.click(css("tbody tr:first-child button"))
+      tab.click("Compare it")
+      tab.click("Close")
+    }
+  }
 }
