@@ -66,3 +66,13 @@ test "every edge reads as in the headline, and typing any field back leaves the 
     expect tab.count(css(".toast")) == 0
   }
 }
+
+test "the longest edge fits its field wherever the fields are narrowest" {
+  set_time_limit(2m)
+  tab = open_tab("/")
+  enter(tab, "West edge", "179W")
+  for width in [320, 800, 928, 1088] {
+    tab.resize(width, 800)
+    expect not tab.overflows_horizontally("West edge")
+  }
+}
