@@ -19,11 +19,18 @@ A catalog says that a cast measured oxygen and went down to 2,000 m. It doesn't 
 The brief leaves some things open, and these are the answers that the page gives.
 
 - **Only a reading that's flagged good counts.** Suspect, bad and unchecked ones don't.
-- **A variable covers the range** if it has a good reading at or above the top, one at or below the bottom, at least one in the range, and no gap over the limit on the way. A gap equal to the limit is allowed, and one that straddles an end counts in full.
+- **A variable covers the range** if it has a good reading at or above the top, one at or below the bottom, at least one in the range, and no gap over its limit on the way. A gap equal to its limit is allowed, and one that straddles an end or a split counts in full.
+- **The water can be split into bands** at up to three depths, in whole meters from 1 to 1,999, no two alike. Each band has its own limit, and its bars count the casts that would qualify if only that limit changed.
+- **A gap's limit** is the smallest of the bands that it reaches into between your depths. Touching a band at a split isn't reaching into it, and a band needs no reading of its own. So splitting a band never changes which casts are kept, and raising a limit never stops a cast from qualifying.
+- **Both halves of a split band start with its limit.** A split moves anywhere strictly between its neighbors, and removing it joins its bands under the smaller limit. A bad entry is refused with the reason, and changes nothing.
+- **Changing your depths leaves the splits alone.** A band with no thickness between them is marked as unused. It can still be edited, and affects nothing. Choosing an example removes the splits.
+- **A cast's worst gap** is the one that's the largest share of its limit, and of two with equal shares, the wider. With no splits, that's its widest. Once there's a split, the table and the sentences give it with its limit.
+- **A split is drawn** on the stripes, the charts and the sheet if it's strictly between your depths.
 - **A cast needs a good reading between your depths.** Two readings just outside a narrow range don't cover it, however close they are, so a very narrow range finds few casts or none.
 - **A cast qualifies** if it's in the region and the months, and each requested variable covers the range by itself. At least one variable is always requested.
 - **A region** is a box in whole degrees that includes its edges. It runs eastward from its west edge, and all the way round if both edges are the same meridian.
-- **An area** is a square of 1°, 2°, 5° or 10° on a fixed grid. The best cast has the smallest widest gap, then the most good readings in the range, and then the earliest date.
+- **An area** is a square of 1°, 2°, 5° or 10° on a fixed grid. The best cast is the one whose worst gap is the smallest share of its limit, compared exactly. Equal shares go to the most good readings in the range, and then the earliest date.
+- **When gaps alone leave nothing,** "Allow …" takes the best cast that's good at the ends and between. It raises only the limits that this cast breaks, each just enough, in one step.
 - **Thinning counts years by season,** unless you choose calendar years. So a season that crosses New Year is one year, and December 2019 competes with January 2020.
 - **Thinning never empties an area's year of the kind that's chosen.** It may empty one of the other kind.
 - **Every calendar year on a page of stripes has a mark** at its first stripe there, and its label is only ever at that mark. Labels never overlap or leave the screen. Where there's no room, the years with fewest stripes give up their labels, and of two with as many, the later one does.
@@ -32,7 +39,7 @@ The brief leaves some things open, and these are the answers that the page gives
 - **Back undoes one change,** such as a click, a typed number, a drag or a pick. Key presses in a row on one slider's thumb count as one.
 - **Changing the search or thinning keeps your picks.** One whose cast isn't kept is hidden, and comes back in its color when the cast does. If a new pick needs its color, it's dropped, and the page says so.
 - **A button that vanishes hands on the focus.** "Allow … m" leaves it on the headline. "… was kept instead" leaves it in the sheet, and closing that returns it to where it was before a sheet was opened.
-- **A link is read whole or not at all.** If any part of its search is missing or unreadable, or its picks are unreadable, the page says so and shows the first example. Other parameters are ignored.
+- **A link is read whole or not at all.** If any part of its search is missing or unreadable, or its picks are unreadable, the page says so and shows the first example. Other parameters are ignored. The bands are written from the top down, as in `gap=50_300_150` for 50 m down to 300 m and 150 m below, so a link with no splits is as it always was.
 - **A field takes a whole number within its limits,** written as 1500 or 1,500. Given anything else, it names those limits and goes back to its last value. It needn't take other scripts' digits, or other ways to group them.
 - **An edge is written as on the rest of the page,** such as 155°W, 72°S, 0° or 180°. Its field takes that in either case, with or without the degree sign or a space. A number with no letter is east or north, unless it has a minus. A sign together with a letter is refused, as is a letter of the other axis, and the refusal shows both forms.
 - **Whatever a field shows, typing it back leaves the search as it was.**
