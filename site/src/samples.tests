@@ -1,5 +1,6 @@
 // Small hand-made values that several files' tests share.
 import time
+import ./bands { Bands, Gap, Split }
 import ./cast { Cast, Variable }
 import ./profile { Depth, Flag, Profile, Reading, Span }
 import ./region { Latitude, Longitude, Position, Region }
@@ -7,6 +8,14 @@ import ./search { Search }
 import ./season { Season }
 
 pub fn span(top: Depth, bottom: Depth) -> Span { Span { top, bottom } }
+
+// There's one more limit than there are splits.
+pub fn banded(splits: [Split], limits: [Gap]) -> Bands {
+  var bands = Bands(limits[0])
+  for split in splits { bands.add_split(split) catch _ { panic("the splits are too many, or alike") } }
+  for band, limit in limits { bands.set_limit(band, limit) }
+  bands
+}
 
 // Each reading's value is a tenth of its depth.
 pub fn readings_at(depths: [Depth], flag: Flag = :good) -> List<Reading> {
