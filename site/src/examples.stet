@@ -1,4 +1,5 @@
 // Searches to start from. The page opens on the first.
+import ./bands { Bands }
 import ./profile { Span }
 import ./region { Region }
 import ./search { Search }
@@ -14,7 +15,7 @@ pub const all: List<Example> = [
       season: Season([12, 1, 2]),
       variables: [:oxygen, :temperature],
       range: Span { top: 100, bottom: 900 },
-      max_gap: 100,
+      bands: Bands(100),
     },
   },
   Example {
@@ -24,7 +25,7 @@ pub const all: List<Example> = [
       season: Season([6, 7, 8, 9]),
       variables: [:oxygen, :nitrate],
       range: Span { top: 0, bottom: 500 },
-      max_gap: 120,
+      bands: Bands(120),
     },
   },
   Example {
@@ -34,7 +35,7 @@ pub const all: List<Example> = [
       season: Season([11, 12, 1, 2]),
       variables: [:oxygen, :temperature, :salinity],
       range: Span { top: 0, bottom: 1000 },
-      max_gap: 120,
+      bands: Bands(120),
     },
   },
   Example {
@@ -44,7 +45,7 @@ pub const all: List<Example> = [
       season: Season(all_months),
       variables: [:temperature, :salinity],
       range: Span { top: 200, bottom: 1800 },
-      max_gap: 150,
+      bands: Bands(150),
     },
   },
 ]

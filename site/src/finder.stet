@@ -1,5 +1,6 @@
 // The page's state: the search in its address, and all that follows from that.
 import router
+import ./bands { Bands, Gap }
 import ./cast { Variable }
 import ./cruises
 import ./examples
@@ -8,7 +9,7 @@ import ./link { Link, Slots, mentions_a_search }
 import ./outcomes { Funnel, indexes_from, outcomes_of }
 import ./profile { Span }
 import ./region { Region }
-import ./search { Gap, Search }
+import ./search { Search }
 import ./season { Month }
 import ./thinning { Thinning }
 import ./what_if
@@ -57,7 +58,7 @@ pub fn set_range(range: Span, gesture: Str = "") {
 }
 
 pub fn set_max_gap(max_gap: Gap, gesture: Str = "") {
-  ask(Search { ..@asked, max_gap }, gesture: gesture)
+  ask(Search { ..@asked, bands: Bands(max_gap) }, gesture: gesture)
 }
 
 pub fn toggle_month(month: Month) {

@@ -11,19 +11,20 @@ spec fn describes(found: Match, casts: [Cast], search: Search, thinning: Thinnin
   cast = casts.get(found.index) else return false
   search.accepts(cast)
     and found.area_year == thinning.area_year(cast, search.season)
-    and search.widest_gap(cast) == found.widest_gap
+    and search.worst_gap(cast) == found.worst_gap
     and found.good_readings == search.count_good(cast)
     and found.date == cast.date
 }
 
-// The cast has a smaller widest gap than the kept one, or ties and has more good readings, or ties
-// on both and is earlier.
+// The cast's worst gap is a smaller share of its limit than the kept one's, or it ties and has more
+// good readings, or ties on both and is earlier.
 spec fn is_better(cast: Cast, kept: Match, search: Search) -> Bool {
-  gap = search.widest_gap(cast) else return false
+  gap = search.worst_gap(cast) else return false
+  (share, kept_share) = (gap.width * kept.worst_gap.limit, kept.worst_gap.width * gap.limit)
   count = search.count_good(cast)
-  gap < kept.widest_gap
-    or (gap == kept.widest_gap and count > kept.good_readings)
-    or (gap == kept.widest_gap and count == kept.good_readings and cast.date < kept.date)
+  share < kept_share
+    or (share == kept_share and count > kept.good_readings)
+    or (share == kept_share and count == kept.good_readings and cast.date < kept.date)
 }
 
 pub fn find(casts: [Cast], search: Search, thinning: Thinning) -> Findings {
@@ -84,10 +85,10 @@ pub fn find(casts: [Cast], search: Search, thinning: Thinning) -> Findings {
       }
     }
 
-    :qualifies(widest_gap) = verdicts[index] else continue
+    :qualifies(worst_gap) = verdicts[index] else continue
     area_year = thinning.area_year(cast, search.season)
     good_readings = search.count_good(cast)
-    matches.push(Match { index, area_year, widest_gap, good_readings, date: cast.date })
+    matches.push(Match { index, area_year, worst_gap, good_readings, date: cast.date })
   }
 
   Findings { verdicts, kept: if thinning.is_on { thin(matches) } else { matches } }

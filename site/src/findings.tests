@@ -1,8 +1,9 @@
 import random { Rng }
+import ./bands { Bands, Gap, Split }
 import ./cast { Variable }
 import ./plain { Wish }
 import ./profile { Depth }
-import ./samples { box, profile_at, sample_cast, winter_search }
+import ./samples { banded, box, profile_at, sample_cast, winter_search }
 import ./season { Month, Season, all_months }
 
 fn names_kept(casts: [Cast], thinning: Thinning = Thinning { is_on: true }) -> List<Text> {
@@ -66,6 +67,30 @@ test "the date line divides areas as any other grid line does" {
 
 expect names_kept([]) == []
 
+fn best_with(bands: Bands, casts: [Cast]) -> List<Text> {
+  found = find(casts, Search { ..winter_search(), bands }, Thinning { is_on: true })
+  found.kept.map(kept => casts[kept.index].name)
+}
+
+test "the smaller share wins, however wide its gap, and however little smaller it is" {
+  upper = sample_cast(name: "upper", oxygen: [100, 101, 121, 150, 175, 200])
+  lower = sample_cast(name: "lower", oxygen: [100, 125, 150, 200])
+  expect best_with(banded([150], [30, 100]), [upper, lower]) == ["lower"]
+
+  // 29 of 6,351 and 50 of 10,950 are equal, so a meter on either limit decides it.
+  expect best_with(banded([150], [6351, 10_951]), [upper, lower]) == ["lower"]
+  expect best_with(banded([150], [6351, 10_949]), [lower, upper]) == ["upper"]
+}
+
+test "equal shares go to more good readings, whichever gap is wider" {
+  narrow = sample_cast(name: "narrow", oxygen: [100, 125, 150, 175, 200])
+  wide = sample_cast(name: "wide", oxygen: [100, 110, 120, 130, 150, 200])
+  bands = banded([150], [50, 100])
+  expect best_with(bands, [narrow, wide]) == ["wide"]
+  fine = sample_cast(name: "fine", oxygen: [100, 125, 150, 160, 170, 180, 200])
+  expect best_with(bands, [wide, fine]) == ["fine"]
+}
+
 // Depths, places and dates come from so few that casts often tie, and often lie on an edge.
 fn crowded_cast(edit rng: Rng, name: Str) -> Cast {
   offsets = [-501, -500, -100, -1, 0, 99, 500, 501]
@@ -87,7 +112,15 @@ fn crowded_cast(edit rng: Rng, name: Str) -> Cast {
   cast
 }
 
-test "where the equator meets the date line, any season keeps what the plain finder does" (
+// Splits are often on a reading or an end of the range, and shares are often equal.
+fn crowded_bands(edit rng: Rng) -> (List<Split>, List<Gap>) {
+  depths: List<Split> = [90, 100, 101, 120, 139, 140, 150, 160, 199, 200, 210]
+  limits: List<Gap> = [19, 20, 40, 40, 60, 80, 80, 120]
+  splits = rng.sample(depths, rng.between(1, 3)).sorted()
+  (splits, List.filled_by(splits.size + 1, _ => limits[rng.below(limits.size)]))
+}
+
+test "where the equator meets the date line, any season and bands keep what the plain finder does" (
   seed: Int,
   thinning: Thinning,
 ) {
@@ -97,12 +130,14 @@ test "where the equator meets the date line, any season keeps what the plain fin
     if rng.chance(0.75) { months.push(month) }
   }
 
+  (splits, limits) = if each(true, false) { crowded_bands(edit rng) } else { ([], [50]) }
   variables: List<Variable> = [:oxygen, :nitrate]
   asked = Search {
     ..winter_search(),
     region: box(175, -175, -5, 5),
     season: Season(months),
     variables,
+    bands: banded(splits, limits),
   }
 
   wish = Wish {
@@ -113,7 +148,8 @@ test "where the equator meets the date line, any season keeps what the plain fin
     months: months.map(month => Int(month)),
     variables,
     bottom: 200,
-    max_gap: 50,
+    max_gap: limits[0],
+    splits: List.filled_by(splits.size, i => (Int(splits[i]), Int(limits[i + 1]))),
   }
 
   expected = if thinning.is_on {

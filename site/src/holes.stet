@@ -14,7 +14,8 @@ pub fn Hole.is_gap(self) -> Bool { @fault is :gap(_) }
 pub fn holes_in(cast: Cast, asked: Search) -> List<Hole> {
   var holes = List<Hole>()
   for variable in asked.variables {
-    faults = faults_in(cast.profiles.get(variable) else Profile([]), asked.range, asked.max_gap)
+    faults =
+      faults_in(cast.profiles.get(variable) else Profile([]), asked.range, asked.bands.limits[0])
     for fault in faults {
       holes.push(Hole { variable, fault, span: fault.part_of(asked.range) })
     }
@@ -59,8 +60,8 @@ fn Fault.severity(self) -> Int {
 // Gives the worst of a cast's faults in a sentence, or its widest gap if it has none.
 pub fn explain(cast: Cast, asked: Search) -> Text {
   worst = holes_in(cast, asked).max_by(hole => hole.fault.severity()) else {
-    gap = asked.widest_gap(cast) else panic("a cast with no holes reaches both ends")
-    return "Its widest gap is {wording.meters(gap)}."
+    gap = asked.worst_gap(cast) else panic("a cast with no holes reaches both ends")
+    return "Its widest gap is {wording.meters(gap.width)}."
   }
 
   name = worst.variable.name

@@ -1,6 +1,6 @@
+import ./bands { Bands, Gap }
 import ./plain { Wish }
 import ./samples { sample_cast, span, winter_search }
-import ./search { Gap }
 
 fn reason(oxygen: List<Depth>) -> Text { explain(sample_cast(oxygen: oxygen), winter_search()) }
 
@@ -25,7 +25,7 @@ test "a cast has holes just when the search and the plain finder turn it away" (
   max_gap: Gap,
 ) {
   cast = sample_cast(oxygen: good.map(it => Depth(it)), bad: bad.map(it => Depth(it)))
-  asked = Search { ..winter_search(), max_gap }
+  asked = Search { ..winter_search(), bands: Bands(max_gap) }
   holes = holes_in(cast, asked)
   expect holes.is_empty() == Wish { variables: [:oxygen], bottom: 200 }.can_climb(cast, max_gap)
   expect holes.is_empty() == (asked.judge(cast) is :qualifies(_))

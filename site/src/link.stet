@@ -1,10 +1,11 @@
 // A search and its picks are kept in the page's address, so they can be shared, reloaded, and
 // undone with Back.
+import ./bands { Bands, Gap }
 import ./cast { Variable }
 import ./cruises { catalog_size, deepest }
 import ./profile { Span }
 import ./region { Latitude, Longitude, Region }
-import ./search { Gap, Search }
+import ./search { Search }
 import ./season { Month, Season }
 import ./thinning { AreaSize, Thinning, Years }
 
@@ -25,12 +26,12 @@ pub fn Link.address(self) -> Href {
   depths = "{range.top}_{range.bottom}"
   thin = "{if @thinned_by.is_on { "on" } else { "off" }}_{@thinned_by.area_size}_{@thinned_by.years.name}"
   if @slots == no_picks {
-    return "?region={edges}&months={months}&vars={names}&depths={depths}&gap={@asked.max_gap}&thin={thin}"
+    return "?region={edges}&months={months}&vars={names}&depths={depths}&gap={@asked.bands.limits[0]}&thin={thin}"
   }
 
   // A link can do without picks, so they come first, where cutting it short can't lose just them.
   picks = @slots.map(slot => slot.map(index => "{index}") else "").join("_")
-  "?picks={picks}&region={edges}&months={months}&vars={names}&depths={depths}&gap={@asked.max_gap}&thin={thin}"
+  "?picks={picks}&region={edges}&months={months}&vars={names}&depths={depths}&gap={@asked.bands.limits[0]}&thin={thin}"
 }
 
 const part_names: List<Text> = ["picks", "region", "months", "vars", "depths", "gap", "thin"]
@@ -50,7 +51,7 @@ pub fn Link.read(part: fn(Str) -> Text?) -> Link? {
     season: try read_season(try part("months")),
     variables,
     range: try read_range(try part("depths")),
-    max_gap: try Gap.of(try (try part("gap")).to_int()),
+    bands: Bands(try Gap.of(try (try part("gap")).to_int())),
   }
 
   slots = if part("picks") is some(picks) { try read_slots(picks) } else { no_picks }

@@ -36,7 +36,7 @@ test "any search and thinning read back the same" (
     season: Season(months),
     variables: Variable.all.filter(it => it == variable or others.has(it)),
     range: Span { top: depths.top, bottom: depths.bottom },
-    max_gap,
+    bands: Bands(max_gap),
   }
 
   link = Link { asked, thinned_by }

@@ -14,7 +14,11 @@ pub data Wish {
   top: Int = 100,
   bottom: Int = 900,
   max_gap: Int = 100,
+  // Each split, from the top down, has the limit below it. `max_gap` is the limit above the first.
+  splits: List<(Int, Int)> = [],
 }
+
+pub const two_bands = Wish { max_gap: 50, splits: [(300, 150)] }
 
 pub const southern_summer = Wish {
   west: -180,
@@ -63,8 +67,41 @@ pub fn Wish.listed(self, casts: [Cast]) -> List<Cast> {
   )
 }
 
+pub data Stretch { variable: Variable, top: Int, bottom: Int, limit: Int }
+
+pub fn Stretch.width(self) -> Int { @bottom - @top }
+
+// Every gap that has some water in the range, with the smallest limit of any meter of that water.
+pub fn Wish.gaps(self, cast: Cast) -> List<Stretch> {
+  var gaps = List<Stretch>()
+  for variable in @variables {
+    depths = good_readings(cast, variable).map(it => Int(it.depth))
+    for i in 1..depths.size {
+      var least: Int? = none
+      for meter in max(depths[i - 1], @top)..min(depths[i], @bottom) {
+        limit = @splits.last_where(it => it.0 <= meter)?.1 else @max_gap
+        least = min(limit, least else limit)
+      }
+
+      gaps.push(Stretch {
+        variable,
+        top: depths[i - 1],
+        bottom: depths[i],
+        limit: least else continue,
+      })
+    }
+  }
+
+  gaps
+}
+
+pub fn Wish.holds_up(self, cast: Cast) -> Bool {
+  if @splits.is_empty() { return @can_climb(cast, @max_gap) }
+  @can_climb(cast, 11_000) and @gaps(cast).all(gap => gap.width() <= gap.limit)
+}
+
 pub fn Wish.qualifying(self, casts: [Cast]) -> List<Cast> {
-  @listed(casts).filter(cast => @can_climb(cast, @max_gap))
+  @listed(casts).filter(cast => @holds_up(cast))
 }
 
 // The five figures of the page's funnel.
@@ -85,6 +122,13 @@ pub fn Wish.widest_gap(self, cast: Cast) -> Int {
   reach
 }
 
+// Two shares that differ do so by more than a billionth, since no limit is over 11,000.
+pub fn Stretch.billionths(self) -> Int { @width() * 1_000_000_000 / @limit }
+
+pub fn Wish.worst_gap(self, cast: Cast) -> Stretch {
+  @gaps(cast).max_by(gap => (gap.billionths(), gap.width())) else panic("it spans the range")
+}
+
 pub fn Wish.count_good(self, cast: Cast) -> Int {
   @variables.sum(variable => good_readings(cast, variable).count(it => @top <= it.depth <= @bottom))
 }
@@ -97,10 +141,16 @@ pub fn Wish.year_start(self) -> Int {
   start
 }
 
+// Casts that tie stay in the order that they came in.
+pub fn Wish.best_first(self, casts: [Cast]) -> List<Cast> {
+  ranked = casts.map(cast => (@worst_gap(cast).billionths(), -@count_good(cast), cast))
+  ranked.sorted_by(it => (it.0, it.1)).map(it => it.2)
+}
+
 // Goes through the casts from best to worst, and keeps the first of each area and year.
 pub fn Wish.thinned(self, casts: [Cast], degrees: Int, year_start: Int) -> List<Cast> {
   var taken = List<(Int, Int, Int)>(), names = List<Text>()
-  for cast in @qualifying(casts).sorted_by(it => (@widest_gap(it), -@count_good(it))) {
+  for cast in @best_first(@qualifying(casts)) {
     slot = (
       (cast.position.latitude + 9000) / (100 * degrees),
       (cast.position.longitude + 18_000) / (100 * degrees),

@@ -1,4 +1,5 @@
 // The readings that one cast took of one variable, and how well they cover a range of depths.
+import ./bands { Bands }
 
 // Depths are in whole meters, and the deepest trench is just under 11 km.
 pub type Depth = Int where 0 <= it <= 11_000
@@ -41,26 +42,42 @@ pub spec fn Profile.bridges(self, depth: Int, max_gap: Int) -> Bool {
   }
 }
 
-// This is what it means to cover a range: it has a good reading, and every meter of it is bridged.
-pub spec fn Profile.covers(self, range: Span, max_gap: Int) -> Bool {
+// This is what it means to cover a range: it has a good reading, and every meter of it is bridged
+// within that meter's limit.
+pub spec fn Profile.covers(self, range: Span, bands: Bands) -> Bool {
   is_sampled = any reading in @good { range.top <= reading.depth <= range.bottom }
-  is_sampled and every depth in range.top..range.bottom { @bridges(depth, max_gap) }
+  is_sampled and every depth in range.top..range.bottom { @bridges(depth, bands.limit_at(depth)) }
 }
 
-// Returns the widest gap between good readings that the range touches, or none if they don't reach
-// both of its ends, or skip it altogether. A gap that straddles an end counts in full, since a
-// value at that end would be interpolated across all of it.
-pub fn Profile.widest_gap(self, range: Span) -> Int? {
-  claim every max_gap: Int {
-    @covers(range, max_gap) == (result is some(gap) and gap <= max_gap)
+// The good readings reach both ends of the range, and don't skip it altogether.
+pub fn Profile.spans(self, range: Span) -> Bool {
+  claim every bands: Bands {
+    if @covers(range, bands) { result }
   }
 
-  if not @good.any(reading => range.has(reading.depth)) { return none }
-  if @good[0].depth > range.top or @good[@good.size - 1].depth < range.bottom { return none }
-  var widest = 0
+  @good.any(reading => range.has(reading.depth)) and @reaches_ends_of(range)
+}
+
+fn Profile.reaches_ends_of(self, range: Span) -> Bool {
+  @good.first() is some(first)
+    and first.depth <= range.top
+    and @good[@good.size - 1].depth >= range.bottom
+}
+
+// Returns the widest gap between good readings that reaches into the range, or none if they don't
+// reach both of its ends. A gap that straddles an end counts in full, since a value at that end
+// would be interpolated across all of it.
+pub fn Profile.widest_gap(self, range: Span) -> Depth? {
+  claim every max_gap: Int {
+    is_bridged = every depth in range.top..range.bottom { @bridges(depth, max_gap) }
+    is_bridged == (result is some(gap) and gap <= max_gap)
+  }
+
+  if not @reaches_ends_of(range) { return none }
+  var widest: Depth = 0
   for i in 1..@good.size {
     invariant every max_gap: Int {
-      if @covers(range, max_gap) { widest <= max_gap }
+      if every depth in range.top..range.bottom { @bridges(depth, max_gap) } { widest <= max_gap }
     }
 
     invariant every depth in range.top..min(@good[i - 1].depth, range.bottom) {
@@ -81,8 +98,8 @@ pub fn Profile.count_good(self, range: Span) -> Int {
 // Returns the good readings in the range. If none is exactly on an end, the nearest one beyond that
 // end comes too, so the excerpt covers the range as well as the whole profile does.
 pub fn Profile.excerpt(self, range: Span) -> Profile {
-  claim every max_gap: Int {
-    if @covers(range, max_gap) { result.covers(range, max_gap) }
+  claim every bands: Bands {
+    if @covers(range, bands) { result.covers(range, bands) }
   }
 
   claim every reading in @good {

@@ -6,13 +6,19 @@ import ./profile { Depth, Flag, Profile, Reading, Span }
 import ./region { Latitude, Longitude, Position, Region }
 import ./search { Search }
 import ./season { Season }
+import ./share { Share }
 
 pub fn span(top: Depth, bottom: Depth) -> Span { Span { top, bottom } }
+
+pub fn share(width: Depth, limit: Gap) -> Share { Share { width, limit } }
 
 // There's one more limit than there are splits.
 pub fn banded(splits: [Split], limits: [Gap]) -> Bands {
   var bands = Bands(limits[0])
-  for split in splits { bands.add_split(split) catch _ { panic("the splits are too many, or alike") } }
+  for split in splits {
+    bands.add_split(split) catch _ { panic("the splits are too many, or alike") }
+  }
+
   for band, limit in limits { bands.set_limit(band, limit) }
   bands
 }
@@ -40,7 +46,7 @@ pub fn winter_search() -> Search {
     season: Season([12, 1, 2]),
     variables: [:oxygen],
     range: span(100, 200),
-    max_gap: 50,
+    bands: Bands(50),
   }
 }
 

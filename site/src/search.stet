@@ -1,40 +1,44 @@
 // What an oceanographer asks for, and the verdict on each cast.
+import ./bands { Bands }
 import ./cast { Cast, Variable }
-import ./profile { Span }
+import ./profile { Depth, Span }
 import ./region { Region }
 import ./season { Season }
-
-pub const largest_gap = 11_000
-
-pub type Gap = Int where 1 <= it <= largest_gap
+import ./share { Share }
 
 pub data Search {
   region: Region,
   season: Season,
   variables: List<Variable>,
   range: Span,
-  max_gap: Gap,
+  bands: Bands,
 } where not variables.is_empty()
 
 // A verdict names the first test that a cast fails. `unlisted` is all that a catalog would have
 // told you: a variable wasn't measured, or the cast didn't go deep enough. The last two hold the
-// widest gap in any requested variable.
-pub type Verdict = elsewhere | out_of_season | unlisted | falls_short | gappy(Int) | qualifies(Int)
+// worst gap in any requested variable.
+pub type Verdict =
+  | elsewhere
+  | out_of_season
+  | unlisted
+  | falls_short
+  | gappy(Share)
+  | qualifies(Share)
 
 // The brief's rule.
 pub spec fn Search.accepts(self, cast: Cast) -> Bool {
-  @region.encloses(cast.position) and @season.has(cast.date.month) and @is_covered(cast, @max_gap)
+  @region.encloses(cast.position) and @season.has(cast.date.month) and @is_covered(cast, @bands)
 }
 
-pub spec fn Search.is_covered(self, cast: Cast, max_gap: Int) -> Bool {
+pub spec fn Search.is_covered(self, cast: Cast, bands: Bands) -> Bool {
   every variable in @variables {
-    cast.profiles.get(variable) is some(profile) and profile.covers(@range, max_gap)
+    cast.profiles.get(variable) is some(profile) and profile.covers(@range, bands)
   }
 }
 
 pub fn Search.judge(self, cast: Cast) -> Verdict {
   claim (result is :qualifies(_)) == @accepts(cast)
-  claim if result is :qualifies(gap) { @widest_gap(cast) == gap }
+  claim if result is :qualifies(gap) { @worst_gap(cast) == gap }
 
   // The reason that's given for turning a cast away is true.
   spec is_in_season = @region.encloses(cast.position) and @season.has(cast.date.month)
@@ -44,32 +48,47 @@ pub fn Search.judge(self, cast: Cast) -> Verdict {
     :elsewhere => not @region.encloses(cast.position)
     :out_of_season => @region.encloses(cast.position) and not is_in_season
     :unlisted => is_in_season and not is_offered
-    :falls_short => is_in_season and is_offered and not @is_covered(cast, largest_gap)
-    :gappy(gap) => is_in_season and gap > @max_gap and @widest_gap(cast) == gap
-    :qualifies(gap) => gap <= @max_gap
+    :falls_short => is_in_season
+      and is_offered
+      and every bands: Bands { not @is_covered(cast, bands) }
+    :gappy(gap) => is_in_season and gap.width > gap.limit and @worst_gap(cast) == gap
+    :qualifies(gap) => gap.width <= gap.limit
   }
 
   if not @region.has(cast.position) { return :elsewhere }
   if not @season.has(cast.date.month) { return :out_of_season }
-  match @widest_gap(cast) {
-    some(gap) => if gap <= @max_gap { :qualifies(gap) } else { :gappy(gap) }
+  match @worst_gap(cast) {
+    some(gap) => if gap.breaks_limit() { :gappy(gap) } else { :qualifies(gap) }
     none => if @is_listed(cast) { :falls_short } else { :unlisted }
   }
 }
 
-// Returns the smallest limit on gaps that the cast would meet, or none if it would meet no limit.
-pub fn Search.widest_gap(self, cast: Cast) -> Int? {
-  claim every max_gap: Size {
-    @is_covered(cast, max_gap) == (result is some(gap) and gap <= max_gap)
-  }
-
-  var widest = 0
+// Returns the smallest limit that the cast would meet in this band, or none if it would meet no
+// limit there. An unused band asks nothing of it.
+pub fn Search.widest_gap(self, cast: Cast, band: Int) -> Depth? {
+  part = @bands.part_of(@range, band) else return 0
+  var widest: Depth = 0
   for variable in @variables {
     profile = try cast.profiles.get(variable)
-    widest = max(widest, try profile.widest_gap(@range))
+    if not profile.spans(@range) { return none }
+    widest = max(widest, try profile.widest_gap(part))
   }
 
   widest
+}
+
+// Returns the gap that's the largest share of its limit, or none if the cast would meet no limits.
+// A gap that reaches into several bands is tried in each, so it's held to the smallest limit.
+pub fn Search.worst_gap(self, cast: Cast) -> Share? {
+  claim @is_covered(cast, @bands) == (result is some(gap) and gap.width <= gap.limit)
+
+  var worst = Share { width: 0, limit: 1 }
+  for band, limit in @bands.limits {
+    gap = Share { width: try @widest_gap(cast, band), limit }
+    if gap.is_worse_than(worst) { worst = gap }
+  }
+
+  worst
 }
 
 fn Search.is_listed(self, cast: Cast) -> Bool {
@@ -87,7 +106,7 @@ pub fn Search.count_good(self, cast: Cast) -> Int {
 }
 
 // The harm to rule out is that she downloads a cast and finds a hole in it. Wherever she looks in
-// her range, a stretch as long as her limit has a reading that passed its checks.
+// her range, a stretch as long as the limit where it begins has a reading that passed its checks.
 pub proof fn no_hole_in_a_qualifying_cast(
   search: Search,
   cast: Cast,
@@ -96,7 +115,7 @@ pub proof fn no_hole_in_a_qualifying_cast(
 ) {
   require search.judge(cast) is :qualifies(_) and search.variables.has(variable)
   require search.range.top <= stretch.top and stretch.bottom <= search.range.bottom
-  require stretch.bottom - stretch.top >= search.max_gap
+  require stretch.bottom - stretch.top >= search.bands.limit_at(stretch.top)
   claim cast.profiles.get(variable) is some(profile) and any reading in profile.good {
     reading.flag == :good and stretch.top <= reading.depth <= stretch.bottom
   }

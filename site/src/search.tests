@@ -1,4 +1,4 @@
-import ./samples { profile_at, sample_cast, winter_search }
+import ./samples { banded, profile_at, sample_cast, share, span, winter_search }
 
 test "a verdict names the first test that the cast fails" {
   search = winter_search()
@@ -6,17 +6,17 @@ test "a verdict names the first test that the cast fails" {
   expect search.judge(sample_cast(date: "2020-03-01", oxygen: [])) == :out_of_season
   expect search.judge(sample_cast(oxygen: [100, 150], lowered_to: 150)) == :unlisted
   expect search.judge(sample_cast(oxygen: [100, 150], bad: [200], lowered_to: 200)) == :falls_short
-  expect search.judge(sample_cast(oxygen: [100, 200], bad: [150])) == :gappy(100)
+  expect search.judge(sample_cast(oxygen: [100, 200], bad: [150])) == :gappy(share(100, 50))
 }
 
 test "a gap may be as wide as the limit, and no wider" {
-  expect winter_search().judge(sample_cast(oxygen: [100, 150, 200])) == :qualifies(50)
-  expect winter_search().judge(sample_cast(oxygen: [100, 151, 200])) == :gappy(51)
+  expect winter_search().judge(sample_cast(oxygen: [100, 150, 200])) == :qualifies(share(50, 50))
+  expect winter_search().judge(sample_cast(oxygen: [100, 151, 200])) == :gappy(share(51, 50))
 }
 
 test "both sides of the date line qualify, on both sides of New Year" {
   cast = sample_cast(longitude: each(17_900, -17_900), date: each("2019-12-31", "2020-01-01"))
-  expect winter_search().judge(cast) == :qualifies(50)
+  expect winter_search().judge(cast) == :qualifies(share(50, 50))
 }
 
 test "every requested variable has to cover the range by itself, and no other has to" {
@@ -24,9 +24,9 @@ test "every requested variable has to cover the range by itself, and no other ha
   var cast = sample_cast()
   expect both.judge(cast) == :unlisted
   cast.profiles[:nitrate] = profile_at([100, 120, 200])
-  expect both.judge(cast) == :gappy(80)
+  expect both.judge(cast) == :gappy(share(80, 50))
   expect both.count_good(cast) == 6
-  expect winter_search().judge(cast) == :qualifies(50)
+  expect winter_search().judge(cast) == :qualifies(share(50, 50))
 }
 
 test "a cast with no good reading between her depths doesn't qualify, however small the gap" {
@@ -34,4 +34,39 @@ test "a cast with no good reading between her depths doesn't qualify, however sm
   expect narrow.judge(sample_cast(oxygen: [100, 150])) == :falls_short
   expect narrow.judge(sample_cast(oxygen: [100, 150], bad: [125])) == :falls_short
   expect narrow.judge(sample_cast(oxygen: [100, each(110, 125, 140), 150])) is :qualifies(_)
+}
+
+// The range is from 100 to 200 m.
+fn verdict(oxygen: List<Depth>, bands: Bands) -> Verdict {
+  Search { ..winter_search(), bands }.judge(sample_cast(oxygen: oxygen))
+}
+
+test "a gap that crosses a split has to meet the smaller limit in full, on either side" {
+  expect verdict([100, 139, 200], banded([140], [50, 70])) == :gappy(share(61, 50))
+  expect verdict([100, 161, 200], banded([160], [70, 50])) == :gappy(share(61, 50))
+}
+
+test "a gap that only touches a band doesn't have to meet its limit" {
+  expect verdict([100, 139, 200], banded([139], [50, 70])) == :qualifies(share(61, 70))
+  expect verdict([100, 161, 200], banded([161], [70, 50])) == :qualifies(share(61, 70))
+}
+
+test "a band needs no reading of its own, but the range does" {
+  bands = banded([120, 130], [100, 50, 100])
+  expect verdict([100, 150, 200], bands) == :qualifies(share(50, 50))
+  expect verdict([100, 151, 200], bands) == :gappy(share(51, 50))
+  narrow = Search { ..winter_search(), range: span(110, 140), bands }
+  expect narrow.judge(sample_cast(oxygen: [100, 150])) == :falls_short
+}
+
+test "an unused band affects nothing, even where a gap runs on into it" {
+  expect verdict([90, 150, 210], banded([100, 200], [1, 60, 1])) == :qualifies(share(60, 60))
+  expect verdict([90, 150, 210], banded([101], [1, 60])) == :gappy(share(60, 1))
+  expect verdict([90, 150, 210], banded([199], [60, 1])) == :gappy(share(60, 1))
+}
+
+test "the worst gap is the largest share of its limit, and of two equal shares, the wider" {
+  expect verdict([100, 120, 200], banded([120], [20, 81])) == :qualifies(share(20, 20))
+  expect verdict([100, 120, 200], banded([120], [40, 160])) == :qualifies(share(80, 160))
+  expect verdict([100, 180, 200], banded([180], [160, 40])) == :qualifies(share(80, 160))
 }

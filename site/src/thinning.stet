@@ -3,6 +3,7 @@ import time
 import ./cast { Cast }
 import ./region { Position, per_degree }
 import ./season { Month, Season, year_from }
+import ./share { Share }
 
 // These all divide 90, so no area straddles the equator, a pole or the date line.
 pub type AreaSize = Int where it == 1 or it == 2 or it == 5 or it == 10
@@ -93,14 +94,15 @@ pub proof fn only_neighbors_compete(thinning: Thinning, months: Season, one: Cas
 pub data Match {
   index: Size,
   area_year: AreaYear,
-  widest_gap: Int,
+  worst_gap: Share,
   good_readings: Int,
   date: time.Date,
 }
 
-// The narrower gap wins, then the greater number of good readings, and then the earlier date.
+// The smaller share wins, then the greater number of good readings, and then the earlier date.
 pub fn Match.beats(self, other: Match) -> Bool {
-  if @widest_gap != other.widest_gap { return @widest_gap < other.widest_gap }
+  if @worst_gap.is_below(other.worst_gap) { return true }
+  if other.worst_gap.is_below(@worst_gap) { return false }
   if @good_readings != other.good_readings { return @good_readings > other.good_readings }
   @date < other.date
 }

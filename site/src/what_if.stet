@@ -6,7 +6,7 @@ import ./season { Season, all_months }
 spec fn would_qualify(cast: Cast, asked: Search, month: Int) -> Bool {
   cast.date.month == month
     and asked.region.encloses(cast.position)
-    and asked.is_covered(cast, asked.max_gap)
+    and asked.is_covered(cast, asked.bands)
 }
 
 // Returns how many casts would qualify in each month, from January on.
@@ -28,7 +28,7 @@ pub fn count_by_month(casts: [Cast], asked: Search) -> List<Int> {
 // Returns the limit on gaps that each cast needs, leaving out those that no limit would save.
 pub fn limits_needed(verdicts: [Verdict]) -> List<Int> {
   verdicts.filter_map(verdict => match verdict {
-    :gappy(gap) | :qualifies(gap) => some(gap)
+    :gappy(gap) | :qualifies(gap) => some(Int(gap.width))
     else => none
   })
 }

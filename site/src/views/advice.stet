@@ -1,6 +1,6 @@
 // What to try when nothing qualifies. It goes by the test that lost the last casts.
+import ../bands { Gap }
 import ../finder
-import ../search { Gap }
 import ../wording
 import ./summary { focus_headline }
 

@@ -78,7 +78,7 @@ fn row_for(index: Size) -> Row {
     index,
     name: cast.name,
     date: cast.date,
-    widest_gap: finder.asked.widest_gap(cast),
+    widest_gap: finder.asked.worst_gap(cast)?.width,
     good_readings: finder.asked.count_good(cast),
   }
 }

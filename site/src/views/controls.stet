@@ -2,11 +2,11 @@
 import icons { Icon }
 import widgets/dialog
 import widgets/range_slider { Range }
+import ../bands { largest_gap }
 import ../cast { Variable }
 import ../cruises { deepest }
 import ../finder
 import ../profile { Span }
-import ../search { largest_gap }
 import ../wording
 import ./month_dial { MonthDial }
 import ./number_field { NumberField }
@@ -147,7 +147,7 @@ fn set_bottom(bottom: Bottom) {
 }
 
 view GapLimit() {
-  live max_gap = finder.asked.max_gap
+  live max_gap = finder.asked.bands.limits[0]
 
   <fieldset>
     <legend>"Largest gap between good readings"</legend>

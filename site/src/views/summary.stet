@@ -51,7 +51,7 @@ pub view FunnelSteps() {
       why="falling short"
     />
     <Step
-      label="No gap over {wording.meters(finder.asked.max_gap)}"
+      label="No gap over {wording.meters(finder.asked.bands.limits[0])}"
       count={@left.qualifying}
       lost={:gappy}
       why="with a gap too wide"
