@@ -1,6 +1,7 @@
 import test_tabs { css, open_tab }
 import ./cruises { catalog }
-import ./plain { Wish, southern_summer }
+import ./plain { Wish, dots, southern_summer, two_bands }
+import ./views/steps { link_with }
 
 with test_tabs
 
@@ -35,6 +36,18 @@ test "a range that's narrower than the limit keeps only casts with a reading in 
   inside = rows.filter(row => row[5].to_int() is some(depth) and 800 <= depth <= 830)
   expect Set.of(inside.map(row => Text(row[0]))).size == 79
   expect tab.count(css(".stripe:has(.hole)")) == 204 - 79
+}
+
+test "the funnel, dial, map, profiles and download all follow the bands" {
+  set_time_limit(2m)
+  (tab, casts) = (open_tab(link_with("50_300_150")), two_bands.qualifying(catalog()))
+  expect tab.texts(css(".funnel b")) == ["1,194", "311", "204", "150", "83"]
+  expect tab.texts(css(".dial [aria-pressed=true] small")) == ["15", "24", "44"]
+  expect tab.attribute(css(".turn0 .dots.is-kept"), "d") == dots(casts)
+  expect tab.texts(css(".readout li")) == ["Median at 300 m 165.1", "Median at 300 m 8.29"]
+  tab.click("Download 83 casts")
+  lines = tab.downloads()[0].text().lines().map(line => Text(line))
+  expect lines.size == 1 + 3209 and lines == two_bands.file_lines(casts)
 }
 
 test "an example replaces the whole search" {

@@ -1,6 +1,6 @@
 // A search and its picks are kept in the page's address, so they can be shared, reloaded, and
 // undone with Back.
-import ./bands { Bands, Gap }
+import ./bands { Bands, Gap, Split }
 import ./cast { Variable }
 import ./cruises { catalog_size, deepest }
 import ./profile { Span }
@@ -24,14 +24,23 @@ pub fn Link.address(self) -> Href {
   months = @asked.season.months().map(month => "{month}").join("_")
   names = @asked.variables.map(variable => variable.name).join("_")
   depths = "{range.top}_{range.bottom}"
+  gap = write_bands(@asked.bands)
   thin = "{if @thinned_by.is_on { "on" } else { "off" }}_{@thinned_by.area_size}_{@thinned_by.years.name}"
   if @slots == no_picks {
-    return "?region={edges}&months={months}&vars={names}&depths={depths}&gap={@asked.bands.limits[0]}&thin={thin}"
+    return "?region={edges}&months={months}&vars={names}&depths={depths}&gap={gap}&thin={thin}"
   }
 
   // A link can do without picks, so they come first, where cutting it short can't lose just them.
   picks = @slots.map(slot => slot.map(index => "{index}") else "").join("_")
-  "?picks={picks}&region={edges}&months={months}&vars={names}&depths={depths}&gap={@asked.bands.limits[0]}&thin={thin}"
+  "?picks={picks}&region={edges}&months={months}&vars={names}&depths={depths}&gap={gap}&thin={thin}"
+}
+
+// Limits and splits take turns, from the top down. They're all in one part, so that a link can't
+// lose its splits and keep a limit.
+fn write_bands(bands: Bands) -> Text {
+  var text = "{bands.limits[0]}"
+  for i, split in bands.splits { text.add("_{split}_{bands.limits[i + 1]}") }
+  text
 }
 
 const part_names: List<Text> = ["picks", "region", "months", "vars", "depths", "gap", "thin"]
@@ -51,7 +60,7 @@ pub fn Link.read(part: fn(Str) -> Text?) -> Link? {
     season: try read_season(try part("months")),
     variables,
     range: try read_range(try part("depths")),
-    bands: Bands(try Gap.of(try (try part("gap")).to_int())),
+    bands: try read_bands(try part("gap")),
   }
 
   slots = if part("picks") is some(picks) { try read_slots(picks) } else { no_picks }
@@ -106,6 +115,19 @@ fn read_variables(text: Str) -> List<Variable>? {
 fn read_range(text: Str) -> Span? {
   [top, bottom] = try read_numbers(text) else return none
   if 0 <= top < bottom <= deepest { Span { top, bottom } } else { none }
+}
+
+fn read_bands(text: Str) -> Bands? {
+  numbers = try read_numbers(text)
+  var bands = Bands(try Gap.of(try numbers.first()))
+  for pair in numbers[1..].chunks(2) {
+    [split, limit] = pair else return none
+    if split <= bands.top(bands.splits.size) { return none }
+    bands.add_split(try Split.of(split)) catch _ { return none }
+    bands.set_limit(bands.splits.size, try Gap.of(limit))
+  }
+
+  bands
 }
 
 fn read_thinning(text: Str) -> Thinning? {

@@ -2,8 +2,8 @@ import test_tabs { css, open_tab, role }
 import ./cruises { catalog }
 import ./examples
 import ./plain { Wish }
-import ./samples { winter_search }
-import ./views/steps { enter }
+import ./samples { banded, winter_search }
+import ./views/steps { enter, link_with }
 
 const shared =
   "/?region=100_-90_-30_60&months=1_11_12&vars=nitrate&depths=0_450&gap=90&thin=off_2_season"
@@ -22,6 +22,17 @@ fn read_address(address: Str) -> Link? { Link.read(name => part_of(address, name
 // The page offers no deeper range than this.
 data Depths { top: Int, bottom: Int } where 0 <= top < bottom <= 2000
 
+// Makes each split that can be made, and gives the band above it the limit that comes with it.
+fn bands_from(max_gap: Gap, splits: [(Split, Gap)]) -> Bands {
+  var bands = Bands(max_gap)
+  for (split, limit) in splits {
+    bands.add_split(split) catch _ { continue }
+    bands.set_limit(bands.splits.count(it => it < split), limit)
+  }
+
+  bands
+}
+
 test "any search and thinning read back the same" (
   region: Region,
   months: List<Month>,
@@ -29,6 +40,7 @@ test "any search and thinning read back the same" (
   others: List<Variable>,
   depths: Depths,
   max_gap: Gap,
+  splits: List<(Split, Gap)>,
   thinned_by: Thinning,
 ) {
   asked = Search {
@@ -36,7 +48,7 @@ test "any search and thinning read back the same" (
     season: Season(months),
     variables: Variable.all.filter(it => it == variable or others.has(it)),
     range: Span { top: depths.top, bottom: depths.bottom },
-    bands: Bands(max_gap),
+    bands: bands_from(max_gap, splits),
   }
 
   link = Link { asked, thinned_by }
@@ -66,7 +78,7 @@ test "a link that's edited anywhere is refused, or holds a search that the page 
   number: Int,
   text: Text,
 ) {
-  whole = "{shared}&picks=0__5999___"
+  whole = "{shared}&picks=0__5999___".replace("gap=90", each("gap=90", "gap=90_30_8_300_150"))
   cut = Int(at) % whole.size
   insert = each("", "_", "-", "{number}", text)
   link = read_address("{whole[..cut]}{insert}{whole[cut + each(0, 1)..]}") else return
@@ -105,6 +117,41 @@ test "a link with any part damaged isn't read" {
 
 test "a link that's cut short anywhere isn't read" {
   for size in 0..shared.size { expect read_address(shared.first_bytes(size)) is none }
+}
+
+test "bands are written from the top down, and a link with them is never read if it's cut short" (
+  max_gap: Gap,
+  splits: List<(Split, Gap)>,
+) {
+  two = Link { asked: Search { ..winter_search(), bands: banded([300], [50, 150]) } }
+  expect part_of("{two.address()}", "gap") == "50_300_150"
+  link = Link { asked: Search { ..winter_search(), bands: bands_from(max_gap, splits) } }
+  address = "{link.address()}"
+  for size in 0..address.size { expect read_address(address.first_bytes(size)) is none }
+}
+
+test "a link with unreadable bands isn't read" {
+  expect read_address(link_with("1_1_11000_2_5_1999_7"))?.asked.bands
+    == banded([1, 2, 1999], [1, 11_000, 5, 7])
+  gap = each(
+    "",
+    "50_",
+    "_50",
+    "50_300",
+    "50_300_",
+    "50__150",
+    "50_300_x",
+    "50_300_150_600",
+    "50_300_0",
+    "50_300_11001",
+    "50_0_150",
+    "50_2000_150",
+    "50_300.5_150",
+    "50_300_100_300_150",
+    "50_600_100_300_150",
+    "50_1_50_2_50_3_50_4_50",
+  )
+  expect read_address(link_with(gap)) is none
 }
 
 test "any one part of a link shows that it was meant to hold a search" {
@@ -273,4 +320,29 @@ test "whatever address she came by, the link that's copied spells out the search
   tab.click("Copy link")
   (scheme, some(rest)) = (tab.copied() else "").cut_text("://") else panic("it's a whole link")
   expect scheme.starts_with("http") and "/{rest.cut('/').1 else ""}" == expected
+}
+
+test "a copied link has the bands and the pick, and an example removes the split" with test_tabs {
+  set_time_limit(2m)
+  tab = open_tab(link_with("50_300_150"))
+  while not tab.is_visible("KIT243-12") { tab.click("Next page") }
+  tab.click("Compare KIT243-12")
+  tab.click("Copy link")
+  query = (tab.copied() else "").cut('?').1 else panic("a link has a search")
+  expect part_of("?{query}", "gap") == "50_300_150"
+  other = open_tab("/?{query}", browser: "colleague")
+  expect other.is_visible("83 hold up.") and other.is_visible("Remove KIT243-12")
+  expect other.count(css(".examples [aria-pressed=true]")) == 0
+  other.click("North Pacific winter")
+  expect other.is_visible("67 hold up.") and part_of(other.address(), "gap") == "100"
+
+  // Every cut leaves a link that's known to be damaged. The page is shown those in the bands.
+  for size in "picks=".size..query.size {
+    cut = "/?{query.first_bytes(size)}"
+    expect read_address(cut) is none and mentions_a_search(name => part_of(cut, name))
+    if ["picks=", "gap=50", "_300_15", "_300_150", "_seaso"].any(end => cut.ends_with(end)) {
+      other.visit(cut)
+      expect other.has_text(role(:alert), "couldn't be read") and other.is_visible("67 hold up.")
+    }
+  }
 }
