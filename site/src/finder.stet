@@ -1,6 +1,6 @@
 // The page's state: the search in its address, and all that follows from that.
 import router
-import ./bands { Bands, Gap }
+import ./bands { Gap, Split }
 import ./cast { Variable }
 import ./cruises
 import ./examples
@@ -57,8 +57,28 @@ pub fn set_range(range: Span, gesture: Str = "") {
   ask(Search { ..@asked, range }, gesture: gesture)
 }
 
-pub fn set_max_gap(max_gap: Gap, gesture: Str = "") {
-  ask(Search { ..@asked, bands: Bands(max_gap) }, gesture: gesture)
+pub fn set_limit(band: Int, limit: Gap, gesture: Str = "") {
+  var next = copy @asked
+  next.bands.set_limit(band, limit)
+  ask(next, gesture: gesture)
+}
+
+pub fn add_split(depth: Split) {
+  var next = copy @asked
+  next.bands.add_split(depth)
+  ask(next)
+}
+
+pub fn move_split(split: Int, depth: Split) {
+  var next = copy @asked
+  next.bands.move_split(split, depth)
+  ask(next)
+}
+
+pub fn remove_split(split: Int) {
+  var next = copy @asked
+  next.bands.remove_split(split)
+  ask(next)
 }
 
 pub fn toggle_month(month: Month) {

@@ -63,6 +63,9 @@ pub fn Search.judge(self, cast: Cast) -> Verdict {
   }
 }
 
+// A band is only used if it has some thickness between her depths.
+pub fn Search.uses(self, band: Int) -> Bool { @bands.part_of(@range, band) is not none }
+
 // Returns the smallest limit that the cast would meet in this band, or none if it would meet no
 // limit there. An unused band asks nothing of it.
 pub fn Search.widest_gap(self, cast: Cast, band: Int) -> Depth? {

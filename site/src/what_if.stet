@@ -25,6 +25,22 @@ pub fn count_by_month(casts: [Cast], asked: Search) -> List<Int> {
   counts
 }
 
+// Returns how many casts would qualify with each of these limits in the band.
+pub fn count_by_limit(casts: [Cast], asked: Search, band: Int, limits: [Int]) -> List<Int> {
+  needs = casts.filter_map(cast => limit_needed(cast, asked, band))
+  limits.map(limit => needs.count(needed => needed <= limit))
+}
+
+// Returns the smallest limit in this band with which the cast would qualify, if any would do.
+fn limit_needed(cast: Cast, asked: Search, band: Int) -> Int? {
+  if not asked.region.has(cast.position) or not asked.season.has(cast.date.month) { return none }
+  for other, limit in asked.bands.limits {
+    if other != band and (try asked.widest_gap(cast, other)) > limit { return none }
+  }
+
+  try asked.widest_gap(cast, band)
+}
+
 // Returns the limit on gaps that each cast needs, leaving out those that no limit would save.
 pub fn limits_needed(verdicts: [Verdict]) -> List<Int> {
   verdicts.filter_map(verdict => match verdict {

@@ -1,5 +1,6 @@
 // How places, seasons and depths are written on the page.
 import time
+import ./bands { Bands }
 import ./cast { Variable }
 import ./profile { Span }
 import ./region { Position, Region, wrap }
@@ -61,6 +62,14 @@ pub fn bounds(box: Region) -> Text {
 pub fn meters(depth: Int) -> Text { "{depth.with_commas()} m" }
 
 pub fn depths(span: Span) -> Text { "{span.top.with_commas()}–{meters(span.bottom)}" }
+
+// Says where a band is, as in "above 300 m". There has to be a split.
+pub fn band(bands: Bands, number: Int) -> Text {
+  (top, bottom) = (bands.top(number), bands.bottom(number))
+  if number == 0 { return "above {meters(bottom)}" }
+  if number == bands.splits.size { return "below {meters(top)}" }
+  "at {depths(Span { top, bottom })}"
+}
 
 pub fn casts(count: Int) -> Text {
   if count == 1 { "1 cast" } else { "{count.with_commas()} casts" }

@@ -25,6 +25,6 @@ pub view Advice() {
 
 // The button goes with the advice, so the focus moves to the new count.
 fn allow(gap: Gap) {
-  finder.set_max_gap(gap)
+  finder.set_limit(0, gap)
   focus_headline()
 }

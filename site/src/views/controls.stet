@@ -2,12 +2,12 @@
 import icons { Icon }
 import widgets/dialog
 import widgets/range_slider { Range }
-import ../bands { largest_gap }
 import ../cast { Variable }
 import ../cruises { deepest }
 import ../finder
 import ../profile { Span }
 import ../wording
+import ./band_controls { BandControls }
 import ./month_dial { MonthDial }
 import ./number_field { NumberField }
 import ./thinning_controls { ThinningControls }
@@ -16,9 +16,6 @@ type Top = Int where 0 <= it < deepest
 type Bottom = Int where 0 < it <= deepest
 
 const depth_step = 10
-
-// The gap slider has a stop, and a bar above it, for each of these.
-const gap_stops = List.filled_by(30, i => 10 * (i + 1))
 
 // A phone has no room beside the map, so there the controls are in a sheet.
 pub view Controls() {
@@ -43,7 +40,7 @@ view Fields() {
     <MonthDial/>
     <Variables/>
     <DepthRange/>
-    <GapLimit/>
+    <BandControls/>
     <ThinningControls/>
   </div>
 }
@@ -144,43 +141,4 @@ fn set_bottom(bottom: Bottom) {
     top: if range.top < bottom { range.top } else { max(0, bottom - range.size()) },
     bottom,
   })
-}
-
-view GapLimit() {
-  live max_gap = finder.asked.bands.limits[0]
-
-  <fieldset>
-    <legend>"Largest gap between good readings"</legend>
-    <NumberField
-      caption="At most"
-      label="Largest gap"
-      number={@max_gap}
-      least={1}
-      most={largest_gap}
-      unit={:meters}
-      on.enter={finder.set_max_gap(value)}
-    />
-    <div>
-      <div class="yields" role="img" aria-label="How many casts qualify at each limit">
-        for stop in gap_stops {
-          count = finder.limits_needed.count(needed => needed <= stop)
-          <div
-            title="{stop} m: {count}"
-            class.allowed={stop <= @max_gap}
-            style.height="{100 * count / max(1, finder.limits_needed.size)}%"
-          ></div>
-        }
-      </div>
-      <input
-        type="range"
-        aria-label="Largest gap slider"
-        min="10"
-        max="300"
-        step="10"
-        value={@max_gap}
-        on.input={finder.set_max_gap(value, gesture: "gap")}
-      />
-      <small class="muted">"The bars show how many qualify at each limit."</small>
-    </div>
-  </fieldset>
 }

@@ -13,13 +13,12 @@ pub view NumberField(
   least: Int,
   most: Int,
   unit: Unit,
+  why: Str = "",
   on.enter: Int,
 ) {
   fn submit(typed: Str) {
-    if unit.read(typed) is some(entered) and least <= entered <= most {
+    if read_or_refuse(label, typed, unit, least, most, why: why) is some(entered) {
       on.enter(entered)
-    } else {
-      toasts.show("{label}: Enter whole {unit.limits(least, most)}.", kind: :error)
     }
   }
 
@@ -34,6 +33,20 @@ pub view NumberField(
     />
     if unit == :meters { "m" }
   </label>
+}
+
+// `why` is a sentence about the limits, for a field whose limits aren't obvious.
+pub fn read_or_refuse(
+  label: Str,
+  typed: Str,
+  unit: Unit,
+  least: Int,
+  most: Int,
+  why: Str = "",
+) -> Int? {
+  if unit.read(typed) is some(entered) and least <= entered <= most { return entered }
+  toasts.show("{label}: Enter whole {unit.limits(least, most)}. {why}".trim(), kind: :error)
+  none
 }
 
 fn Unit.write(self, number: Int) -> Text {
