@@ -61,8 +61,13 @@ view Rules() {
     <p class="caption">
       <b>"What qualifies. "</b>
       "Each variable needs a good reading at or above your top depth, one at or below your bottom "
-      "depth, at least one within your range, and no gap that's over your limit. Suspect, bad and "
-      "unchecked readings don't count."
+      "depth, at least one within your range, and no gap that's over "
+      if finder.asked.bands.is_split() {
+        "the limit of any band that it reaches into between your depths. "
+      } else {
+        "your limit. "
+      }
+      "Suspect, bad and unchecked readings don't count."
     </p>
     <p class="caption">
       <b>"What thinning keeps. "</b>

@@ -1,7 +1,7 @@
 import test_tabs { css, open_tab }
 import ./cruises { catalog }
 import ./plain { Wish, dots, southern_summer, two_bands }
-import ./views/steps { link_with }
+import ./views/steps { enter, link_with }
 
 with test_tabs
 
@@ -48,6 +48,27 @@ test "the funnel, dial, map, profiles and download all follow the bands" {
   tab.click("Download 83 casts")
   lines = tab.downloads()[0].text().lines().map(line => Text(line))
   expect lines.size == 1 + 3209 and lines == two_bands.file_lines(casts)
+}
+
+test "once there's a split, no caption speaks of a single limit" {
+  set_time_limit(2m)
+  tab = open_tab("/")
+  tab.click("Keep the best per area and year")
+  single = [
+    "No gap over 100 m",
+    "Gap over 100 m",
+    "no gap that's over your limit. Suspect",
+    "Widest gap",
+    "whose widest gap is smallest, and then",
+    "The bars show how many qualify at each limit.",
+  ]
+  for words in single { expect tab.has_text(css("body"), words) }
+  enter(tab, "New split", "300")
+  for words in single { expect not tab.has_text(css("body"), words) }
+  expect tab.is_visible("No gap over its limit") and tab.is_visible("Gap over its limit")
+  enter(tab, "Largest gap above 300 m", "50")
+  expect tab.texts(css(".headline p"))[0]
+    .ends_with("155°W · Gaps up to 50 m above 300 m and 100 m below 300 m")
 }
 
 test "an example replaces the whole search" {

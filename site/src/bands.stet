@@ -46,6 +46,19 @@ pub fn Bands.part_of(self, span: Span, band: Int) -> Span? {
   if top < bottom { Span { top, bottom } } else { none }
 }
 
+// Returns the smallest limit of the bands that the span reaches into.
+pub fn Bands.limit_across(self, span: Span) -> Gap {
+  claim every depth in span.top..span.bottom { result <= @limit_at(depth) }
+  claim any depth in span.top..span.bottom { result == @limit_at(depth) }
+
+  var least: Gap = largest_gap
+  for band, limit in @limits {
+    if @part_of(span, band) is not none { least = min(least, limit) }
+  }
+
+  least
+}
+
 pub fn Bands.set_limit(edit self, band: Int, limit: Gap) {
   require 0 <= band < @limits.size
   claim @splits == old @splits

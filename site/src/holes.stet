@@ -1,21 +1,27 @@
 // Where a cast's record lets a search down. This explains a verdict, and doesn't decide it.
+import ./bands { Bands, Gap }
 import ./cast { Cast, Variable }
 import ./profile { Depth, Profile, Span }
 import ./search { Search }
+import ./share { Share }
 import ./wording
 
-pub type Fault = no_good_readings | starts_at(Depth) | stops_at(Depth) | skips(Span) | gap(Span)
+pub type Fault =
+  | no_good_readings
+  | starts_at(Depth)
+  | stops_at(Depth)
+  | skips(Span)
+  | gap(Span, limit: Gap)
 
 // `span` is the part of the depth range that the fault leaves uncovered.
 pub data Hole { variable: Variable, fault: Fault, span: Span }
 
-pub fn Hole.is_gap(self) -> Bool { @fault is :gap(_) }
+pub fn Hole.is_gap(self) -> Bool { @fault is :gap(_, _) }
 
 pub fn holes_in(cast: Cast, asked: Search) -> List<Hole> {
   var holes = List<Hole>()
   for variable in asked.variables {
-    faults =
-      faults_in(cast.profiles.get(variable) else Profile([]), asked.range, asked.bands.limits[0])
+    faults = faults_in(cast.profiles.get(variable) else Profile([]), asked.range, asked.bands)
     for fault in faults {
       holes.push(Hole { variable, fault, span: fault.part_of(asked.range) })
     }
@@ -24,7 +30,7 @@ pub fn holes_in(cast: Cast, asked: Search) -> List<Hole> {
   holes
 }
 
-fn faults_in(profile: Profile, range: Span, max_gap: Int) -> List<Fault> {
+fn faults_in(profile: Profile, range: Span, bands: Bands) -> List<Fault> {
   good = profile.good
   if good.is_empty() { return [:no_good_readings] }
   (first, last) = (good[0].depth, good[good.size - 1].depth)
@@ -35,8 +41,10 @@ fn faults_in(profile: Profile, range: Span, max_gap: Int) -> List<Fault> {
     (top, bottom) = (good[i - 1].depth, good[i].depth)
     if top < range.top and bottom > range.bottom {
       faults.push(:skips(Span { top, bottom }))
-    } else if bottom - top > max_gap and top < range.bottom and bottom > range.top {
-      faults.push(:gap(Span { top, bottom }))
+    } else if top < bottom and top < range.bottom and bottom > range.top {
+      limit =
+        bands.limit_across(Span { top: max(top, range.top), bottom: min(bottom, range.bottom) })
+      if bottom - top > limit { faults.push(:gap(Span { top, bottom }, limit)) }
     }
   }
 
@@ -48,20 +56,22 @@ fn Fault.part_of(self, range: Span) -> Span {
     :no_good_readings | :skips(_) => range
     :starts_at(first) => Span { ..range, bottom: min(first, range.bottom) }
     :stops_at(last) => Span { ..range, top: max(last, range.top) }
-    :gap(gap) => Span { top: max(gap.top, range.top), bottom: min(gap.bottom, range.bottom) }
+    :gap(gap, _) => Span { top: max(gap.top, range.top), bottom: min(gap.bottom, range.bottom) }
   }
 }
 
-// No limit on gaps would mend a missing end or a skipped range, so those are worse than any gap.
-fn Fault.severity(self) -> Int {
-  if self is :gap(gap) { gap.size() } else { Int.max_value() }
+fn Hole.share(self) -> Share? {
+  if @fault is :gap(gap, limit) { Share { width: gap.size(), limit } } else { none }
 }
 
-// Gives the worst of a cast's faults in a sentence, or its widest gap if it has none.
+// Gives the worst of a cast's faults in a sentence, or its worst gap if it has none.
 pub fn explain(cast: Cast, asked: Search) -> Text {
-  worst = holes_in(cast, asked).max_by(hole => hole.fault.severity()) else {
-    gap = asked.worst_gap(cast) else panic("a cast with no holes reaches both ends")
-    return "Its widest gap is {wording.meters(gap.width)}."
+  (worst_gap, is_split) = (asked.worst_gap(cast), asked.bands.is_split())
+
+  // A cast that misses an end or skips the range has no worst gap, so this finds that fault.
+  worst = holes_in(cast, asked).first_where(hole => hole.share() == worst_gap) else {
+    gap = worst_gap else panic("a cast with no holes reaches both ends")
+    return "Its {if is_split { "worst" } else { "widest" }} gap is {wording.gap(gap, asked.bands)}."
   }
 
   name = worst.variable.name
@@ -70,7 +80,9 @@ pub fn explain(cast: Cast, asked: Search) -> Text {
     :starts_at(depth) => "Good {name} readings only start at {wording.meters(depth)}."
     :stops_at(depth) => "Good {name} readings stop at {wording.meters(depth)}."
     :skips(gap) => "Good {name} readings skip your depths, from {wording.meters(gap.top)} to {wording.meters(gap.bottom)}."
-    :gap(gap) =>
-      "{worst.variable.label} has a gap of {wording.meters(gap.size())}, at {wording.depths(gap)}."
+    :gap(gap, limit) => {
+      against = if is_split { ", against a limit of {wording.meters(limit)}" } else { "" }
+      "{worst.variable.label} has a gap of {wording.meters(gap.size())}, at {wording.depths(gap)}{against}."
+    }
   }
 }

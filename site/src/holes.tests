@@ -1,6 +1,6 @@
-import ./bands { Bands, Gap }
+import ./bands { Bands, Gap, Split }
 import ./plain { Wish }
-import ./samples { sample_cast, span, winter_search }
+import ./samples { banded, sample_cast, span, winter_search }
 
 fn reason(oxygen: List<Depth>) -> Text { explain(sample_cast(oxygen: oxygen), winter_search()) }
 
@@ -30,4 +30,46 @@ test "a cast has holes just when the search and the plain finder turn it away" (
   expect holes.is_empty() == Wish { variables: [:oxygen], bottom: 200 }.can_climb(cast, max_gap)
   expect holes.is_empty() == (asked.judge(cast) is :qualifies(_))
   expect holes.any(hole => not hole.is_gap()) == (asked.judge(cast) is :falls_short)
+}
+
+fn reason_with(bands: Bands, oxygen: List<Depth>) -> Text {
+  explain(sample_cast(oxygen: oxygen), Search { ..winter_search(), bands })
+}
+
+test "once there's a split, a sentence gives the worst gap with its limit" {
+  bands = banded([130], [10, 40])
+  expect reason_with(bands, [100, 110, 120, 130, 165, 200]) == "Its worst gap is 10 of 10 m."
+  expect reason_with(bands, [100, 130, 200])
+    == "Oxygen has a gap of 30 m, at 100–130 m, against a limit of 10 m."
+  expect reason_with(bands, [100, 110, 130, 210])
+    == "Oxygen has a gap of 80 m, at 130–210 m, against a limit of 40 m."
+  expect reason_with(bands, [100, 190]) == "Good oxygen readings stop at 190 m."
+}
+
+test "with any bands, the gaps that are marked are just those that break their own limit" (
+  good: List<u8>,
+  depths: (u8, u8, u8),
+  limits: (u8, u8, u8, u8),
+) {
+  splits = Set.of([depths.0, depths.1, depths.2].map(it => Split(1 + Int(it)))).keys().sorted()
+  gaps = [limits.0, limits.1, limits.2, limits.3].map(it => Gap(1 + Int(it) / 2))
+  cast = sample_cast(oxygen: good.map(it => Depth(it)))
+  asked = Search { ..winter_search(), bands: banded(splits, gaps[..splits.size + 1]) }
+  wish = Wish {
+    variables: [:oxygen],
+    bottom: 200,
+    max_gap: gaps[0],
+    splits: List.filled_by(splits.size, i => (Int(splits[i]), Int(gaps[i + 1]))),
+  }
+
+  holes = holes_in(cast, asked)
+  expect holes.is_empty() == wish.holds_up(cast)
+  expect holes.is_empty() == (asked.judge(cast) is :qualifies(_))
+
+  // A gap that skips the whole range is marked as that, whatever its width.
+  broken =
+    wish.gaps(cast).filter(it => it.width() > it.limit and (it.top >= 100 or it.bottom <= 200))
+  expect holes.filter(hole => hole.is_gap()).map(hole => hole.fault)
+    == broken.map(it => Fault.gap(span(it.top, it.bottom), it.limit))
+  expect explain(cast, asked).contains("worst gap") == holes.is_empty()
 }

@@ -13,3 +13,6 @@ pub fn Share.is_below(self, other: Share) -> Bool { @width * other.limit < other
 pub fn Share.is_worse_than(self, other: Share) -> Bool {
   other.is_below(self) or (not @is_below(other) and @width > other.width)
 }
+
+// The numbers are so small that equal shares round alike, and unequal ones keep their order.
+pub fn Share.fraction(self) -> F64 { F64(@width) / F64(@limit) }

@@ -6,6 +6,7 @@ import ./profile { Span }
 import ./region { Position, Region, wrap }
 import ./search { Search }
 import ./season { Month, Season, month_after, month_before }
+import ./share { Share }
 
 const month_names: List<Text> = [
   "Jan", "Feb", "Mar", "Apr", "May", "Jun", "Jul", "Aug", "Sep", "Oct", "Nov", "Dec",
@@ -71,6 +72,31 @@ pub fn band(bands: Bands, number: Int) -> Text {
   "at {depths(Span { top, bottom })}"
 }
 
+// Gives these bands' limits, as in "50 m above 300 m and 150 m below 300 m".
+pub fn limits(bands: Bands, which: fn(Int) -> Bool) -> Text {
+  var parts = List<Text>()
+  for number, most in bands.limits {
+    if which(number) { parts.push("{meters(most)} {band(bands, number)}") }
+  }
+
+  last = parts.pop() else panic("some band is chosen")
+  if parts.is_empty() { last } else { "{parts.join(", ")} and {last}" }
+}
+
+// What a gap mustn't be over.
+pub fn limit(bands: Bands) -> Text {
+  if bands.is_split() { "its limit" } else { meters(bands.limits[0]) }
+}
+
+// Once there's a split, a gap's width means little without its limit.
+pub fn gap(share: Share, bands: Bands) -> Text {
+  if bands.is_split() {
+    "{share.width.with_commas()} of {meters(share.limit)}"
+  } else {
+    meters(share.width)
+  }
+}
+
 pub fn casts(count: Int) -> Text {
   if count == 1 { "1 cast" } else { "{count.with_commas()} casts" }
 }
@@ -79,5 +105,7 @@ pub fn value(variable: Variable, amount: F64) -> Text { amount.to_fixed(variable
 
 pub fn question(asked: Search) -> Text {
   names = asked.variables.map(variable => Text(variable.label)).join(" + ")
-  "{names} · {depths(asked.range)} · {months(asked.season)} · {bounds(asked.region)}"
+  line = "{names} · {depths(asked.range)} · {months(asked.season)} · {bounds(asked.region)}"
+  if not asked.bands.is_split() { return line }
+  "{line} · Gaps up to {limits(asked.bands, number => asked.uses(number))}"
 }

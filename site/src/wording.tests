@@ -1,4 +1,5 @@
-import ./samples { box, place }
+import ./bands { Split }
+import ./samples { banded, box, place, share, winter_search }
 import ./season { all_months }
 
 test "a run of months reads straight through New Year" {
@@ -17,3 +18,17 @@ expect year(1999, 12) == "1999–00" and year(1999, 1) == "1999"
 expect bounds(box(170, -170, -5, 0)) == "5°S to 0°, 170°E to 170°W"
 expect bounds(box(0, 180, 5, 10)) == "5°N to 10°N, 0° to 180°"
 expect position(place(-5, -17_950)) == "0.05°S 179.50°W"
+expect gap(share(1200, 1500), banded([300], [50, 1500])) == "1,200 of 1,500 m"
+
+test "the question gives the limits of just the bands that are in use" {
+  (splits, ending) = each(
+    ([1, 100, 200], "30 m at 100–200 m"),
+    ([100, 150, 1500], "20 m at 100–150 m and 30 m at 150–1,500 m"),
+    (
+      [101, 150, 199],
+      "10 m above 101 m, 20 m at 101–150 m, 30 m at 150–199 m and 40 m below 199 m",
+    ),
+  )
+  asked = Search { ..winter_search(), bands: banded(splits.map(it => Split(it)), [10, 20, 30, 40]) }
+  expect question(asked) == "{question(winter_search())} · Gaps up to {ending}"
+}

@@ -1,5 +1,4 @@
 import test_tabs { BrowserTab, css, open_tab, wait }
-import ../cast { Variable }
 import ../cruises { catalog }
 import ../plain { Wish, dots, good_readings, two_bands }
 import ./steps { enter, link_with }

@@ -11,7 +11,8 @@ import ./cast_sheet
 
 type Pile = kept | left_out
 
-data Row { index: Size, name: Text, date: time.Date, widest_gap: Int?, good_readings: Int }
+// `worst_gap` is that gap's share of its limit, which is what the column sorts by.
+data Row { index: Size, name: Text, date: time.Date, worst_gap: F64?, good_readings: Int }
 pub Row is fields.Fields
 
 const fresh_query = data_table.Query { page_size: 10 }
@@ -78,7 +79,7 @@ fn row_for(index: Size) -> Row {
     index,
     name: cast.name,
     date: cast.date,
-    widest_gap: finder.asked.worst_gap(cast)?.width,
+    worst_gap: finder.asked.worst_gap(cast).map(gap => gap.fraction()),
     good_readings: finder.asked.count_good(cast),
   }
 }
@@ -98,7 +99,7 @@ fn columns_for(pile: Pile) -> List<Column> {
   }
 
   columns + [
-    column("widest_gap", "Widest gap"),
+    column("worst_gap", if finder.asked.bands.is_split() { "Worst gap" } else { "Widest gap" }),
     column("good_readings", "Good readings"),
     column("compare", "Compare", has_data: false),
   ]
@@ -113,7 +114,9 @@ view Cell(row: Row, field: Str) {
     "date" => "{wording.date(row.date)}"
     "position" => "{wording.position(cast.position)}"
     "best_of" => "{area_and_year(row.index)}"
-    "widest_gap" => if row.widest_gap is some(gap) { "{wording.meters(gap)}" }
+    "worst_gap" => if finder.asked.worst_gap(cast) is some(gap) {
+      "{wording.gap(gap, finder.asked.bands)}"
+    }
     "good_readings" => "{row.good_readings}"
     "why" => <span class="key why is-{outcome.name}">
       if outcome == :thinned { "Thinned out. " } {explain(cast, finder.asked)}

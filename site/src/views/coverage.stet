@@ -49,7 +49,7 @@ pub view Coverage() {
         <span class="key is-kept">"Qualifies"</span>
         if finder.thinned_by.is_on { <span class="key is-thinned">"Thinned out"</span> }
         <span class="key is-covered">"Covered in part"</span>
-        <span class="key is-gappy">"Gap over {wording.meters(finder.asked.bands.limits[0])}"</span>
+        <span class="key is-gappy">"Gap over {wording.limit(finder.asked.bands)}"</span>
         <span class="key is-falls_short">"Missed by the good readings"</span>
       </div>
     </header>

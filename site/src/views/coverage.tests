@@ -1,8 +1,8 @@
 import random
 import test_tabs { BoundingBox, BrowserTab, css, open_tab }
 import ../cruises { catalog }
-import ../plain { Wish, good_readings }
-import ./steps { enter }
+import ../plain { Wish, good_readings, two_bands }
+import ./steps { enter, link_with }
 
 with test_tabs
 
@@ -37,6 +37,27 @@ test "a gap is drawn between the good readings round it, and pointing at it give
   tab.point_at(css(".coverage .plot svg"), F64(column) + 0.5, 250.0)
   expect tab.has_text(css(".coverage .caption"), listed[column].name)
   expect tab.has_text(css(".coverage .caption"), "a gap of {bottom - top} m, at {top}–{bottom} m.")
+}
+
+test "a stripe and its sheet mark just the gaps that break their own limit" {
+  set_time_limit(2m)
+  (tab, listed) = (open_tab(link_with("50_300_150")), two_bands.listed(catalog()))
+  expect tab.count(css(".stripe .hole.is-gappy"))
+    == listed.sum(cast => two_bands.gaps(cast).count(gap => gap.width() > gap.limit))
+  expect tab.count(css(".stripe.is-kept .hole")) == 0
+
+  column = listed.find_where(cast => cast.name == "KIT243-09") else panic("it's listed")
+  expect two_bands.gaps(listed[column]).any(gap => gap.top >= 326 and gap.width() > 74)
+  tab.point_at(css(".coverage .plot svg"), F64(column) + 0.5, 500.0)
+  sentence = "Temperature has a gap of 74 m, at 252–326 m, against a limit of 50 m."
+  expect tab.has_text(css(".coverage .caption"), sentence)
+  tab.pointer_down()
+  tab.pointer_up()
+  expect tab.texts(css(".verdict p")) == ["Gap too wide. {sentence}"]
+  for place in [".stripe:nth-of-type({column + 1})", "dialog"] {
+    expect tab.count(css("{place} .hole")) == 1
+    expect tab.count(css("{place} .hole.is-gappy[y='252'][height='74']")) == 1
+  }
 }
 
 test "a narrower search doesn't leave her on a page that has gone" {

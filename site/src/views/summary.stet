@@ -51,7 +51,7 @@ pub view FunnelSteps() {
       why="falling short"
     />
     <Step
-      label="No gap over {wording.meters(finder.asked.bands.limits[0])}"
+      label="No gap over {wording.limit(finder.asked.bands)}"
       count={@left.qualifying}
       lost={:gappy}
       why="with a gap too wide"

@@ -49,7 +49,12 @@ pub view ThinningControls() {
         </div>
       }
       <small class="muted">
-        "The best cast is the one whose widest gap is smallest, and then the one with most good readings."
+        if finder.asked.bands.is_split() {
+          "The best cast is the one whose worst gap is the smallest share of its limit, "
+        } else {
+          "The best cast is the one whose widest gap is smallest, "
+        }
+        "and then the one with most good readings."
       </small>
     }
   </fieldset>
