@@ -12,7 +12,6 @@ import ./region { Region }
 import ./search { Search }
 import ./season { Month }
 import ./thinning { Thinning }
-import ./what_if
 
 pub live casts = cruises.catalog()
 
@@ -25,7 +24,6 @@ pub live thinned_by = @shown.thinned_by
 pub live found = find(@casts, @asked, @thinned_by)
 pub live cast_outcomes = outcomes_of(@found)
 pub live funnel = Funnel(@cast_outcomes)
-pub live limits_needed = what_if.limits_needed(@found.verdicts)
 
 // These are indexes into `casts`. The listed casts are those that a catalog's summary would offer.
 pub live listed = indexes_from(@cast_outcomes, :falls_short)

@@ -1,7 +1,7 @@
 // Runs a search over a whole catalog.
 import ./cast { Cast }
 import ./search { Search, Verdict }
-import ./thinning { Match, Thinning, thin }
+import ./thinning { Match, Merit, Thinning, thin }
 
 // There's a verdict for each cast of the catalog. `kept` is what's listed, plotted and downloaded.
 pub data Findings { verdicts: List<Verdict>, kept: List<Match> }
@@ -11,14 +11,14 @@ spec fn describes(found: Match, casts: [Cast], search: Search, thinning: Thinnin
   cast = casts.get(found.index) else return false
   search.accepts(cast)
     and found.area_year == thinning.area_year(cast, search.season)
-    and search.worst_gap(cast) == found.worst_gap
-    and found.good_readings == search.count_good(cast)
-    and found.date == cast.date
+    and search.worst_gap(cast) == found.merit.worst_gap
+    and found.merit.good_readings == search.count_good(cast)
+    and found.merit.date == cast.date
 }
 
 // The cast's worst gap is a smaller share of its limit than the kept one's, or it ties and has more
 // good readings, or ties on both and is earlier.
-spec fn is_better(cast: Cast, kept: Match, search: Search) -> Bool {
+pub spec fn is_better(cast: Cast, kept: Merit, search: Search) -> Bool {
   gap = search.worst_gap(cast) else return false
   (share, kept_share) = (gap.width * kept.worst_gap.limit, kept.worst_gap.width * gap.limit)
   count = search.count_good(cast)
@@ -70,7 +70,7 @@ pub fn find(casts: [Cast], search: Search, thinning: Thinning) -> Findings {
     if thinning.is_on and search.accepts(cast) {
       any kept in result.kept {
         kept.area_year == thinning.area_year(cast, search.season)
-          and not is_better(cast, kept, search)
+          and not is_better(cast, kept.merit, search)
       }
     }
   }
@@ -87,8 +87,8 @@ pub fn find(casts: [Cast], search: Search, thinning: Thinning) -> Findings {
 
     :qualifies(worst_gap) = verdicts[index] else continue
     area_year = thinning.area_year(cast, search.season)
-    good_readings = search.count_good(cast)
-    matches.push(Match { index, area_year, worst_gap, good_readings, date: cast.date })
+    merit = Merit { worst_gap, good_readings: search.count_good(cast), date: cast.date }
+    matches.push(Match { index, area_year, merit })
   }
 
   Findings { verdicts, kept: if thinning.is_on { thin(matches) } else { matches } }

@@ -91,16 +91,13 @@ pub proof fn only_neighbors_compete(thinning: Thinning, months: Season, one: Cas
 }
 
 // A qualifying cast, known by its index in the catalog.
-pub data Match {
-  index: Size,
-  area_year: AreaYear,
-  worst_gap: Share,
-  good_readings: Int,
-  date: time.Date,
-}
+pub data Match { index: Size, area_year: AreaYear, merit: Merit }
+
+// What makes one cast better than another.
+pub data Merit { worst_gap: Share, good_readings: Int, date: time.Date }
 
 // The smaller share wins, then the greater number of good readings, and then the earlier date.
-pub fn Match.beats(self, other: Match) -> Bool {
+pub fn Merit.beats(self, other: Merit) -> Bool {
   if @worst_gap.is_below(other.worst_gap) { return true }
   if other.worst_gap.is_below(@worst_gap) { return false }
   if @good_readings != other.good_readings { return @good_readings > other.good_readings }
@@ -111,7 +108,7 @@ pub fn Match.beats(self, other: Match) -> Bool {
 pub fn thin(matches: [Match]) -> List<Match> {
   // No area and year is emptied, and no cast is dropped for a worse one.
   claim every given in matches {
-    any kept in result { kept.area_year == given.area_year and not given.beats(kept) }
+    any kept in result { kept.area_year == given.area_year and not given.merit.beats(kept.merit) }
   }
 
   claim every kept in result { matches.has(kept) }
@@ -125,10 +122,10 @@ pub fn thin(matches: [Match]) -> List<Match> {
 
     // Each cast so far is stood for by one that's at least as good.
     invariant every seen in matches[..at] {
-      best.get(seen.area_year) is some(holder) and not seen.beats(holder)
+      best.get(seen.area_year) is some(holder) and not seen.merit.beats(holder.merit)
     }
 
-    if best.get(challenger.area_year) is some(holder) and not challenger.beats(holder) { continue }
+    if best.get(challenger.area_year) is some(holder) and not challenger.merit.beats(holder.merit) { continue }
     best[challenger.area_year] = challenger
   }
 

@@ -1,7 +1,9 @@
 // What a search would find if one of its settings were different.
+import ./bands { Bands }
 import ./cast { Cast }
-import ./search { Search, Verdict }
+import ./search { Search }
 import ./season { Season, all_months }
+import ./thinning { Merit }
 
 spec fn would_qualify(cast: Cast, asked: Search, month: Int) -> Bool {
   cast.date.month == month
@@ -41,10 +43,33 @@ fn limit_needed(cast: Cast, asked: Search, band: Int) -> Int? {
   try asked.widest_gap(cast, band)
 }
 
-// Returns the limit on gaps that each cast needs, leaving out those that no limit would save.
-pub fn limits_needed(verdicts: [Verdict]) -> List<Int> {
-  verdicts.filter_map(verdict => match verdict {
-    :gappy(gap) | :qualifies(gap) => some(Int(gap.width))
-    else => none
-  })
+// The bands that would let one cast qualify. Its merit is as it stands under the present ones.
+pub data Offer { index: Size, merit: Merit, bands: Bands }
+
+// Takes the best of the casts that fail only for their gaps, and raises the limits that it breaks.
+pub fn offer(casts: [Cast], asked: Search) -> Offer? {
+  (index, merit) = try best_gappy(casts, asked)
+  Offer { index, merit, bands: raised_for(casts[index], asked) }
+}
+
+fn best_gappy(casts: [Cast], asked: Search) -> (Size, Merit)? {
+  var best: (Size, Merit)? = none
+  for index, cast in casts {
+    :gappy(worst_gap) = asked.judge(cast) else continue
+    merit = Merit { worst_gap, good_readings: asked.count_good(cast), date: cast.date }
+    if best is some((_, holder)) and not merit.beats(holder) { continue }
+    best = (index, merit)
+  }
+
+  best
+}
+
+fn raised_for(cast: Cast, asked: Search) -> Bands {
+  var bands = copy asked.bands
+  for band, limit in asked.bands.limits {
+    needed = asked.widest_gap(cast, band) else panic("it fails only for its gaps")
+    if needed > limit { bands.set_limit(band, needed) }
+  }
+
+  bands
 }

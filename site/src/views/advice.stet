@@ -1,6 +1,8 @@
 // What to try when nothing qualifies. It goes by the test that lost the last casts.
-import ../bands { Gap }
+import ../bands { Bands }
 import ../finder
+import ../search { Search }
+import ../what_if { Offer }
 import ../wording
 import ./summary { focus_headline }
 
@@ -12,19 +14,38 @@ pub view Advice() {
       <p>"No ship has worked here. Draw a region round some of the dots."</p>
     } else if @left.in_season == 0 {
       <p>"No cast here was made in your months. Pick some more on the dial."</p>
-    } else if finder.limits_needed.min() is some(least) and Gap.of(least) is some(gap) {
-      <p>
-        "Every cast that's good at the ends and between has a gap of {wording.meters(gap)} or more."
-      </p>
-      <button class="small" on.click={allow(gap)}>"Allow {wording.meters(gap)}"</button>
+    } else if what_if.offer(finder.casts, finder.asked) is some(offer) {
+      <Offered offer={offer}/>
     } else {
       <p>"No cast is good at the ends and between. Ask for fewer variables, or other depths."</p>
     }
   </div>
 }
 
+view Offered(offer: Offer) {
+  (now, gap) = (finder.asked.bands, offer.merit.worst_gap)
+  width = wording.meters(gap.width)
+
+  if now.is_split() {
+    <p>
+      "Every cast that's good at the ends and between has a gap over its limit. The best is "
+      "{finder.casts[offer.index].name}, whose worst gap is {width}, against a limit of "
+      "{wording.meters(gap.limit)}."
+    </p>
+  } else {
+    <p>"Every cast that's good at the ends and between has a gap of {width} or more."</p>
+  }
+  <button class="small" on.click={allow(offer.bands)}>
+    "Allow {if now.is_split() { raised_limits(now, offer.bands) } else { width }}"
+  </button>
+}
+
+fn raised_limits(now: Bands, next: Bands) -> Text {
+  wording.limits(next, band => next.limits[band] != now.limits[band])
+}
+
 // The button goes with the advice, so the focus moves to the new count.
-fn allow(gap: Gap) {
-  finder.set_limit(0, gap)
+fn allow(bands: Bands) {
+  finder.ask(Search { ..finder.asked, bands })
   focus_headline()
 }

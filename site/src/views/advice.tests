@@ -1,7 +1,7 @@
 import test_tabs { css, open_tab }
 import ../cruises { catalog }
 import ../plain { Wish }
-import ./steps { enter }
+import ./steps { enter, link_with }
 
 with test_tabs
 
@@ -42,4 +42,31 @@ test "taking the offer leaves the focus on the headline" {
   enter(tab, "Largest gap", "5")
   tab.press_in("Allow 46 m", "enter")
   expect tab.texts(css("h2:focus")) == ["The catalog lists 204 casts. 1 holds up."]
+}
+
+test "with bands, the button names the limits that the best cast needs, and is one step" {
+  set_time_limit(2m)
+  tab = open_tab(link_with("20_300_40"))
+  expect tab.is_visible("None holds up.")
+  expect tab.has_text(
+    css(".advice p"),
+    "SHE300-18, whose worst gap is 46 m, against a limit of 40 m.",
+  )
+  tab.press_in("Allow 22 m above 300 m and 46 m below 300 m", "enter")
+  expect tab.address() == link_with("22_300_46") and tab.texts(css("tbody button")) == ["SHE300-18"]
+  expect tab.texts(css("h2:focus")) == ["The catalog lists 204 casts. 1 holds up."]
+  tab.back()
+  expect tab.address() == link_with("20_300_40")
+  enter(tab, "Largest gap below 300 m", "150")
+  tab.click("Allow 22 m above 300 m")
+  expect tab.address() == link_with("22_300_150")
+}
+
+test "a button that names four limits fits a phone" {
+  set_time_limit(2m)
+  tab = open_tab(link_with("1_200_1_400_1_600_1"))
+  tab.resize(320, 700)
+  expect tab.texts(css(".advice button"))[0].ends_with(" m below 600 m")
+  expect not tab.overflows_horizontally(css("html"))
+  expect not tab.overflows_horizontally(css(".advice button"))
 }
