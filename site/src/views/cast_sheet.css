@@ -7,6 +7,7 @@
 .verdict p { margin: 0 }
 
 .records { display: grid; grid-template-columns: repeat(auto-fit, minmax(15rem, 1fr)); gap: 1rem 1.5rem }
+.records:has(:global(.split-line)) { grid-template-columns: repeat(auto-fit, minmax(min(18rem, 100%), 1fr)) }
 figure { margin: 0 }
 figcaption { margin-left: 3.25rem }
 figcaption small { display: block; color: var(--muted-foreground) }

@@ -83,7 +83,8 @@ view Record(cast: Cast, variable: Variable, profile: Profile) {
       range={whole}
       low={low}
       high={high}
-      marks={value_marks(low, high)}
+      marks={value_marks(low, high, finder.splits_in_range)}
+      splits={finder.splits_in_range}
     >
       <rect class="wanted" x={low} width={high - low} y={wanted.top} height={wanted.size()}/>
       for i, hole in holes_in(cast, finder.asked) key i {

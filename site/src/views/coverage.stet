@@ -42,7 +42,7 @@ pub view Coverage() {
     @label_share = (label.width + pixels_between_labels) / plot.width
   }
 
-  <section class="coverage" on.mount={ResizeObserver(_ => measure_label()).observe(element)}>
+  <section class="coverage">
     <header class="section-head">
       <h2>"What the catalog doesn't tell you"</h2>
       <div class="row">
@@ -59,6 +59,8 @@ pub view Coverage() {
       low={0.0}
       high={F64(@columns)}
       marks={year_marks(@shown, @label_columns)}
+      splits={finder.splits_in_range}
+      on.mount={ResizeObserver(_ => measure_label()).observe(element)}
       on.point={@pointed = value.map(column_at)}
       on.choose={if @shown.get(column_at(value)) is some(index) { cast_sheet.open(index) }}
     >

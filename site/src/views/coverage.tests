@@ -174,6 +174,18 @@ test "whatever the search, page and screen, every year has its mark, and a label
   }
 }
 
+test "the years' labels are fitted again when a split's label narrows the plot" {
+  set_time_limit(2m)
+  tab = open_tab(link_with("100_50_100"))
+  years = Wish {}.listed(catalog()).map(cast => Int(cast.date.year))
+  tab.resize(390, 800)
+  expect_years_marked(tab, years, 390)
+  tab.click("Change the search")
+  enter(tab, "Split 1", "300")
+  tab.click("Show 67 casts")
+  expect_years_marked(tab, years, 390)
+}
+
 test "a year that begins at a page's last stripe has its label on the screen" {
   set_time_limit(2m)
   tab = open_tab("/")

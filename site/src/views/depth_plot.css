@@ -12,3 +12,8 @@
 .plot:has(.bare) .mark:not(.bare)::before { height: 0.5rem }
 
 .hole { fill: var(--tone); fill-opacity: var(--hole-opacity, 1) }
+
+/* A split's label is beside the plot, where it can't hide a reading or a hole. */
+.plot:has(.split-line) { --split: light-dark(#3b2f8f, #cfc4ff); margin-right: 5.25rem }
+.split-line { position: absolute; left: 0; right: -0.25rem; border-top: 2px dotted var(--split); translate: 0 -50%; pointer-events: none }
+.split-label { position: absolute; left: calc(100% + 0.375rem); color: var(--split); font-weight: 600; translate: 0 -50%; pointer-events: none }

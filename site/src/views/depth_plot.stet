@@ -1,9 +1,13 @@
 // A frame for any chart in which depth runs down the page. What's drawn in it uses the data's own
 // numbers as coordinates, and is stretched to fit. The labels are HTML, so they keep their size.
 import ../axis
+import ../bands { Split }
 import ../holes { Hole }
 import ../profile { Span }
 import ../wording
+
+// This much of a plot's height has room for a split's label, even in the lowest plot.
+const label_percent = 7.0
 
 pub data Spot { x: F64, depth: Int }
 
@@ -14,9 +18,11 @@ pub view DepthPlot(
   low: F64,
   high: F64,
   marks: List<(F64, Text)>,
+  splits: List<Split>,
   on.point: Spot?,
   on.choose: Spot,
   children: view(),
+  ...div,
 ) {
   live depths = axis.ticks(F64(range.top), F64(range.bottom), min(6, range.size()))
     .map(it => it.to_int_clamped())
@@ -30,9 +36,9 @@ pub view DepthPlot(
   }
 
   // A click is only a shortcut, since the table offers the same things to the keyboard.
-  <div class="plot" role="presentation" on.click={on.choose(spot_under(event))}>
+  <div class="plot" role="presentation" on.click={on.choose(spot_under(event))} ...>
     for depth in @depths {
-      <div class="depth" style.top="{100.0 * F64(depth - range.top) / F64(range.size())}%">
+      <div class="depth" style.top="{percent_down(range, depth)}%">
         <span>{wording.meters(depth)}</span>
       </div>
     }
@@ -55,7 +61,25 @@ pub view DepthPlot(
     >
       children()
     </svg>
+    for i, label_top in spread(splits.map(split => percent_down(range, split))) key i {
+      <div class="split-line" style.top="{percent_down(range, splits[i])}%"></div>
+      <span class="split-label" style.top="{label_top}%">"Split {wording.meters(splits[i])}"</span>
+    }
   </div>
+}
+
+fn percent_down(range: Span, depth: Int) -> F64 {
+  100.0 * F64(depth - range.top) / F64(range.size())
+}
+
+// Moves labels apart where their lines are close, and keeps them beside the plot.
+fn spread(take tops: List<F64>) -> List<F64> {
+  for i in 1..tops.size { tops[i] = max(tops[i], tops[i - 1] + label_percent) }
+  for i in 0..tops.size {
+    tops[i] = min(tops[i], 100.0 - label_percent * F64(tops.size - 1 - i))
+  }
+
+  tops
 }
 
 pub view HoleBand(hole: Hole, x: F64, width: F64) {
@@ -68,6 +92,7 @@ pub view HoleBand(hole: Hole, x: F64, width: F64) {
   />
 }
 
-pub fn value_marks(low: F64, high: F64) -> List<(F64, Text)> {
-  axis.ticks(low, high, 6).map(value => (value, "{value}"))
+// The splits' labels narrow a plot, which then has room for fewer marks.
+pub fn value_marks(low: F64, high: F64, splits: [Split]) -> List<(F64, Text)> {
+  axis.ticks(low, high, if splits.is_empty() { 6 } else { 4 }).map(value => (value, "{value}"))
 }

@@ -89,7 +89,8 @@ view Chart(variable: Variable) {
       range={@range}
       low={@limits.0}
       high={@limits.1}
-      marks={value_marks(@limits.0, @limits.1)}
+      marks={value_marks(@limits.0, @limits.1, finder.splits_in_range)}
+      splits={finder.splits_in_range}
       on.point={point_at(value)}
       on.choose={if line_near(value) is some(index) { comparison.toggle(index) }}
     >

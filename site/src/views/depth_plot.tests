@@ -1,0 +1,70 @@
+import test_tabs { BrowserTab, css, open_tab }
+import ../cruises { catalog }
+import ./steps { enter, link_with }
+
+with test_tabs
+
+// The plot runs from `top` to `bottom`, and should show just these splits.
+fn expect_splits(tab: BrowserTab, plot: Str, top: Int, bottom: Int, splits: [Int]) {
+  expect tab.texts(css("{plot} .split-label")) == splits.map(it => "Split {it.with_commas()} m")
+  frame = tab.bounding_box(css("{plot} .plot svg"))
+  (lines, labels) =
+    (tab.bounding_boxes(css("{plot} .split-line")), tab.bounding_boxes(css("{plot} .split-label")))
+  expect lines.size == splits.size
+  for i, split in splits {
+    y = frame.y + frame.height * F64(split - top) / F64(bottom - top)
+    expect (lines[i].y + lines[i].height / 2.0 - y).abs() < 1.0 and lines[i].width >= frame.width
+    expect (labels[i].y + labels[i].height / 2.0 - y).abs() < 0.15 * frame.height
+    expect not labels[i].overlaps(frame) and not labels[..i].any(it => it.overlaps(labels[i]))
+  }
+}
+
+test "the stripes, the charts and the sheet label each split in the range, however close they are" {
+  set_time_limit(3m)
+  (gap, splits) = each(
+    ("150_100_150_300_150_900_150", [300]),
+    ("150_400_150_410_150_1500_150", [400, 410]),
+    ("150_897_150_898_150_899_150", [897, 898, 899]),
+  )
+  tab = open_tab(link_with(gap))
+  cast = catalog().first_where(it => it.name == tab.texts(css("tbody button"))[0])
+    else panic("it's listed")
+  for width in [1280, 320] {
+    tab.resize(width, 800)
+    for plot in [".coverage", ".chart-oxygen", ".chart-temperature"] {
+      expect_splits(tab, plot, 100, 900, splits)
+    }
+
+    expect not tab.overflows_horizontally(css("html"))
+    tab.click(cast.name)
+    for plot in [".record-oxygen", ".record-temperature"] {
+      expect_splits(tab, plot, 0, cast.lowered_to, splits)
+    }
+
+    expect not tab.overflows_horizontally(css("dialog"))
+    tab.click("Close")
+  }
+}
+
+test "a split's line comes and goes with her depths" {
+  set_time_limit(2m)
+  tab = open_tab(link_with("50_300_150"))
+  enter(tab, "From depth", "300")
+  expect tab.count(css(".split-line, .split-label")) == 0
+  enter(tab, "From depth", "299")
+  expect_splits(tab, ".coverage", 299, 900, [300])
+}
+
+test "the values' labels don't run together in plots that a split's label has narrowed" {
+  set_time_limit(2m)
+  tab = open_tab(link_with("150_300_150").replace("temperature", "temperature_salinity_nitrate"))
+  tab.click(css("tbody tr:first-child button"))
+  for width in [320, 640, 1280] {
+    tab.resize(width, 800)
+    for place in [".charts", ".records"] {
+      marks = tab.bounding_boxes(css("{place} .mark"))
+      expect marks.size >= 8
+      for i, mark in marks { expect not marks[..i].any(it => it.overlaps(mark)) }
+    }
+  }
+}
