@@ -28,6 +28,7 @@ pub view BandControls() {
       }
     </small>
     <NewSplit/>
+    <small class="muted">"Split the water at up to {most_splits} depths, and each band has its own limit."</small>
   </fieldset>
 }
 

@@ -4,14 +4,20 @@ import test_tabs { BrowserTab, css, open_tab, role }
 with test_tabs
 
 // Between them, these show each kind of button that the page draws.
-type Scene = results | advice | cast_sheet | phone_sheet
+type Scene = results | advice | cast_sheet | phone_sheet | phone_bands
 
 // This search keeps two pages of casts, so Next page leads to the last.
 const thinned_link = "/?region=155_-155_28_53&months=1_2_12&vars=oxygen_temperature&depths=100_900&gap=80&thin=on_10_season"
 
 fn set_up(tab: BrowserTab, scene: Scene) {
-  tab.resize(if scene == :phone_sheet { 390 } else { 1280 }, 800)
-  tab.visit(if scene == :advice { thinned_link.replace("gap=80", "gap=5") } else { thinned_link })
+  tab.resize(if scene is :phone_sheet | :phone_bands { 390 } else { 1280 }, 800)
+  gap = match scene {
+    :advice => "gap=5"
+    :phone_bands => "gap=50_300_100_600_200"
+    else => "gap=80"
+  }
+
+  tab.visit(thinned_link.replace("gap=80", gap))
   match scene {
     :results => tab.click("Compare {tab.texts(css("tbody button"))[0]}")
     :advice => {}
@@ -21,7 +27,7 @@ fn set_up(tab: BrowserTab, scene: Scene) {
       row = tab.texts(css("tbody .why")).find_where(why => why.starts_with("Thinned out."))
       tab.click(css("tbody tr:nth-child({1 + (row else panic("it's on this page"))}) button"))
     }
-    :phone_sheet => tab.click("Change the search")
+    :phone_sheet | :phone_bands => tab.click("Change the search")
   }
 }
 

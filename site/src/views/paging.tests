@@ -1,6 +1,6 @@
 // The stripes and the table each have pages, which follow the same rules.
 import test_tabs { BrowserTab, css, open_tab }
-import ./steps { Step, enter, take_step }
+import ./steps { BandStep, Step, enter, link_with, take_band_step, take_step }
 
 with test_tabs
 
@@ -46,10 +46,10 @@ test "the table's tab, order and rows per page outlast a search that lists nothi
   expect rows_shown(tab) == "1–25 of 137" and tab.texts(css("tbody button")) == before
 }
 
-fn expect_both_on_page(tab: BrowserTab, page: Int) {
+fn expect_both_on_page(tab: BrowserTab, page: Int, sorted_by: Str = "Widest gap") {
   expect tab.texts(css(":is(.coverage, .casts) nav [aria-current]")) == ["{page}", "{page}"]
   expect rows_shown(tab).starts_with("{25 * page - 24}–")
-  expect tab.texts(css("[aria-sort=descending]")) == ["Widest gap"]
+  expect tab.texts(css("[aria-sort=descending]")) == [sorted_by]
 }
 
 test "both go to their first page just when the search or thinning changes, by Back too" {
@@ -63,13 +63,35 @@ test "both go to their first page just when the search or thinning changes, by B
   for step in Step.all.filter(it => it.asks_anew == asks_anew) {
     for section in [".coverage", ".casts"] { turn_to(tab, section, 2) }
     take_step(tab, step)
-    expect_both_on_page(tab, if asks_anew { 1 } else { 2 })
+    heading = if step == :split { "Worst gap" } else { "Widest gap" }
+    expect_both_on_page(tab, if asks_anew { 1 } else { 2 }, sorted_by: heading)
     if step == :same_gap { continue }
 
     for section in [".coverage", ".casts"] { turn_to(tab, section, 2) }
     tab.back()
     expect tab.address() == start
     expect_both_on_page(tab, if asks_anew { 1 } else { 2 })
+  }
+}
+
+test "each change to the bands returns both to their first page, and keeps the order and the pick" {
+  set_time_limit(3m)
+  tab = open_tab(link_with("100_300_150").replace("1_2_12", "1_2_3_4_12"))
+  tab.click("Worst gap")
+  pick = tab.texts(css("tbody button"))[0]
+  tab.click("Compare {pick}")
+  tab.click("Worst gap")
+  tab.type("Rows per page", "25")
+  start = tab.address()
+  for step in BandStep.all {
+    for section in [".coverage", ".casts"] { turn_to(tab, section, 2) }
+    take_band_step(tab, step)
+    expect_both_on_page(tab, 1, sorted_by: if step == :remove { "Widest gap" } else { "Worst gap" })
+    expect tab.is_visible("Remove {pick}")
+    for section in [".coverage", ".casts"] { turn_to(tab, section, 2) }
+    tab.back()
+    expect tab.address() == start
+    expect_both_on_page(tab, 1, sorted_by: "Worst gap")
   }
 }
 

@@ -18,12 +18,25 @@ pub table Step | asks_anew: Bool {
   variable     | true
   depth        | true
   gap          | true
+  split        | true
   thinning     | true
   area_size    | true
   years        | true
   same_gap     | false
   tick         | false
   sheet_tick   | false
+}
+
+// Each of these starts from a search with one split, at 300 m.
+pub type BandStep = limit | slider | move | remove
+
+pub fn take_band_step(tab: BrowserTab, step: BandStep) {
+  match step {
+    :limit => enter(tab, "Largest gap above 300 m", "60")
+    :slider => tab.type("Largest gap below 300 m slider", "140")
+    :move => enter(tab, "Split 1", "301")
+    :remove => tab.click(css(".split-row button.icon"))
+  }
 }
 
 pub fn take_step(tab: BrowserTab, step: Step) {
@@ -33,6 +46,7 @@ pub fn take_step(tab: BrowserTab, step: Step) {
     :variable => tab.click("Salinity")
     :depth => tab.type("Deep end", "800")
     :gap => enter(tab, "Largest gap", "101")
+    :split => enter(tab, "New split", "300")
     :thinning => tab.click("Keep the best per area and year")
     :area_size => tab.click("2°")
     :years => tab.click("Calendar years")
