@@ -35,13 +35,26 @@ pub fn Bands.bottom(self, band: Int) -> Depth {
   if band == @splits.size { sea_floor } else { @splits[band] }
 }
 
-// The limit for the meter of water below this depth. A band is just a run of such meters.
-pub spec fn Bands.limit_at(self, depth: Int) -> Gap {
-  @limits[@splits.find_where(split => depth < split) else @splits.size]
+// The band that has the meter of water below this depth.
+pub spec fn Bands.band_at(self, depth: Int) -> Int {
+  claim 0 <= result < @limits.size
+  claim every band in 0..@limits.size {
+    if 0 <= depth < sea_floor { (band == result) == (@top(band) <= depth < @bottom(band)) }
+  }
+
+  @splits.find_where(split => depth < split) else @splits.size
 }
+
+pub spec fn Bands.limit_at(self, depth: Int) -> Gap { @limits[@band_at(depth)] }
 
 // Returns the part of the span that's in the band, or none if they only touch, or don't meet.
 pub fn Bands.part_of(self, span: Span, band: Int) -> Span? {
+  require 0 <= band < @limits.size
+  claim every depth: Int {
+    is_in_part = result is some(part) and part.top <= depth < part.bottom
+    is_in_part == (span.top <= depth < span.bottom and @band_at(depth) == band)
+  }
+
   (top, bottom) = (max(span.top, @top(band)), min(span.bottom, @bottom(band)))
   if top < bottom { Span { top, bottom } } else { none }
 }
@@ -53,9 +66,18 @@ pub fn Bands.limit_across(self, span: Span) -> Gap {
 
   var least: Gap = largest_gap
   for band, limit in @limits {
+    invariant every depth in span.top..span.bottom {
+      if @band_at(depth) < band { least <= @limit_at(depth) }
+    }
+
+    invariant least == largest_gap
+      or any depth in span.top..span.bottom { least == @limit_at(depth) }
+
+    prove if @part_of(span, band) is some(part) { @limit_at(part.top) == limit }
     if @part_of(span, band) is not none { least = min(least, limit) }
   }
 
+  prove least <= @limit_at(span.top)
   least
 }
 

@@ -20,7 +20,9 @@ pub live is_link_damaged = @linked is none and mentions_a_search(name => router.
 pub live shown = @linked else Link { asked: examples.all[0].search }
 pub live asked = @shown.asked
 pub live thinned_by = @shown.thinned_by
-pub live splits_in_range = @asked.bands.splits.filter(it => @asked.range.top < it < @asked.range.bottom)
+
+pub live splits_in_range =
+  @asked.bands.splits.filter(it => @asked.range.top < it < @asked.range.bottom)
 
 pub live found = find(@casts, @asked, @thinned_by)
 pub live cast_outcomes = outcomes_of(@found)

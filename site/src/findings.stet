@@ -1,6 +1,6 @@
 // Runs a search over a whole catalog.
 import ./cast { Cast }
-import ./search { Search, Verdict }
+import ./search { Search, Verdict, same_limits_give_the_same_verdict }
 import ./thinning { Match, Merit, Thinning, thin }
 
 // There's a verdict for each cast of the catalog. `kept` is what's listed, plotted and downloaded.
@@ -25,6 +25,24 @@ pub spec fn is_better(cast: Cast, kept: Merit, search: Search) -> Bool {
   share < kept_share
     or (share == kept_share and count > kept.good_readings)
     or (share == kept_share and count == kept.good_readings and cast.date < kept.date)
+}
+
+spec fn match_at(index: Size, casts: [Cast], search: Search, thinning: Thinning) -> Match? {
+  cast = try casts.get(index)
+  :qualifies(worst_gap) = search.judge(cast) else return none
+  merit = Merit { worst_gap, good_readings: search.count_good(cast), date: cast.date }
+  Match { index, area_year: thinning.area_year(cast, search.season), merit }
+}
+
+// The matches among the first `count` casts, in the catalog's order.
+spec fn matches_among(count: Size, casts: [Cast], search: Search, thinning: Thinning) -> [Match] {
+  if count == 0 { return [] }
+  earlier = matches_among(count - 1, casts, search, thinning)
+  if match_at(count - 1, casts, search, thinning) is some(found) {
+    earlier + [found]
+  } else {
+    earlier
+  }
 }
 
 pub fn find(casts: [Cast], search: Search, thinning: Thinning) -> Findings {
@@ -75,9 +93,14 @@ pub fn find(casts: [Cast], search: Search, thinning: Thinning) -> Findings {
     }
   }
 
+  // Nothing but the matches decides what's kept, not even between two casts that tie.
+  spec all_matches = matches_among(casts.size, casts, search, thinning)
+  claim result.kept == if thinning.is_on { thin(all_matches) } else { all_matches }
+
   verdicts = casts.map(cast => search.judge(cast))
   var matches = List<Match>()
   for index, cast in casts {
+    invariant matches == matches_among(index, casts, search, thinning)
     invariant every found in matches { describes(found, casts, search, thinning) }
     invariant every seen in 0..index {
       if search.accepts(casts[seen]) {
@@ -92,4 +115,35 @@ pub fn find(casts: [Cast], search: Search, thinning: Thinning) -> Findings {
   }
 
   Findings { verdicts, kept: if thinning.is_on { thin(matches) } else { matches } }
+}
+
+// Splitting a band leaves every meter's limit as it was, so it keeps the same casts, thinned or
+// not.
+pub proof fn same_limits_keep_the_same_casts(
+  casts: [Cast],
+  search: Search,
+  other: Search,
+  thinning: Thinning,
+) {
+  require search.asks_as_much_as(other)
+  claim find(casts, search, thinning).kept == find(casts, other, thinning).kept
+
+  same_limits_give_the_same_matches(casts.size, casts, search, other, thinning)
+}
+
+proof fn same_limits_give_the_same_matches(
+  count: Size,
+  casts: [Cast],
+  search: Search,
+  other: Search,
+  thinning: Thinning,
+) {
+  require search.asks_as_much_as(other) and count <= casts.size
+  claim matches_among(count, casts, search, thinning)
+    == matches_among(count, casts, other, thinning)
+
+  if count > 0 {
+    same_limits_give_the_same_matches(count - 1, casts, search, other, thinning)
+    same_limits_give_the_same_verdict(search, other, casts[count - 1])
+  }
 }

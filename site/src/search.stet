@@ -1,7 +1,7 @@
 // What an oceanographer asks for, and the verdict on each cast.
 import ./bands { Bands }
 import ./cast { Cast, Variable }
-import ./profile { Depth, Span }
+import ./profile { Depth, Profile, Span }
 import ./region { Region }
 import ./season { Season }
 import ./share { Share }
@@ -36,6 +36,40 @@ pub spec fn Search.is_covered(self, cast: Cast, bands: Bands) -> Bool {
   }
 }
 
+// Each requested variable is good at the ends and between, so wide enough limits would let it in.
+pub spec fn Search.is_spanned(self, cast: Cast) -> Bool {
+  every variable in @variables {
+    cast.profiles.get(variable) is some(profile) and profile.spans(@range)
+  }
+}
+
+// In every requested variable, the meter below this depth is in a gap that's no wider than this.
+pub spec fn Search.bridges(self, cast: Cast, depth: Int, width: Int) -> Bool {
+  every variable in @variables {
+    cast.profiles.get(variable) is some(profile) and profile.bridges(depth, width)
+  }
+}
+
+// The widest gap at this meter, in any requested variable, has just this width.
+spec fn Search.has_gap(self, cast: Cast, depth: Int, width: Int) -> Bool {
+  @bridges(cast, depth, width) and not @bridges(cast, depth, width - 1)
+}
+
+// Some meter of the range has this gap and limit. None has a larger share, or an equal one that's
+// wider.
+pub spec fn Search.is_worst(self, cast: Cast, gap: Share) -> Bool {
+  is_there = any depth in @range.top..@range.bottom {
+    @has_gap(cast, depth, gap.width) and @bands.limit_at(depth) == gap.limit
+  }
+
+  is_there and every depth in @range.top..@range.bottom {
+    every width: Depth {
+      (share, worst) = (width * gap.limit, gap.width * @bands.limit_at(depth))
+      if @has_gap(cast, depth, width) { share < worst or (share == worst and width <= gap.width) }
+    }
+  }
+}
+
 pub fn Search.judge(self, cast: Cast) -> Verdict {
   claim (result is :qualifies(_)) == @accepts(cast)
   claim if result is :qualifies(gap) { @worst_gap(cast) == gap }
@@ -51,7 +85,8 @@ pub fn Search.judge(self, cast: Cast) -> Verdict {
     :falls_short => is_in_season
       and is_offered
       and every bands: Bands { not @is_covered(cast, bands) }
-    :gappy(gap) => is_in_season and gap.width > gap.limit and @worst_gap(cast) == gap
+    :gappy(gap) =>
+      is_in_season and @is_spanned(cast) and gap.width > gap.limit and @worst_gap(cast) == gap
     :qualifies(gap) => gap.width <= gap.limit
   }
 
@@ -69,9 +104,28 @@ pub fn Search.uses(self, band: Int) -> Bool { @bands.part_of(@range, band) is no
 // Returns the smallest limit that the cast would meet in this band, or none if it would meet no
 // limit there. An unused band asks nothing of it.
 pub fn Search.widest_gap(self, cast: Cast, band: Int) -> Depth? {
+  require 0 <= band < @bands.limits.size
+  claim if @uses(band) { (result is not none) == @is_spanned(cast) } else { result == 0 }
+  claim if result is some(gap) and @bands.part_of(@range, band) is some(part) {
+    every depth in part.top..part.bottom { @bridges(cast, depth, gap) }
+  }
+
+  claim if result is some(gap) and @bands.part_of(@range, band) is some(part) {
+    any depth in part.top..part.bottom { not @bridges(cast, depth, gap - 1) }
+  }
+
   part = @bands.part_of(@range, band) else return 0
   var widest: Depth = 0
-  for variable in @variables {
+  for at, variable in @variables {
+    invariant every seen in @variables[..at] {
+      cast.profiles.get(seen) is some(profile)
+        and profile.spans(@range)
+        and every depth in part.top..part.bottom { profile.bridges(depth, widest) }
+    }
+
+    invariant widest == 0
+      or any depth in part.top..part.bottom { not @bridges(cast, depth, widest - 1) }
+
     profile = try cast.profiles.get(variable)
     if not profile.spans(@range) { return none }
     widest = max(widest, try profile.widest_gap(part))
@@ -84,9 +138,21 @@ pub fn Search.widest_gap(self, cast: Cast, band: Int) -> Depth? {
 // A gap that reaches into several bands is tried in each, so it's held to the smallest limit.
 pub fn Search.worst_gap(self, cast: Cast) -> Share? {
   claim @is_covered(cast, @bands) == (result is some(gap) and gap.width <= gap.limit)
+  claim if result is some(gap) { @is_worst(cast, gap) }
+  claim (result is not none) == @is_spanned(cast)
 
   var worst = Share { width: 0, limit: 1 }
   for band, limit in @bands.limits {
+    invariant if @bands.band_at(@range.top) < band { @is_spanned(cast) }
+    invariant worst.width == 0 or any depth in @range.top..@range.bottom {
+      @has_gap(cast, depth, worst.width) and @bands.limit_at(depth) == worst.limit
+    }
+
+    invariant every seen in 0..band {
+      @widest_gap(cast, seen) is some(width)
+        and not Share { width, limit: @bands.limits[seen] }.is_worse_than(worst)
+    }
+
     gap = Share { width: try @widest_gap(cast, band), limit }
     if gap.is_worse_than(worst) { worst = gap }
   }
@@ -136,4 +202,45 @@ pub proof fn a_qualifying_cast_has_what_she_came_for(
     and any reading in profile.excerpt(search.range).good {
       reading.flag == :good and search.range.top <= reading.depth <= search.range.bottom
     }
+}
+
+// Take any stretch of water with no good reading inside it. If some meter of it is in a band and
+// between her depths, then all of it is within that band's limit.
+pub proof fn no_gap_over_the_limit_of_a_band_that_it_reaches(
+  search: Search,
+  cast: Cast,
+  variable: Variable,
+  profile: Profile,
+  gap: Span,
+  band: Int,
+  depth: Int,
+) {
+  require search.accepts(cast) and search.variables.has(variable)
+  require cast.profiles.get(variable) is some(measured) and identical(measured, profile)
+  require every reading in profile.good { not (gap.top < reading.depth < gap.bottom) }
+  require 0 <= band < search.bands.limits.size
+  require search.bands.top(band) <= depth < search.bands.bottom(band)
+  require gap.top <= depth < gap.bottom and search.range.top <= depth < search.range.bottom
+  claim gap.bottom - gap.top <= search.bands.limits[band]
+}
+
+pub proof fn raising_a_limit_loses_no_cast(search: Search, raised: Bands, cast: Cast) {
+  require raised.splits == search.bands.splits
+  require every band in 0..raised.limits.size { raised.limits[band] >= search.bands.limits[band] }
+  require search.judge(cast) is :qualifies(_)
+  claim Search { ..search, bands: raised }.judge(cast) is :qualifies(_)
+}
+
+// The searches differ only in their bands, which give each meter between her depths the same limit.
+// That's so after `add_split`, and after any change to the limit of an unused band.
+pub spec fn Search.asks_as_much_as(self, other: Search) -> Bool {
+  identical(other, Search { ..self, bands: other.bands })
+    and every depth in @range.top..@range.bottom {
+      @bands.limit_at(depth) == other.bands.limit_at(depth)
+    }
+}
+
+pub proof fn same_limits_give_the_same_verdict(search: Search, other: Search, cast: Cast) {
+  require search.asks_as_much_as(other)
+  claim search.judge(cast) == other.judge(cast)
 }

@@ -108,7 +108,9 @@ pub fn Merit.beats(self, other: Merit) -> Bool {
 pub fn thin(matches: [Match]) -> List<Match> {
   // No area and year is emptied, and no cast is dropped for a worse one.
   claim every given in matches {
-    any kept in result { kept.area_year == given.area_year and not given.merit.beats(kept.merit) }
+    any kept in result {
+      kept.area_year == given.area_year and not given.merit.beats(kept.merit)
+    }
   }
 
   claim every kept in result { matches.has(kept) }
@@ -125,7 +127,10 @@ pub fn thin(matches: [Match]) -> List<Match> {
       best.get(seen.area_year) is some(holder) and not seen.merit.beats(holder.merit)
     }
 
-    if best.get(challenger.area_year) is some(holder) and not challenger.merit.beats(holder.merit) { continue }
+    if best.get(challenger.area_year) is some(holder) and not challenger.merit.beats(holder.merit) {
+      continue
+    }
+
     best[challenger.area_year] = challenger
   }
 

@@ -1,14 +1,14 @@
 // The limit on gaps for each band of depth, and the splits between the bands.
 import icons { Icon }
 import widgets/toasts
-import ../bands { deepest_split, largest_gap, most_splits }
+import ../bands { Gap, deepest_split, largest_gap, most_splits }
 import ../finder
 import ../what_if
 import ../wording
 import ./number_field { NumberField, read_or_refuse }
 
 // A band's slider has a stop, and a bar above it, for each of these.
-const gap_stops = List.filled_by(30, i => 10 * (i + 1))
+const gap_stops: List<Gap> = List.filled_by(30, i => 10 * (i + 1))
 
 live chosen = finder.asked.bands
 
@@ -28,7 +28,9 @@ pub view BandControls() {
       }
     </small>
     <NewSplit/>
-    <small class="muted">"Split the water at up to {most_splits} depths, and each band has its own limit."</small>
+    <small class="muted">
+      "Split the water at up to {most_splits} depths, and each band has its own limit."
+    </small>
   </fieldset>
 }
 
