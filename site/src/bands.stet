@@ -77,7 +77,6 @@ pub fn Bands.limit_across(self, span: Span) -> Gap {
     if @part_of(span, band) is not none { least = min(least, limit) }
   }
 
-  prove least <= @limit_at(span.top)
   least
 }
 

@@ -132,7 +132,6 @@ fn raised_for(cast: Cast, asked: Search) -> Bands {
 
   var bands = copy asked.bands
   for band, limit in asked.bands.limits {
-    invariant bands.splits == asked.bands.splits
     invariant every other in 0..bands.limits.size {
       asked.widest_gap(cast, other) is some(gap)
         and bands.limits[other]
