@@ -9,7 +9,7 @@ A catalog says that a cast measured oxygen and went down to 2,000 m. It doesn't 
 ## Using it
 
 1. Drag out a region on the map, pull one of its corners, or type its edges. Escape abandons a drag.
-2. Pick months, variables, a depth range and the largest gap that you can tolerate. The dial and the bars say what other choices would find.
+2. Pick months, variables, a depth range and the largest gap that you can tolerate. Split the water at up to three depths if you want a different limit in each band. The dial and the bars say what other choices would find.
 3. See where the other casts were lost. Each stripe under the map is a cast that a catalog would have offered, with its holes marked. Click one for its readings.
 4. Thin the casts to the best one per area and year, and pick out up to six profiles to compare with the median.
 5. Download the good readings as CSV. The search and your picks are in the address, so you can share them, and Back undoes a change.
@@ -38,24 +38,30 @@ The brief leaves some things open, and these are the answers that the page gives
 - **The download** has the good readings in the range, and the nearest one beyond an end that has none exactly on it.
 - **Back undoes one change,** such as a click, a typed number, a drag or a pick. Key presses in a row on one slider's thumb count as one.
 - **Changing the search or thinning keeps your picks.** One whose cast isn't kept is hidden, and comes back in its color when the cast does. If a new pick needs its color, it's dropped, and the page says so.
-- **A button that vanishes hands on the focus.** "Allow … m" leaves it on the headline. "… was kept instead" leaves it in the sheet, and closing that returns it to where it was before a sheet was opened.
+- **A button that vanishes hands on the focus.** "Allow … m" leaves it on the headline. Removing a split leaves it on the next split's button, or else on the group of bands. "… was kept instead" leaves it in the sheet, and closing that returns it to where it was before a sheet was opened.
 - **A link is read whole or not at all.** If any part of its search is missing or unreadable, or its picks are unreadable, the page says so and shows the first example. Other parameters are ignored. The bands are written from the top down, as in `gap=50_300_150` for 50 m down to 300 m and 150 m below, so a link with no splits is as it always was.
-- **A field takes a whole number within its limits,** written as 1500 or 1,500. Given anything else, it names those limits and goes back to its last value. It needn't take other scripts' digits, or other ways to group them.
+- **A field takes a whole number within its limits,** written as 1500 or 1,500. Given anything else, it names those limits and goes back to its last value. A new split is only made by Enter or its button, and not by leaving its field. It needn't take other scripts' digits, or other ways to group them.
 - **An edge is written as on the rest of the page,** such as 155°W, 72°S, 0° or 180°. Its field takes that in either case, with or without the degree sign or a space. A number with no letter is east or north, unless it has a minus. A sign together with a letter is refused, as is a letter of the other axis, and the refusal shows both forms.
 - **Whatever a field shows, typing it back leaves the search as it was.**
 
 ## What's proved
 
-These hold for every catalog and search, whenever the code returns an answer. The proofs assume that counting a cast's good readings returns.
+These hold for every catalog and search, whenever the code returns an answer. The proofs assume that the code which a claim calls, such as that for thinning or for counting good readings, returns.
 
 - Every cast that's kept qualifies, none is kept twice, and without thinning every cast that qualifies is kept (`findings.stet`, `search.stet`, `profile.stet`).
-- In a qualifying cast, each requested variable has a good reading in the range, and one in every stretch of it that's as long as the limit (`search.stet`).
+- In a qualifying cast, each requested variable has a good reading in the range, and one in every stretch of it that's as long as the limit where that stretch begins (`search.stet`).
+- No kept cast has a gap wider than the limit of any band that the gap reaches into between your depths (`search.stet`, `findings.stet`).
+- Splitting a band leaves every depth's limit as it was, and two searches with the same limit at each depth of their range keep the same casts, thinned or not. So an unused band affects nothing (`bands.stet`, `findings.stet`).
+- Raising limits never stops a cast from qualifying (`search.stet`).
+- There are never more than three splits, and they're distinct and in order. A new one is refused just when it's a fourth or is already there, and then nothing changes. Removing one gives the joined band the smaller limit, and changes no other (`bands.stet`).
+- A cast's worst gap is a real one, with its own limit. No other is a larger share of its limit, or as large a share and wider (`search.stet`). Marking gaps, and sorting the table by share, are only tested.
 - A cast that's turned away really fails the test that its verdict names (`search.stet`). The label and the sentence that explain it are only tested.
 - A region has just the places between the edges that it was made from, and turning the globe under it and them changes nothing, wherever that puts the date line (`region.stet`).
 - Thinning gives each cast the square of the chosen grid that it lies in, and its year by the season or the calendar, as chosen (`thinning.stet`, `season.stet`).
 - With years by season, an area's casts from one unbroken run of chosen months all compete, across New Year too, unless all twelve are chosen. Casts never compete if their months are a year or more apart, or if they're more than an area's size apart in latitude or longitude (`thinning.stet`).
-- After thinning, each area and year that had a qualifying cast has exactly one, and no qualifying cast there is better, by widest gap, then good readings, and then date (`findings.stet`).
-- The headline's count of casts that hold up is the number that qualify, thinned or not, and the dial's count for a month is the number that would qualify in it (`outcomes.stet`, `what_if.stet`). Showing those counts, and working out the other totals, is only tested.
+- After thinning, each area and year that had a qualifying cast has exactly one, and no qualifying cast there is better, by its worst gap's share, then good readings, and then date (`findings.stet`).
+- The headline's count of casts that hold up is the number that qualify, thinned or not, the dial's count for a month is the number that would qualify in it, and a bar's count is the number that would if only its band's limit changed (`outcomes.stet`, `what_if.stet`). Showing those counts, and working out the other totals, is only tested.
+- The offer is for the best of the casts that fail only for their gaps, and there's one whenever there's such a cast. That cast then qualifies. No split moves, no limit falls, and a limit only rises as far as that cast needs (`what_if.stet`). The button and its words are only tested.
 - The readings that are chosen from a profile for download are all good, include every one in the range and only the nearest beyond it, have none twice, and still cover it (`profile.stet`). Writing them as CSV is only tested.
 - Every year on a page of stripes gets a mark, and only at its first stripe. Given how many stripes wide a label is, no two labels overlap, and a year only loses its label to one in the way that has at least as many stripes (`year_marks.stet`). Measuring a label, and drawing the marks and labels on the screen, are only tested.
 
@@ -64,12 +70,12 @@ These hold for every catalog and search, whenever the code returns an answer. Th
 Apart from the years' marks, the proofs begin with a search and end with its answer. All that's between those and the screen is only tested.
 
 - **Going in:** gestures, links, picks, Back, paging, the focus, and each field's forms, its limits and what it says when it refuses.
-- **Coming out:** totals, the map, the stripes and their explanations, the charts and the table. Page tests read these back, and compare them with a slow, separate finder in `plain.tests`. That finder also checks the search on generated catalogs and seasons.
+- **Coming out:** totals, the map, the stripes and their explanations, the charts and the table. Page tests read these back, and compare them with a slow, separate finder in `plain.tests`. That finder also checks the search on generated catalogs, seasons and bands.
 - **The download** is compared line for line with that finder's, and with lines written by hand for each variable and hemisphere.
 
 The toy ocean is only checked for plausible values, and the coasts are sketched by hand. The sums for zooming by Ctrl and the wheel are tested, but the event itself has only been tried by hand, since the test browser's wheel carries no held keys.
 
-The limits on values, such as that a range's top is above its bottom or that a search has a variable, are checked at run time wherever the compiler hasn't proved them.
+The limits on values, such as that a range's top is above its bottom, that a search has a variable or that a split is moved between its neighbors, are checked at run time wherever the compiler hasn't proved them.
 
 ## The code
 
