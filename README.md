@@ -6,10 +6,14 @@ A catalog says that a cast measured oxygen and went down to 2,000 m. It doesn't 
     stet prove          # proves the claims
     stet test           # runs the tests, and needs Chromium for those of the page
 
+## An open question
+
+**Which winter is "2021"?** The request for years only shows seasons that lie within a calendar year, where 2021 to 2021 is one monsoon. The brief says that seasons crossing New Year work like any others, so here 2021 to 2021 with December to February is one winter, from December 2021 to February 2022. Thinning already calls that winter 2021–22. Calendar years would give the end of one winter and the start of the next. If those are wanted, the place to change is `Search.year_of`, with the claims about it.
+
 ## Using it
 
 1. Drag out a region on the map, pull one of its corners, or type its edges. Escape abandons a drag.
-2. Pick months, variables, a depth range and the largest gap that you can tolerate. Split the water at up to three depths if you want a different limit in each band. The dial and the bars say what other choices would find.
+2. Pick months, variables, a depth range and the largest gap that you can tolerate. Give a first or a last year if you want only some. Split the water at up to three depths if you want a different limit in each band. The dial and the bars say what other choices would find.
 3. See where the other casts were lost. Each stripe under the map is a cast that a catalog would have offered, with its holes marked. Click one for its readings.
 4. Thin the casts to the best one per area and year, and pick out up to six profiles to compare with the median.
 5. Download the good readings as CSV. The search and your picks are in the address, so you can share them, and Back undoes a change.
@@ -27,7 +31,12 @@ The brief leaves some things open, and these are the answers that the page gives
 - **A cast's worst gap** is the one that's the largest share of its limit, and of two with equal shares, the wider. With no splits, that's its widest. Once there's a split, the table and the sentences give it with its limit.
 - **A split is drawn** on the stripes, the charts and the sheet if it's strictly between your depths.
 - **A cast needs a good reading between your depths.** Two readings just outside a narrow range don't cover it, however close they are, so a very narrow range finds few casts or none.
-- **A cast qualifies** if it's in the region and the months, and each requested variable covers the range by itself. At least one variable is always requested.
+- **A cast qualifies** if it's in the region, the months and the years, and each requested variable covers the range by itself. At least one variable is always requested.
+- **The years include both the first and the last,** and an empty field sets no limit at its end. So widening them never stops a cast from qualifying, and with both empty the answers, wording and links are those of a page with no years. Choosing an example empties both.
+- **A season that crosses New Year is taken whole,** and belongs to the year in which it begins, whichever years thinning counts. While a year is set, a note under the fields says so. Choosing both December and January, but not all twelve months, is what makes a season cross.
+- **A year is from 1900 to 2100,** and is shown with no comma. Anything else, or a first year after the last, is refused with the reason, and changes nothing.
+- **Casts from other years are lost at "In season",** and look on the map like those from other months. If that loses all the casts in your region and months, the advice lists the years that have some.
+- **The dial's count for a month** is of that month's casts that would qualify once it's chosen, with the years counted as they would be then.
 - **A region** is a box in whole degrees that includes its edges. It runs eastward from its west edge, and all the way round if both edges are the same meridian.
 - **An area** is a square of 1°, 2°, 5° or 10° on a fixed grid. The best cast is the one whose worst gap is the smallest share of its limit, compared exactly. Equal shares go to the most good readings in the range, and then the earliest date.
 - **When gaps alone leave nothing,** "Allow …" takes the best cast that's good at the ends and between. It raises only the limits that this cast breaks, each just enough, in one step.
@@ -39,7 +48,7 @@ The brief leaves some things open, and these are the answers that the page gives
 - **Back undoes one change,** such as a click, a typed number, a drag or a pick. Key presses in a row on one slider's thumb count as one.
 - **Changing the search or thinning keeps your picks.** One whose cast isn't kept is hidden, and comes back in its color when the cast does. If a new pick needs its color, it's dropped, and the page says so.
 - **A button that vanishes hands on the focus.** "Allow … m" leaves it on the headline. Removing a split leaves it on the next split's button, or else on the group of bands. "… was kept instead" leaves it in the sheet, and closing that returns it to where it was before a sheet was opened.
-- **A link is read whole or not at all.** If any part of its search is missing or unreadable, or its picks are unreadable, the page says so and shows the first example. Other parameters are ignored. The bands are written from the top down, as in `gap=50_300_150` for 50 m down to 300 m and 150 m below, so a link with no splits is as it always was.
+- **A link is read whole or not at all.** If any part of its search is missing or unreadable, or its picks or years are unreadable, the page says so and shows the first example. Other parameters are ignored. The bands are written from the top down, as in `gap=50_300_150` for 50 m down to 300 m and 150 m below, so a link with no splits is as it always was. The years are written as `years=2021_2024` or `years=2021_any`, and left out if neither is set. They come before the parts that a link needs, so cutting it short can't lose just them.
 - **A field takes a whole number within its limits,** written as 1500 or 1,500. Given anything else, it names those limits and goes back to its last value. A new split is only made by Enter or its button, and not by leaving its field. It needn't take other scripts' digits, or other ways to group them.
 - **An edge is written as on the rest of the page,** such as 155°W, 72°S, 0° or 180°. Its field takes that in either case, with or without the degree sign or a space. A number with no letter is east or north, unless it has a minus. A sign together with a letter is refused, as is a letter of the other axis, and the refusal shows both forms.
 - **Whatever a field shows, typing it back leaves the search as it was.**
