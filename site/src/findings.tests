@@ -1,9 +1,10 @@
 import random { Rng }
 import ./bands { Bands, Gap, Split }
 import ./cast { Variable }
+import ./period { Year }
 import ./plain { Wish }
 import ./profile { Depth }
-import ./samples { banded, box, profile_at, sample_cast, winter_search }
+import ./samples { banded, box, years_of, profile_at, sample_cast, winter_search }
 import ./season { Month, Season, all_months }
 
 fn names_kept(casts: [Cast], thinning: Thinning = Thinning { is_on: true }) -> List<Text> {
@@ -131,11 +132,14 @@ test "where the equator meets the date line, any season and bands keep what the 
   }
 
   (splits, limits) = if each(true, false) { crowded_bands(edit rng) } else { ([], [50]) }
+  ends: List<(Year?, Year?)> = [(2019, 2019), (2020, none), (none, 2018), (2018, 2019)]
+  (first, last) = if each(true, false) { ends[rng.below(ends.size)] } else { (none, none) }
   variables: List<Variable> = [:oxygen, :nitrate]
   asked = Search {
     ..winter_search(),
     region: box(175, -175, -5, 5),
     season: Season(months),
+    years: years_of(first, last),
     variables,
     bands: banded(splits, limits),
   }
@@ -146,6 +150,8 @@ test "where the equator meets the date line, any season and bands keep what the 
     south: -5,
     north: 5,
     months: months.map(month => Int(month)),
+    first_year: first.map(year => Int(year)),
+    last_year: last.map(year => Int(year)),
     variables,
     bottom: 200,
     max_gap: limits[0],

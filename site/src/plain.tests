@@ -10,6 +10,8 @@ pub data Wish {
   south: Int = 28,
   north: Int = 53,
   months: List<Int> = [12, 1, 2],
+  first_year: Int? = none,
+  last_year: Int? = none,
   variables: List<Variable> = [:oxygen, :temperature],
   top: Int = 100,
   bottom: Int = 900,
@@ -58,10 +60,18 @@ fn Wish.is_inside(self, cast: Cast) -> Bool {
     and @south * 100 <= cast.position.latitude <= @north * 100
 }
 
+// Counts in months, from the start of the first year's season to the end of the last's.
+fn Wish.is_on_time(self, cast: Cast) -> Bool {
+  month = 12 * cast.date.year + cast.date.month
+  if @first_year is some(first) and month < 12 * first + @year_start() { return false }
+  if @last_year is some(last) and month >= 12 * (last + 1) + @year_start() { return false }
+  @months.has(cast.date.month)
+}
+
 pub fn Wish.listed(self, casts: [Cast]) -> List<Cast> {
   casts.filter(
     cast => @is_inside(cast)
-      and @months.has(cast.date.month)
+      and @is_on_time(cast)
       and cast.lowered_to >= @bottom
       and @variables.all(it => cast.profiles.has(it))
   )
@@ -108,7 +118,7 @@ pub fn Wish.qualifying(self, casts: [Cast]) -> List<Cast> {
 pub fn Wish.funnel(self, casts: [Cast]) -> List<Text> {
   counts = [
     casts.count(cast => @is_inside(cast)),
-    casts.count(cast => @is_inside(cast) and @months.has(cast.date.month)),
+    casts.count(cast => @is_inside(cast) and @is_on_time(cast)),
     @listed(casts).size,
     @listed(casts).count(cast => @can_climb(cast, 11_000)),
     @qualifying(casts).size,

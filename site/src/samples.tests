@@ -2,6 +2,7 @@
 import time
 import ./bands { Bands, Gap, Split }
 import ./cast { Cast, Variable }
+import ./period { Period, Year }
 import ./profile { Depth, Flag, Profile, Reading, Span }
 import ./region { Latitude, Longitude, Position, Region }
 import ./search { Search }
@@ -37,6 +38,10 @@ pub fn place(latitude: Int, longitude: Int) -> Position { Position { latitude, l
 
 pub fn box(west: Longitude, east: Longitude, south: Latitude, north: Latitude) -> Region {
   Region.between(west, east, south, north) else panic("south has to be below north")
+}
+
+pub fn years_of(first: Year?, last: Year?) -> Period {
+  Period.between(first, last) else panic("the first year is after the last")
 }
 
 // Winter oxygen from 100 to 200 m, on both sides of the date line.

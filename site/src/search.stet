@@ -1,22 +1,24 @@
 // What an oceanographer asks for, and the verdict on each cast.
 import ./bands { Bands }
 import ./cast { Cast, Variable }
+import ./period { Period, all_years }
 import ./profile { Depth, Profile, Span }
 import ./region { Region }
-import ./season { Season }
+import ./season { Season, year_from }
 import ./share { Share }
 
 pub data Search {
   region: Region,
   season: Season,
+  years: Period = all_years,
   variables: List<Variable>,
   range: Span,
   bands: Bands,
 } where not variables.is_empty()
 
-// A verdict names the first test that a cast fails. `unlisted` is all that a catalog would have
-// told you: a variable wasn't measured, or the cast didn't go deep enough. The last two hold the
-// worst gap in any requested variable.
+// A verdict names the first test that a cast fails. `out_of_season` is for other months or years.
+// `unlisted` is all that a catalog would have told you: a variable wasn't measured, or the cast
+// didn't go deep enough. The last two hold the worst gap in any requested variable.
 pub type Verdict =
   | elsewhere
   | out_of_season
@@ -27,7 +29,11 @@ pub type Verdict =
 
 // The brief's rule.
 pub spec fn Search.accepts(self, cast: Cast) -> Bool {
-  @region.encloses(cast.position) and @season.has(cast.date.month) and @is_covered(cast, @bands)
+  @region.encloses(cast.position) and @is_timely(cast) and @is_covered(cast, @bands)
+}
+
+pub spec fn Search.is_timely(self, cast: Cast) -> Bool {
+  @season.has(cast.date.month) and @years.has(@season.year_of(cast.date.year, cast.date.month))
 }
 
 pub spec fn Search.is_covered(self, cast: Cast, bands: Bands) -> Bool {
@@ -75,7 +81,7 @@ pub fn Search.judge(self, cast: Cast) -> Verdict {
   claim if result is :qualifies(gap) { @worst_gap(cast) == gap }
 
   // The reason that's given for turning a cast away is true.
-  spec is_in_season = @region.encloses(cast.position) and @season.has(cast.date.month)
+  spec is_in_season = @region.encloses(cast.position) and @is_timely(cast)
   spec is_offered = cast.lowered_to >= @range.bottom
     and every variable in @variables { cast.profiles.has(variable) }
   claim match result {
@@ -91,11 +97,24 @@ pub fn Search.judge(self, cast: Cast) -> Verdict {
   }
 
   if not @region.has(cast.position) { return :elsewhere }
-  if not @season.has(cast.date.month) { return :out_of_season }
+  if not @is_in_season(cast) { return :out_of_season }
   match @worst_gap(cast) {
     some(gap) => if gap.breaks_limit() { :gappy(gap) } else { :qualifies(gap) }
     none => if @is_listed(cast) { :falls_short } else { :unlisted }
   }
+}
+
+pub fn Search.is_in_season(self, cast: Cast) -> Bool {
+  claim result == @is_timely(cast)
+
+  @season.has(cast.date.month) and @years.has(@year_of(cast))
+}
+
+// A season that crosses New Year is all in the year that it begins in, so her years never cut it.
+pub fn Search.year_of(self, cast: Cast) -> Int {
+  claim result == @season.year_of(cast.date.year, cast.date.month)
+
+  year_from(@season.year_start(), cast.date.year, cast.date.month)
 }
 
 // A band is only used if it has some thickness between her depths.

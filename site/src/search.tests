@@ -1,4 +1,5 @@
-import ./samples { banded, profile_at, sample_cast, share, span, winter_search }
+import ./samples { banded, years_of, profile_at, sample_cast, share, span, winter_search }
+import ./season { all_months }
 
 test "a verdict names the first test that the cast fails" {
   search = winter_search()
@@ -69,4 +70,22 @@ test "the worst gap is the largest share of its limit, and of two equal shares, 
   expect verdict([100, 120, 200], banded([120], [20, 81])) == :qualifies(share(20, 20))
   expect verdict([100, 120, 200], banded([120], [40, 160])) == :qualifies(share(80, 160))
   expect verdict([100, 180, 200], banded([180], [160, 40])) == :qualifies(share(80, 160))
+}
+
+fn dates_taken(search: Search, dates: [Str]) -> List<Text> {
+  dates.filter(date => search.judge(sample_cast(date: date)) != :out_of_season).map(it => Text(it))
+}
+
+test "one year is one winter, and not the end of one and the start of the next" {
+  search = Search { ..winter_search(), years: years_of(2021, 2021) }
+  dates = ["2020-12-31", "2021-01-01", "2021-02-28", "2021-12-01", "2022-02-28", "2022-12-01"]
+  expect dates_taken(search, dates) == ["2021-12-01", "2022-02-28"]
+}
+
+test "a season that doesn't cross New Year goes by the calendar, and so do all twelve months" {
+  dates = ["2020-12-31", "2021-01-01", "2021-12-31", "2022-01-01"]
+  search = Search { ..winter_search(), season: Season(all_months), years: years_of(2021, 2021) }
+  expect dates_taken(search, dates) == ["2021-01-01", "2021-12-31"]
+  expect dates_taken(Search { ..search, season: Season([1, 2]) }, dates) == ["2021-01-01"]
+  expect dates_taken(Search { ..search, season: Season([11, 12]) }, dates) == ["2021-12-31"]
 }

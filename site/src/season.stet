@@ -34,6 +34,14 @@ pub fn Season.toggle(edit self, month: Month) {
   @chosen[month - 1] = not @chosen[month - 1]
 }
 
+pub fn Season.including(self, month: Month) -> Season {
+  claim every other: Month { result.has(other) == (other == month or @has(other)) }
+
+  var chosen = copy @chosen
+  chosen[month - 1] = true
+  Season { chosen }
+}
+
 // Returns the month in which this season's year begins. That's January, unless the season runs
 // through New Year, and then it's the month in which that run begins.
 pub fn Season.year_start(self) -> Month {

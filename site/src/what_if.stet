@@ -3,12 +3,14 @@ import ./bands { Bands, Gap }
 import ./cast { Cast }
 import ./findings { is_better }
 import ./search { Search }
-import ./season { Season, all_months }
+import ./season { all_months }
 import ./thinning { Merit }
 
 spec fn would_qualify(cast: Cast, asked: Search, month: Int) -> Bool {
+  season = asked.season.including(cast.date.month)
   cast.date.month == month
     and asked.region.encloses(cast.position)
+    and asked.years.has(season.year_of(cast.date.year, cast.date.month))
     and asked.is_covered(cast, asked.bands)
 }
 
@@ -19,10 +21,12 @@ pub fn count_by_month(casts: [Cast], asked: Search) -> List<Int> {
     result[month - 1] == casts.count(cast => would_qualify(cast, asked, month))
   }
 
-  all_year = Search { ..asked, season: Season(all_months) }
+  // Choosing a month can move the start of the season's year, so each has its own search.
+  searches = all_months.map(month => Search { ..asked, season: asked.season.including(month) })
   var counts = List.filled(12, 0)
   for cast in casts {
-    if all_year.judge(cast) is :qualifies(_) { counts[cast.date.month - 1] += 1 }
+    at = cast.date.month - 1
+    if searches[at].judge(cast) is :qualifies(_) { counts[at] += 1 }
   }
 
   counts
@@ -32,7 +36,7 @@ pub fn count_by_month(casts: [Cast], asked: Search) -> List<Int> {
 spec fn would_qualify_at(cast: Cast, asked: Search, band: Int, limit: Int) -> Bool {
   (range, bands) = (asked.range, asked.bands)
   asked.region.encloses(cast.position)
-    and asked.season.has(cast.date.month)
+    and asked.is_timely(cast)
     and asked.is_spanned(cast)
     and every depth in range.top..range.bottom {
       is_in_band = bands.top(band) <= depth < bands.bottom(band)
@@ -64,7 +68,7 @@ fn limit_needed(cast: Cast, asked: Search, band: Int) -> Int? {
     would_qualify_at(cast, asked, band, limit) == (result is some(needed) and needed <= limit)
   }
 
-  if not asked.region.has(cast.position) or not asked.season.has(cast.date.month) { return none }
+  if not asked.region.has(cast.position) or not asked.is_in_season(cast) { return none }
   for other, limit in asked.bands.limits {
     invariant every seen in 0..other {
       seen == band

@@ -1,5 +1,5 @@
 import ./profile { Depth }
-import ./samples { banded, sample_cast, winter_search }
+import ./samples { banded, years_of, sample_cast, winter_search }
 
 // Gives the name of the cast that's offered, and the limits. The range is from 100 to 200 m.
 fn offered(bands: Bands, casts: [Cast]) -> Text {
@@ -28,4 +28,21 @@ test "the offer is for the smallest share, then the most good readings, and then
 test "nothing is offered for a cast that no limit would save" {
   casts = [sample_cast(oxygen: [100, 199]), sample_cast(date: "2020-07-01")]
   expect offered(banded([150], [10, 10]), casts) == "none"
+}
+
+test "the dial counts a month in the year that it would be in once it's chosen" {
+  asked = Search { ..winter_search(), years: years_of(2021, 2021) }
+  dates = ["2021-01-15", "2021-03-15", "2021-11-15", "2021-12-15", "2022-02-15", "2022-10-15"]
+  casts = dates.map(date => sample_cast(date: date))
+  expect count_by_month(casts, asked) == [0, 1, 0, 0, 0, 0, 0, 0, 0, 1, 1, 1]
+}
+
+test "neither the bars nor the offer count a cast from other years" {
+  asked = Search { ..winter_search(), years: years_of(2021, none) }
+  casts = [
+    sample_cast(date: "2021-01-15", oxygen: [100, 160, 200]),
+    sample_cast(date: "2021-12-15", oxygen: [100, 170, 200]),
+  ]
+  expect count_by_limit(casts, asked, 0, [60, 70]) == [0, 1]
+  expect offer(casts, asked)?.index == 1
 }
