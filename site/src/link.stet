@@ -3,6 +3,7 @@
 import ./bands { Bands, Gap, Split }
 import ./cast { Variable }
 import ./cruises { catalog_size, deepest }
+import ./period { Period, Year, all_years }
 import ./profile { Span }
 import ./region { Latitude, Longitude, Region }
 import ./search { Search }
@@ -26,14 +27,23 @@ pub fn Link.address(self) -> Href {
   depths = "{range.top}_{range.bottom}"
   gap = write_bands(@asked.bands)
   thin = "{if @thinned_by.is_on { "on" } else { "off" }}_{@thinned_by.area_size}_{@thinned_by.years.name}"
-  if @slots == no_picks {
-    return "?region={edges}&months={months}&vars={names}&depths={depths}&gap={gap}&thin={thin}"
-  }
 
-  // A link can do without picks, so they come first, where cutting it short can't lose just them.
+  // A link can do without these, so they come first, where cutting it short can't lose just them.
   picks = @slots.map(slot => slot.map(index => "{index}") else "").join("_")
-  "?picks={picks}&region={edges}&months={months}&vars={names}&depths={depths}&gap={gap}&thin={thin}"
+  years = "{write_year(@asked.years.first)}_{write_year(@asked.years.last)}"
+  match (@slots != no_picks, @asked.years != all_years) {
+    (false, false) =>
+      "?region={edges}&months={months}&vars={names}&depths={depths}&gap={gap}&thin={thin}"
+    (false, true) => "?years={years}&region={edges}&months={months}&vars={names}&depths={depths}&gap={gap}&thin={thin}"
+    (true, false) => "?picks={picks}&region={edges}&months={months}&vars={names}&depths={depths}&gap={gap}&thin={thin}"
+    (true, true) => "?picks={picks}&years={years}&region={edges}&months={months}&vars={names}&depths={depths}&gap={gap}&thin={thin}"
+  }
 }
+
+// An empty end is spelled out, so that a year which has gone missing isn't taken for one.
+const no_limit = "any"
+
+fn write_year(end: Year?) -> Text { end.map(year => "{year}") else no_limit }
 
 // Limits and splits take turns, from the top down. They're all in one part, so that a link can't
 // lose its splits and keep a limit.
@@ -43,7 +53,9 @@ fn write_bands(bands: Bands) -> Text {
   text
 }
 
-const part_names: List<Text> = ["picks", "region", "months", "vars", "depths", "gap", "thin"]
+const part_names: List<Text> = [
+  "picks", "years", "region", "months", "vars", "depths", "gap", "thin",
+]
 
 // An address with any part of a search was meant to hold one. Other parameters, such as those that
 // a mail program adds, don't count.
@@ -58,6 +70,7 @@ pub fn Link.read(part: fn(Str) -> Text?) -> Link? {
   asked = Search {
     region: try read_region(try part("region")),
     season: try read_season(try part("months")),
+    years: if part("years") is some(years) { try read_years(years) } else { all_years },
     variables,
     range: try read_range(try part("depths")),
     bands: try read_bands(try part("gap")),
@@ -104,6 +117,16 @@ fn read_season(text: Str) -> Season? {
   var months = List<Month>()
   for number in try read_numbers(text) { months.push(try Month.of(number)) }
   Season(months)
+}
+
+fn read_years(text: Str) -> Period? {
+  var ends = List<Year?>()
+  for word in text.split('_') {
+    ends.push(if word == no_limit { none } else { some(try Year.of(try word.to_int())) })
+  }
+
+  [first, last] = ends else return none
+  Period.between(first, last)
 }
 
 fn read_variables(text: Str) -> List<Variable>? {

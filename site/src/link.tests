@@ -2,7 +2,7 @@ import test_tabs { css, open_tab, role }
 import ./cruises { catalog }
 import ./examples
 import ./plain { Wish }
-import ./samples { banded, winter_search }
+import ./samples { banded, winter_search, years_of }
 import ./views/steps { enter, link_with }
 
 const shared =
@@ -33,9 +33,14 @@ fn bands_from(max_gap: Gap, splits: [(Split, Gap)]) -> Bands {
   bands
 }
 
+fn in_order(one: Year?, other: Year?) -> Period {
+  Period.between(one, other) else years_of(other, one)
+}
+
 test "any search and thinning read back the same" (
   region: Region,
   months: List<Month>,
+  ends: (Year?, Year?),
   variable: Variable,
   others: List<Variable>,
   depths: Depths,
@@ -46,6 +51,7 @@ test "any search and thinning read back the same" (
   asked = Search {
     region,
     season: Season(months),
+    years: in_order(ends.0, ends.1),
     variables: Variable.all.filter(it => it == variable or others.has(it)),
     range: Span { top: depths.top, bottom: depths.bottom },
     bands: bands_from(max_gap, splits),
@@ -78,7 +84,9 @@ test "a link that's edited anywhere is refused, or holds a search that the page 
   number: Int,
   text: Text,
 ) {
-  whole = "{shared}&picks=0__5999___".replace("gap=90", each("gap=90", "gap=90_30_8_300_150"))
+  years = each("", "&years=2021_2024", "&years=any_2024")
+  whole =
+    "{shared}{years}&picks=0__5999___".replace("gap=90", each("gap=90", "gap=90_30_8_300_150"))
   cut = Int(at) % whole.size
   insert = each("", "_", "-", "{number}", text)
   link = read_address("{whole[..cut]}{insert}{whole[cut + each(0, 1)..]}") else return
@@ -154,8 +162,47 @@ test "a link with unreadable bands isn't read" {
   expect read_address(link_with(gap)) is none
 }
 
+test "years are written only if one is set, and a link with them is never read if it's cut short" {
+  (years, written) = each<(Period, Text?)>(
+    (years_of(2021, 2024), "2021_2024"),
+    (years_of(1900, none), "1900_any"),
+    (years_of(none, 2100), "any_2100"),
+    (all_years, none),
+  )
+  slots: Slots = each(no_picks, [7, none, none, none, none, none])
+  link = Link { asked: Search { ..winter_search(), years }, slots }
+  address = "{link.address()}"
+  expect part_of(address, "years") == written and read_address(address) == link
+  for size in 0..address.size {
+    cut = address.first_bytes(size)
+    expect read_address(cut) is none
+    if cut.has('=') { expect mentions_a_search(name => part_of(cut, name)) }
+  }
+}
+
+test "a link with unreadable years isn't read, even if they're its last part" {
+  expect read_address("{shared}&years=2021_2024")?.asked.years == years_of(2021, 2024)
+  years = each(
+    "",
+    "_",
+    "2021",
+    "2021_",
+    "2021_202",
+    "2021_an",
+    "_2024",
+    "2024_2021",
+    "1899_any",
+    "any_2101",
+    "2021.5_any",
+    "soon_2024",
+    "2021_2022_2023",
+  )
+  expect read_address("{shared}&years={years}") is none
+}
+
 test "any one part of a link shows that it was meant to hold a search" {
-  link = Link { asked: winter_search(), slots: [7, none, none, none, none, none] }
+  asked = Search { ..winter_search(), years: years_of(2021, none) }
+  link = Link { asked, slots: [7, none, none, none, none, none] }
   for pair in pairs_of("{link.address()}") {
     expect mentions_a_search(name => part_of("?{pair}", name))
   }
