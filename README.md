@@ -33,7 +33,7 @@ The brief leaves some things open, and these are the answers that the page gives
 - **A cast needs a good reading between your depths.** Two readings just outside a narrow range don't cover it, however close they are, so a very narrow range finds few casts or none.
 - **A cast qualifies** if it's in the region, the months and the years, and each requested variable covers the range by itself. At least one variable is always requested.
 - **The years include both the first and the last,** and an empty field sets no limit at its end. So widening them never stops a cast from qualifying, and with both empty the answers, wording and links are those of a page with no years. Choosing an example empties both.
-- **A season that crosses New Year is taken whole,** and belongs to the year in which it begins, whichever years thinning counts. While a year is set, a note under the fields says so. Choosing both December and January, but not all twelve months, is what makes a season cross.
+- **A season that crosses New Year is taken whole,** and belongs to the year in which it begins, whichever years thinning counts. While a year is set, a note above the fields says so. Choosing both December and January, but not all twelve months, is what makes a season cross.
 - **A year is from 1900 to 2100,** and is shown with no comma. Anything else, or a first year after the last, is refused with the reason, and changes nothing.
 - **Casts from other years are lost at "In season",** and look on the map like those from other months. If that loses all the casts in your region and months, the advice lists the years that have some.
 - **The dial's count for a month** is of that month's casts that would qualify once it's chosen, with the years counted as they would be then.

@@ -7,6 +7,7 @@ import ./examples
 import ./findings { find }
 import ./link { Link, Slots, mentions_a_search }
 import ./outcomes { Funnel, indexes_from, outcomes_of }
+import ./period { Period }
 import ./profile { Span }
 import ./region { Region }
 import ./search { Search }
@@ -53,6 +54,8 @@ pub fn set_thinning(next: Thinning) { step_to(Link { ..@shown, thinned_by: next 
 pub fn set_slots(slots: Slots) { step_to(Link { ..@shown, slots }) }
 
 pub fn set_region(region: Region) { ask(Search { ..@asked, region }) }
+
+pub fn set_years(years: Period) { ask(Search { ..@asked, years }) }
 
 pub fn set_range(range: Span, gesture: Str = "") {
   ask(Search { ..@asked, range }, gesture: gesture)

@@ -34,6 +34,18 @@ pub const southern_summer = Wish {
   max_gap: 120,
 }
 
+pub const monsoon = Wish {
+  west: 50,
+  east: 77,
+  south: 4,
+  north: 26,
+  months: [6, 7, 8, 9],
+  variables: [:oxygen, :nitrate],
+  top: 0,
+  bottom: 500,
+  max_gap: 120,
+}
+
 pub fn good_readings(cast: Cast, variable: Variable) -> List<Reading> {
   profile = cast.profiles.get(variable) else return []
   (profile.flagged + profile.good).filter(it => it.flag == :good).sorted_by(it => it.depth)

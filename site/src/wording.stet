@@ -2,6 +2,7 @@
 import time
 import ./bands { Bands }
 import ./cast { Variable }
+import ./period { Period }
 import ./profile { Span }
 import ./region { Position, Region, wrap }
 import ./search { Search }
@@ -33,6 +34,16 @@ fn run_from(chosen: Season, first: Month) -> Text {
 // A year that doesn't begin in January is written as 2019–20.
 pub fn year(number: Int, start: Month) -> Text {
   if start == 1 { "{number}" } else { "{number}–{((number + 1) % 100).zero_pad(2)}" }
+}
+
+// Returns none if neither end is set.
+fn years(chosen: Period) -> Text? {
+  match (chosen.first, chosen.last) {
+    (some(first), some(last)) => if first == last { "{first}" } else { "{first} to {last}" }
+    (some(first), none) => "from {first}"
+    (none, some(last)) => "up to {last}"
+    (none, none) => none
+  }
 }
 
 pub fn latitude(degrees: Int) -> Text {
@@ -105,7 +116,9 @@ pub fn value(variable: Variable, amount: F64) -> Text { amount.to_fixed(variable
 
 pub fn question(asked: Search) -> Text {
   names = asked.variables.map(variable => Text(variable.label)).join(" + ")
-  line = "{names} · {depths(asked.range)} · {months(asked.season)} · {bounds(asked.region)}"
+  var when = months(asked.season)
+  if years(asked.years) is some(limit) { when.add(" · {limit}") }
+  line = "{names} · {depths(asked.range)} · {when} · {bounds(asked.region)}"
   if not asked.bands.is_split() { return line }
   "{line} · Gaps up to {limits(asked.bands, number => asked.uses(number))}"
 }

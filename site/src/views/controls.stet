@@ -11,6 +11,7 @@ import ./band_controls { BandControls }
 import ./month_dial { MonthDial }
 import ./number_field { NumberField }
 import ./thinning_controls { ThinningControls }
+import ./year_fields { YearFields }
 
 type Top = Int where 0 <= it < deepest
 type Bottom = Int where 0 < it <= deepest
@@ -38,6 +39,7 @@ pub view Controls() {
 view Fields() {
   <div class="fields">
     <MonthDial/>
+    <YearFields/>
     <Variables/>
     <DepthRange/>
     <BandControls/>

@@ -2,7 +2,7 @@
 import widgets/toasts
 import ../wording
 
-pub type Unit = meters | degrees_east | degrees_north
+pub type Unit = meters | years | degrees_east | degrees_north
 
 // It's given text and reads that itself. Outside a form, a field that's given a number says only
 // "This isn't valid.", and inside one it stops following the search once she has typed in it.
@@ -51,7 +51,7 @@ pub fn read_or_refuse(
 
 fn Unit.write(self, number: Int) -> Text {
   match self {
-    :meters => "{number}"
+    :meters | :years => "{number}"
     :degrees_east => wording.longitude(number)
     :degrees_north => wording.latitude(number)
   }
@@ -59,7 +59,7 @@ fn Unit.write(self, number: Int) -> Text {
 
 fn Unit.read(self, typed: Str) -> Int? {
   match self {
-    :meters => read_number(typed)
+    :meters | :years => read_number(typed)
     :degrees_east => read_degrees(typed, "E", "W")
     :degrees_north => read_degrees(typed, "N", "S")
   }
@@ -68,6 +68,7 @@ fn Unit.read(self, typed: Str) -> Int? {
 fn Unit.limits(self, least: Int, most: Int) -> Text {
   match self {
     :meters => "meters from {least} to {most}"
+    :years => "years from {least} to {most}"
     :degrees_east => "degrees from {-least}°W to {most}°E, or from {least} to {most}"
     :degrees_north => "degrees from {-least}°S to {most}°N, or from {least} to {most}"
   }

@@ -6,6 +6,11 @@ pub fn enter(tab: BrowserTab, field: Str, text: Str) {
   tab.press("enter")
 }
 
+pub fn enter_years(tab: BrowserTab, first: Str, last: Str) {
+  enter(tab, "First year", first)
+  enter(tab, "Last year", last)
+}
+
 // The opening search with other bands, written as in a link.
 pub fn link_with(gap: Str) -> Text {
   "/?region=155_-155_28_53&months=1_2_12&vars=oxygen_temperature&depths=100_900&gap={gap}&thin=off_5_season"

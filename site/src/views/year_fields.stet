@@ -1,0 +1,57 @@
+// The first and last years of the search, either of which may be left empty.
+import widgets/toasts
+import ../finder
+import ../period { Period, Year, earliest_year, latest_year }
+import ../season { month_before }
+import ../wording
+import ./number_field { read_or_refuse }
+
+live chosen = finder.asked.years
+
+pub view YearFields() {
+  live start = finder.asked.season.year_start()
+
+  <fieldset class="years">
+    // The note has no line of its own, or leaving a field would move what she's about to click.
+    <legend>
+      "Years "
+      if @start != 1 and (@chosen.first else @chosen.last) is some(year) {
+        <small>
+          "{year} is {wording.month(@start)} {year} to {wording.month(month_before(@start))} {year + 1}"
+        </small>
+      }
+    </legend>
+    <div class="ends">
+      <YearField label="First year" year={@chosen.first} on.enter={set_first(value)}/>
+      <YearField label="Last year" year={@chosen.last} on.enter={set_last(value)}/>
+    </div>
+  </fieldset>
+}
+
+view YearField(label: Str, year: Year?, on.enter: Year?) {
+  fn submit(typed: Str) {
+    if typed.is_blank() { return on.enter(none) }
+    entered = read_or_refuse(label, typed, :years, earliest_year, latest_year) else return
+    on.enter(Year(entered))
+  }
+
+  <label class="input">
+    {label}
+    <input inputmode="numeric" value={year.map(it => "{it}") else ""} on.change={submit(value)}/>
+  </label>
+}
+
+fn set_first(first: Year?) {
+  set_years(first, @chosen.last, "First year: It can't be after the last year.")
+}
+
+fn set_last(last: Year?) {
+  set_years(@chosen.first, last, "Last year: It can't be before the first year.")
+}
+
+fn set_years(first: Year?, last: Year?, refusal: Str) {
+  match Period.between(first, last) {
+    some(years) => finder.set_years(years)
+    none => toasts.show(refusal, kind: :error)
+  }
+}
