@@ -32,6 +32,27 @@ pub fn count_by_month(casts: [Cast], asked: Search) -> List<Int> {
   counts
 }
 
+// Returns the years in which her region has a cast in her months, from the earliest on.
+pub fn years_with_casts(casts: [Cast], asked: Search) -> List<Int> {
+  claim every year: Int {
+    result.has(year) == any cast in casts {
+      asked.region.encloses(cast.position)
+        and asked.season.has(cast.date.month)
+        and asked.season.year_of(cast.date.year, cast.date.month) == year
+    }
+  }
+
+  var years = List<Int>()
+  for cast in casts {
+    if asked.region.has(cast.position) and asked.season.has(cast.date.month) {
+      year = asked.year_of(cast)
+      if not years.has(year) { years.push(year) }
+    }
+  }
+
+  years.sorted()
+}
+
 // The cast would qualify if this band had this limit, and the others kept theirs.
 spec fn would_qualify_at(cast: Cast, asked: Search, band: Int, limit: Int) -> Bool {
   (range, bands) = (asked.range, asked.bands)

@@ -46,3 +46,15 @@ test "neither the bars nor the offer count a cast from other years" {
   expect count_by_limit(casts, asked, 0, [60, 70]) == [0, 1]
   expect offer(casts, asked)?.index == 1
 }
+
+test "the years that are suggested are those of her region's seasons, once each and in order" {
+  casts = [
+    sample_cast(date: "2022-12-15"),
+    sample_cast(date: "2020-01-15", oxygen: []),
+    sample_cast(date: "2023-02-15"),
+    sample_cast(date: "2016-07-15"),
+    sample_cast(longitude: 0, date: "2017-12-15"),
+  ]
+  asked = Search { ..winter_search(), years: years_of(2020, 2020) }
+  expect years_with_casts(casts, asked) == [2019, 2022]
+}

@@ -90,8 +90,13 @@ pub fn limits(bands: Bands, which: fn(Int) -> Bool) -> Text {
     if which(number) { parts.push("{meters(most)} {band(bands, number)}") }
   }
 
-  last = parts.pop() else panic("some band is chosen")
-  if parts.is_empty() { last } else { "{parts.join(", ")} and {last}" }
+  series(parts, "and")
+}
+
+// Lists one or more parts, as in "2017, 2021 or 2022".
+pub fn series(take parts: List<Text>, conjunction: Str) -> Text {
+  last = parts.pop() else panic("there's something to list")
+  if parts.is_empty() { last } else { "{parts.join(", ")} {conjunction} {last}" }
 }
 
 // What a gap mustn't be over.

@@ -13,7 +13,14 @@ pub view Advice() {
     if @left.in_region == 0 {
       <p>"No ship has worked here. Draw a region round some of the dots."</p>
     } else if @left.in_season == 0 {
-      <p>"No cast here was made in your months. Pick some more on the dial."</p>
+      years = what_if.years_with_casts(finder.casts, finder.asked).map(year => "{year}")
+      if years.is_empty() {
+        <p>"No cast here was made in your months. Pick some more on the dial."</p>
+      } else {
+        <p>
+          "The casts here in your months are from other years. Try {wording.series(years, "or")}."
+        </p>
+      }
     } else if what_if.offer(finder.casts, finder.asked) is some(offer) {
       <Offered offer={offer}/>
     } else {

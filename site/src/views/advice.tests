@@ -1,7 +1,7 @@
 import test_tabs { css, open_tab }
 import ../cruises { catalog }
-import ../plain { Wish }
-import ./steps { enter, link_with }
+import ../plain { Wish, monsoon }
+import ./steps { enter, enter_years, link_with }
 
 with test_tabs
 
@@ -24,6 +24,27 @@ test "no months, and a region on land, each get their own advice" {
   enter(tab, "East edge", "100")
   expect tab.has_text(css(".advice"), "No ship has worked here.")
   expect tab.is_visible("The catalog lists no such casts.")
+}
+
+test "when the casts in her months are all from other years, she's told which years have some" {
+  set_time_limit(2m)
+  (tab, casts) = (open_tab("/"), catalog())
+  tab.click("Arabian Sea monsoon")
+  enter_years(tab, "2015", "2016")
+  expect tab.texts(css(".funnel b")) == ["398", "0", "0", "0", "0"]
+  expect tab.texts(css(".dial button small")).join(" ") == "0 1 2 0 0 0 0 0 0 0 0 0"
+  years = List
+    .filled_by(30, i => 2000 + i)
+    .filter(year => Wish { ..monsoon, first_year: year, last_year: year }.funnel(casts)[1] != "0")
+  expect years == [2014, 2017, 2019, 2020, 2021, 2022, 2023, 2024, 2025]
+  expect tab.texts(css(".advice")) == [
+    "The casts here in your months are from other years. Try 2014, 2017, 2019, 2020, 2021, 2022, 2023, 2024 or 2025.",
+  ]
+
+  // With no months, no years would help.
+  for month in ["Jun", "Jul", "Aug", "Sep"] { tab.click(month) }
+  expect tab.texts(css(".advice"))
+    == ["No cast here was made in your months. Pick some more on the dial."]
 }
 
 test "when no cast reaches both ends, she isn't offered a wider gap" {

@@ -48,10 +48,16 @@ pub view CastSheet() {
 
 view Verdict(index: Size) {
   live outcome = finder.cast_outcomes[index]
+  live is_in_her_months = finder.asked.season.has(finder.casts[index].date.month)
+  live label = if @outcome == :out_of_season and @is_in_her_months {
+    "Outside your years"
+  } else {
+    @outcome.label
+  }
 
   // This takes the focus when its control goes, as that does for another cast or after Back.
   <div class="verdict is-{@outcome.name}" tabindex="-1">
-    <p><b>"{@outcome.label}. "</b>{explain(finder.casts[index], finder.asked)}</p>
+    <p><b>"{@label}. "</b>{explain(finder.casts[index], finder.asked)}</p>
     if @outcome == :kept {
       <label>
         <input

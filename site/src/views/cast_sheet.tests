@@ -1,6 +1,7 @@
 import test_tabs { BrowserTab, css, open_tab }
 import ../cruises { catalog }
 import ../plain { Wish, good_readings }
+import ./steps { enter }
 
 with test_tabs
 
@@ -85,4 +86,14 @@ test "when Back takes away the sheet's focused control, the focus stays in the s
   tab.focus("Compare it")
   tab.back()
   expect tab.texts(css(".verdict:focus b")) == ["Out of season."]
+}
+
+test "if Back leaves an open cast outside her years, its sheet says that" {
+  set_time_limit(2m)
+  tab = open_tab("/")
+  enter(tab, "First year", "2021")
+  enter(tab, "First year", "")
+  tab.click("ALB104-04")
+  tab.back()
+  expect tab.texts(css(".verdict b")) == ["Outside your years."]
 }
