@@ -119,6 +119,8 @@ test "the widest search, which keeps thousands of casts, is still right" {
   tab.visit(tab.address().replace("gap=200", "gap=40_100_60_200_100_300_200"))
   banded = Wish { ..wish, max_gap: 40, splits: [(100, 60), (200, 100), (300, 200)] }
   expect tab.texts(css(".funnel b")) == banded.funnel(catalog())
+  enter(tab, "First year", "2015")
+  expect tab.texts(css(".funnel b")) == Wish { ..banded, first_year: 2015 }.funnel(catalog())
 }
 
 test "on a phone the page fits, and the search is changed in a sheet" {
@@ -135,5 +137,6 @@ test "on a phone the page fits, and the search is changed in a sheet" {
 
 test "clicking and typing at random breaks nothing" {
   set_time_limit(3m)
-  open_tab(each("/", link_with("50_300_100_600_200"))).run_random_steps(60)
+  open_tab(each("/", link_with("50_300_100_600_200"), "{link_with("100")}&years=2020_2022"))
+    .run_random_steps(60)
 }

@@ -241,6 +241,7 @@ test "Back undoes one typed number at a time, with no click between them" with t
     ("Largest gap", "80", "150"), ("From depth", "50", "200"), ("To depth", "600", "1200"),
     ("West edge", "160°E", "170°E"), ("East edge", "160°W", "170°W"),
     ("South edge", "30°N", "35°N"), ("North edge", "50°N", "45°N"),
+    ("First year", "2020", "2021"), ("Last year", "2024", "2023"),
   ] {
     before = tab.value(field)
     enter(tab, field, first)
@@ -301,7 +302,7 @@ test "however a link is spelled, nothing that leaves the search as it is makes a
     "/?thin=on_5_season&gap=100&depths=100_900&vars=temperature_oxygen&months=12_1_2&region=155_-155_28_53",
   )
   tab = open_tab(address)
-  for field in ["From depth", "To depth", "Largest gap", "West edge", "North edge"] {
+  for field in ["From depth", "To depth", "Largest gap", "West edge", "North edge", "First year"] {
     enter(tab, field, " {tab.value(field)}")
     expect tab.address() == address
   }
@@ -392,4 +393,34 @@ test "a copied link has the bands and the pick, and an example removes the split
       expect other.has_text(role(:alert), "couldn't be read") and other.is_visible("67 hold up.")
     }
   }
+}
+
+test "a copied link has her years, and the pick that they hide" with test_tabs {
+  set_time_limit(2m)
+  tab = open_tab("/")
+  tab.click("Arabian Sea monsoon")
+  for name in ["TER203-01", "PET525-05"] { tab.click("Compare {name}") }
+  (both, picks) = (tab.texts(css(".picks button")), css(".picks button"))
+  enter(tab, "First year", "2021")
+  expect tab.texts(picks) == ["PET525-05, 1 Jun 2021"]
+  tab.click("Copy link")
+  query = (tab.copied() else "").cut('?').1 else panic("a link has a search")
+  other = open_tab("/?{query}", browser: "colleague")
+  expect other.value("First year") == "2021" and other.value("Last year") == ""
+  expect other.is_visible("34 hold up.") and other.texts(picks) == ["PET525-05, 1 Jun 2021"]
+  enter(other, "First year", "")
+  expect other.texts(picks) == both and other.has_text(css("button.pick-0"), "TER203-01")
+
+  // Every cut leaves a link that's known to be damaged. The page is shown those near the years.
+  for size in "picks=".size..query.size {
+    cut = "/?{query.first_bytes(size)}"
+    expect read_address(cut) is none and mentions_a_search(name => part_of(cut, name))
+    if ["picks=", "years=", "=202", "=2021_", "_any", "_seaso"].any(end => cut.ends_with(end)) {
+      other.visit(cut)
+      expect other.has_text(role(:alert), "couldn't be read") and other.is_visible("67 hold up.")
+    }
+  }
+
+  other.visit("/?years=")
+  expect other.has_text(role(:alert), "couldn't be read")
 }

@@ -7,3 +7,6 @@ rect { fill: var(--tone) }
 
 /* Only one year's label is measured, so they all have to be as wide. */
 .coverage :global(.mark) { font-variant-numeric: tabular-nums }
+
+/* Its room is kept, or leaving a field could move the table from under a click. */
+.pager { min-height: 2rem; margin-bottom: -0.75rem }

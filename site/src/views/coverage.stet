@@ -77,14 +77,16 @@ pub view Coverage() {
         "Each stripe is one listed cast, in order of date. Click one to see its readings."
       }
     </p>
-    if @page_count > 1 {
-      <Pagination
-        label="Pages of stripes"
-        page={@page}
-        page_count={@page_count}
-        on.change={@wanted_page = value}
-      />
-    }
+    <div class="pager">
+      if @page_count > 1 {
+        <Pagination
+          label="Pages of stripes"
+          page={@page}
+          page_count={@page_count}
+          on.change={@wanted_page = value}
+        />
+      }
+    </div>
   </section>
 }
 

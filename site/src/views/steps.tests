@@ -20,6 +20,8 @@ pub fn link_with(gap: Str) -> Text {
 pub table Step | asks_anew: Bool {
   region       | true
   month        | true
+  first_year   | true
+  last_year    | true
   variable     | true
   depth        | true
   gap          | true
@@ -48,6 +50,8 @@ pub fn take_step(tab: BrowserTab, step: Step) {
   match step {
     :region => enter(tab, "North edge", "52")
     :month => tab.click("May")
+    :first_year => enter(tab, "First year", "2014")
+    :last_year => enter(tab, "Last year", "2024")
     :variable => tab.click("Salinity")
     :depth => tab.type("Deep end", "800")
     :gap => enter(tab, "Largest gap", "101")
