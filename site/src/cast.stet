@@ -19,3 +19,7 @@ pub data Cast {
   lowered_to: Depth,
   profiles: Map<Variable, Profile>,
 }
+
+pub spec fn months_between(earlier: Cast, later: Cast) -> Int {
+  12 * (later.date.year - earlier.date.year) + later.date.month - earlier.date.month
+}

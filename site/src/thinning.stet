@@ -1,6 +1,6 @@
 // Thinning keeps the best qualifying cast of each area and year.
 import time
-import ./cast { Cast }
+import ./cast { Cast, months_between }
 import ./region { Position, per_degree }
 import ./season { Month, Season, year_from }
 import ./share { Share }
@@ -54,10 +54,6 @@ pub fn Thinning.area_year(self, cast: Cast, months: Season) -> AreaYear {
     area: area_of(cast.position, @area_size),
     year: year_from(@year_start(months), cast.date.year, cast.date.month),
   }
-}
-
-spec fn months_between(earlier: Cast, later: Cast) -> Int {
-  12 * (later.date.year - earlier.date.year) + later.date.month - earlier.date.month
 }
 
 // One harm is that a winter is counted twice. So two casts of one area compete if every month from

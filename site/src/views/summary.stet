@@ -38,7 +38,14 @@ pub view FunnelSteps() {
 
   <ol class="funnel" aria-label="Casts left after each test">
     <Step label="In the region" count={@left.in_region} lost={:elsewhere} why="elsewhere"/>
-    <Step label="In season" count={@left.in_season} lost={:out_of_season} why={if finder.asked.years == all_years { "in other months" } else { "in other months or years" }}/>
+    <Step
+      label="In season"
+      count={@left.in_season}
+      lost={:out_of_season}
+      why={
+        if finder.asked.years == all_years { "in other months" } else { "in other months or years" }
+      }
+    />
     <Step
       label="Listed in the catalog"
       count={@left.listed}
