@@ -24,9 +24,15 @@ pub fn count_by_month(casts: [Cast], asked: Search) -> List<Int> {
   // Choosing a month can move the start of the season's year, so each has its own search.
   searches = all_months.map(month => Search { ..asked, season: asked.season.including(month) })
   var counts = List.filled(12, 0)
-  for cast in casts {
-    at = cast.date.month - 1
-    if searches[at].judge(cast) is :qualifies(_) { counts[at] += 1 }
+  for at, cast in casts {
+    invariant every counted in 1..13 {
+      counts[counted - 1] == casts[..at].count(seen => would_qualify(seen, asked, counted))
+    }
+
+    month = cast.date.month
+    is_brought = searches[month - 1].judge(cast) is :qualifies(_)
+    prove is_brought == would_qualify(cast, asked, month)
+    if is_brought { counts[month - 1] += 1 }
   }
 
   counts
@@ -73,10 +79,14 @@ pub fn count_by_limit(casts: [Cast], asked: Search, band: Int, limits: [Gap]) ->
     result[i] == casts.count(cast => would_qualify_at(cast, asked, band, limit))
   }
 
-  needs = casts.filter_map(cast => limit_needed(cast, asked, band))
-  prove every limit in limits {
-    needs.count(needed => needed <= limit)
-      == casts.count(cast => would_qualify_at(cast, asked, band, limit))
+  var needs = List<Int>()
+  for at, cast in casts {
+    invariant every limit in limits {
+      needs.count(needed => needed <= limit)
+        == casts[..at].count(seen => would_qualify_at(seen, asked, band, limit))
+    }
+
+    if limit_needed(cast, asked, band) is some(needed) { needs.push(needed) }
   }
 
   limits.map(limit => needs.count(needed => needed <= limit))
