@@ -55,34 +55,56 @@ The brief leaves some things open, and these are the answers that the page gives
 
 ## What's proved
 
-These hold for every catalog and search, whenever the code returns an answer. The proofs assume that the code which a claim calls, such as that for thinning or for counting good readings, returns.
+These hold for every catalog and search. They're about the answers that the code works out, and don't promise that it finishes without a panic. Reading your controls and showing the answers are only tested, as the next section says.
 
-- Every cast that's kept qualifies, none is kept twice, and without thinning every cast that qualifies is kept (`findings.stet`, `search.stet`, `profile.stet`).
-- In a qualifying cast, each requested variable has a good reading in the range, and one in every stretch of it that's as long as the limit where that stretch begins (`search.stet`).
-- No kept cast has a gap wider than the limit of any band that the gap reaches into between your depths (`search.stet`, `findings.stet`).
-- Splitting a band leaves every depth's limit as it was, and two searches with the same limit at each depth of their range keep the same casts, thinned or not. So an unused band affects nothing (`bands.stet`, `findings.stet`).
-- Raising limits never stops a cast from qualifying (`search.stet`).
-- Widening your years never stops a cast from qualifying, and with both empty no cast is turned away for its year (`search.stet`). That the wording and links are then as they were is only tested.
-- Your years include both ends, and the first is never after the last (`period.stet`). They're calendar years unless the season crosses New Year. They take all of an unbroken run of chosen months or none of it, unless all twelve are chosen, and the casts of a single year are less than twelve months apart (`search.stet`).
-- The years that the advice suggests are just those with a cast in your region and months (`what_if.stet`). Their order, and when the advice is shown, are only tested.
-- There are never more than three splits, and they're distinct and in order. A new one is refused just when it's a fourth or is already there, and then nothing changes. Removing one gives the joined band the smaller limit, and changes no other (`bands.stet`).
-- A cast's worst gap is a real one, with its own limit. No other is a larger share of its limit, or as large a share and wider (`search.stet`). Marking gaps, and sorting the table by share, are only tested.
-- A cast that's turned away really fails the test that its verdict names (`search.stet`). The label and the sentence that explain it are only tested.
-- A region has just the places between the edges that it was made from, and turning the globe under it and them changes nothing, wherever that puts the date line (`region.stet`).
-- Thinning gives each cast the square of the chosen grid that it lies in, and its year by the season or the calendar, as chosen (`thinning.stet`, `season.stet`).
-- With years by season, an area's casts from one unbroken run of chosen months all compete, across New Year too, unless all twelve are chosen. Casts never compete if their months are a year or more apart, or if they're more than an area's size apart in latitude or longitude (`thinning.stet`).
-- After thinning, each area and year that had a qualifying cast has exactly one, and no qualifying cast there is better, by its worst gap's share, then good readings, and then date (`findings.stet`).
-- The headline's count of casts that hold up is the number that qualify, thinned or not, the dial's count for a month is the number that would qualify in it once it's chosen, and a bar's count is the number that would if only its band's limit changed (`outcomes.stet`, `what_if.stet`). Showing those counts, and working out the other totals, is only tested.
-- The offer is for the best of the casts that fail only for their gaps, and there's one whenever there's such a cast. That cast then qualifies. No split moves, no limit falls, and a limit only rises as far as that cast needs (`what_if.stet`). The button and its words are only tested.
-- The readings that are chosen from a profile for download are all good, include every one in the range and only the nearest beyond it, have none twice, and still cover it (`profile.stet`). Writing them as CSV is only tested.
-- Every year on a page of stripes gets a mark, and only at its first stripe. Given how many stripes wide a label is, no two labels overlap, and a year only loses its label to one in the way that has at least as many stripes (`year_marks.stet`). Measuring a label, and drawing the marks and labels on the screen, are only tested.
+**Which casts are kept** (`findings.stet`, `search.stet`, `profile.stet`, `region.stet`)
+
+- Every kept cast qualifies, and none is kept twice. Without thinning, every cast that qualifies is kept.
+- A kept cast has a good reading of each requested variable between your depths.
+- It has no gap wider than the limit of any band that the gap reaches into between your depths.
+- A cast that's turned away really fails the test that the search blames.
+- A region has just the places on or between its edges, wherever the date line falls.
+
+**Gaps and bands** (`bands.stet`, `search.stet`, `findings.stet`)
+
+- Raising a limit never stops a cast from qualifying.
+- Splitting a band, or changing an unused band's limit, never changes which casts are kept, thinned or not.
+- There are at most three splits, in order and no two alike. Adding one fails only if it's a fourth or is already there, and then nothing changes.
+- Removing a split gives the joined band the smaller limit, and changes no other.
+- A cast's worst gap is the one that's the largest share of its limit, and of two with equal shares, the wider.
+
+**Years** (`period.stet`, `season.stet`, `search.stet`)
+
+- Your years include both ends, and the first is never after the last.
+- Widening them never stops a cast from qualifying. With both empty, no cast is turned away for its year. That the wording and links are then those of a page with no years is only tested.
+- They're calendar years, unless you choose both December and January but not all twelve months. Then a year starts where the run of months through New Year starts, and that goes for all your months. So with June, December and January, "2021" is December 2021, January 2022 and June 2022.
+- Your years never cut an unbroken run of chosen months in two, unless all twelve are chosen. The casts of a single year are less than twelve months apart.
+
+**Thinning** (`thinning.stet`, `season.stet`, `findings.stet`)
+
+- A cast competes only with those in its square of the grid and in its year, by season or by the calendar as you chose.
+- By season, a square's casts from one unbroken run of chosen months all compete, across New Year too, unless all twelve are chosen.
+- Each area and year that had a qualifying cast keeps exactly one, and no qualifying cast there is better. Better means a worst gap that's a smaller share of its limit, then more good readings, and then an earlier date.
+
+**Counts and advice** (`outcomes.stet`, `what_if.stet`)
+
+- The number that "hold up" is the number that qualify, before any thinning.
+- The dial's count for a month is how many of that month's casts would qualify once it's chosen. With a year set, choosing it can also change the other months' casts.
+- A bar's count is how many casts would qualify if only its band's limit changed.
+- The advice suggests just the years that have a cast in your region and months. That cast may not qualify.
+- If any cast fails only for its gaps, there's an "Allow …" offer that makes the best such cast qualify. It moves no split, lowers no limit, and raises none further than that cast needs.
+
+**The download and the stripes** (`profile.stet`, `year_marks.stet`)
+
+- The readings that are taken from a profile for download are all good, none is taken twice, and they still cover your depths. They include every good one between your depths, and at most the nearest beyond each end. Gathering them from the kept casts into a file is only tested.
+- Every calendar year on a page of stripes has a mark, at its first stripe. No two labels overlap, and a year only loses its label to one in the way that has at least as many stripes. Measuring a label's width is only tested.
 
 ## What's only tested
 
-Apart from the years' marks on the stripes, the proofs begin with a search and end with its answer. All that's between those and the screen is only tested.
+No proof covers the controls or the screen.
 
-- **Going in:** gestures, links, picks, Back, paging, the focus, and each field's forms, its limits and what it says when it refuses.
-- **Coming out:** totals, the map, the stripes and their explanations, the charts and the table. Page tests read these back, and compare them with a slow, separate finder in `plain.tests`. That finder also checks the search on generated catalogs, seasons, years and bands.
+- **Going in:** gestures and the regions that they draw, links, picks, Back, paging, the focus, and each field's forms, its limits and what it says when it refuses.
+- **Coming out:** the funnel's other totals, the medians, all labels and sentences, which advice is shown, the map, the stripes and their marked gaps, the charts, and the table and its order. Page tests read these back, and compare their figures with a slow, separate finder in `plain.tests`. That finder also checks the search on generated catalogs, seasons, years and bands.
 - **The download** is compared line for line with that finder's, and with lines written by hand for each variable and hemisphere.
 
 The toy ocean is only checked for plausible values, and the coasts are sketched by hand. The sums for zooming by Ctrl and the wheel are tested, but the event itself has only been tried by hand, since the test browser's wheel carries no held keys.
