@@ -108,6 +108,64 @@ test "the same year in both fields is one winter, whichever years thinning count
   expect tab.texts(css(".funnel b"))[..5] == wish.funnel(all)
 }
 
+fn expect_wording(tab: BrowserTab, when: Str, notes: [Text]) {
+  expect tab.has_text(css(".headline p"), " m · {when} · ")
+  expect tab.texts(css(".years small")) == notes
+}
+
+// The names and dates of the casts in the download, which are in order of date.
+fn download_casts(tab: BrowserTab, count: Int) -> List<Text> {
+  tab.click("Download {count} casts")
+  file = tab.downloads().last() else panic("a file was saved")
+  Set.of(file.text().lines()[1..].map(line => line.split(',').list()[..2].join(" "))).keys()
+}
+
+test "adding a winter leaves the monsoon in its year" {
+  set_time_limit(2m)
+  tab = open_monsoon()
+  enter_years(tab, "2021", "2021")
+  tab.click("Dec")
+  expect_wording(tab, "Jun–Sep, Dec · 2021", [])
+  tab.click("Jan")
+  expect tab.texts(css(".funnel b")) == ["398", "23", "17", "16", "12"]
+  expect_wording(tab, "Jun–Sep, Dec–Jan · 2021–22", ["2021 is Jun 2021 to Jan 2022"])
+  casts = download_casts(tab, 12)
+  expect casts[0] == "PET525-05 2021-06-01" and casts[11] == "SKU598-09 2021-09-26"
+  expect tab.downloads()[0].text().lines().size == 1 + 376
+  for month in ["Feb", "Mar"] { tab.click(month) }
+  expect_years(tab, "2021", "2021", 22)
+  expect download_casts(tab, 22)[21].ends_with(" 2022-03-07")
+}
+
+test "a July goes with the winter that follows it, for her years and for thinning" {
+  set_time_limit(2m)
+  tab = open_tab("/")
+  enter_years(tab, "2021", "2021")
+  expect_wording(tab, "Dec–Feb · 2021–22", ["2021 is Dec 2021 to Feb 2022"])
+  expect_years(tab, "2021", "2021", 9)
+  tab.click("Jul")
+  expect tab.texts(css(".funnel b")) == ["1,194", "56", "49", "39", "17"]
+  casts = download_casts(tab, 17)
+  expect casts[0].ends_with(" 2021-07-10") and casts[16].ends_with(" 2022-02-25")
+  tab.click("Keep the best per area and year")
+  expect tab.is_visible("Kept (8)") and tab.is_visible("Years from Jul")
+  expect tab.count(css("tbody tr"), showing: ", 2021–22") == 8
+  enter_years(tab, "", "")
+  expect tab.texts(css(".funnel b"))[4..] == ["94", "53"]
+}
+
+test "eleven months that cross New Year are one run, and the line names both of its years" {
+  set_time_limit(2m)
+  tab = open_tab("/")
+  tab.click("Deep North Atlantic")
+  enter_years(tab, "2021", "2021")
+  expect_wording(tab, "All year · 2021", [])
+  expect_years(tab, "2021", "2021", 6)
+  tab.click("Nov")
+  expect_wording(tab, "Dec–Oct · 2021–22", ["2021 is Dec 2021 to Oct 2022"])
+  expect download_casts(tab, 8).all(cast => "2022-07" < (cast.cut(' ').1 else "") < "2022-11")
+}
+
 fn expect_refused(tab: BrowserTab, field: Str, text: Str, reason: Str) {
   (address, first, last) = (tab.address(), tab.value("First year"), tab.value("Last year"))
   expect not tab.is_visible("{field}: {reason}")
