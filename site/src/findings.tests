@@ -159,8 +159,11 @@ test "where the equator meets the date line, any season and bands keep what the 
   }
 
   expected = if thinning.is_on {
-    year_start = if thinning.years == :season { wish.year_start() } else { 1 }
-    wish.thinned(casts.sorted_by(cast => cast.date), thinning.area_size, year_start)
+    wish.thinned_by(
+      casts.sorted_by(cast => cast.date),
+      thinning.area_size,
+      cast => if thinning.years == :season { wish.year_of(cast) } else { cast.date.year },
+    )
   } else {
     wish.qualifying(casts)
   }

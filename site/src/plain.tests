@@ -72,11 +72,17 @@ fn Wish.is_inside(self, cast: Cast) -> Bool {
     and @south * 100 <= cast.position.latitude <= @north * 100
 }
 
-// Counts in months, from the start of the first year's season to the end of the last's.
+// Walks back to where the cast's run of months begins. All twelve have no beginning.
+pub fn Wish.year_of(self, cast: Cast) -> Int {
+  if Set.of(@months).size == 12 { return cast.date.year }
+  var months_since_year_0 = 12 * cast.date.year + cast.date.month - 1
+  while @months.has((months_since_year_0 - 1) % 12 + 1) { months_since_year_0 -= 1 }
+  months_since_year_0 / 12
+}
+
 fn Wish.is_on_time(self, cast: Cast) -> Bool {
-  month = 12 * cast.date.year + cast.date.month
-  if @first_year is some(first) and month < 12 * first + @year_start() { return false }
-  if @last_year is some(last) and month >= 12 * (last + 1) + @year_start() { return false }
+  if @first_year is some(first) and @year_of(cast) < first { return false }
+  if @last_year is some(last) and @year_of(cast) > last { return false }
   @months.has(cast.date.month)
 }
 
@@ -155,28 +161,24 @@ pub fn Wish.count_good(self, cast: Cast) -> Int {
   @variables.sum(variable => good_readings(cast, variable).count(it => @top <= it.depth <= @bottom))
 }
 
-// Walks back from January for as long as the months are chosen.
-pub fn Wish.year_start(self) -> Int {
-  if not (@months.has(1) and @months.has(12)) { return 1 }
-  var start = 12
-  while @months.has(start - 1) { start -= 1 }
-  start
-}
-
 // Casts that tie stay in the order that they came in.
 pub fn Wish.best_first(self, casts: [Cast]) -> List<Cast> {
   ranked = casts.map(cast => (@worst_gap(cast).billionths(), -@count_good(cast), cast))
   ranked.sorted_by(it => (it.0, it.1)).map(it => it.2)
 }
 
-// Goes through the casts from best to worst, and keeps the first of each area and year.
 pub fn Wish.thinned(self, casts: [Cast], degrees: Int, year_start: Int) -> List<Cast> {
+  @thinned_by(casts, degrees, cast => (12 * cast.date.year + cast.date.month - year_start) / 12)
+}
+
+// Goes through the casts from best to worst, and keeps the first of each area and year.
+pub fn Wish.thinned_by(self, casts: [Cast], degrees: Int, year: fn(Cast) -> Int) -> List<Cast> {
   var taken = List<(Int, Int, Int)>(), names = List<Text>()
   for cast in @best_first(@qualifying(casts)) {
     slot = (
       (cast.position.latitude + 9000) / (100 * degrees),
       (cast.position.longitude + 18_000) / (100 * degrees),
-      (12 * cast.date.year + cast.date.month - year_start) / 12,
+      year(cast),
     )
     if not taken.has(slot) { names.push(cast.name) }
     taken.push(slot)

@@ -4,7 +4,7 @@ import ./cast { Cast, Variable, months_between }
 import ./period { Period, Year, all_years }
 import ./profile { Depth, Profile, Span }
 import ./region { Region }
-import ./season { Month, Season, year_from }
+import ./season { Month, Season, month_before, year_from }
 import ./share { Share }
 
 pub data Search {
@@ -294,6 +294,21 @@ pub proof fn one_year_is_one_season(search: Search, year: Year, one: Cast, other
   require search.judge(one) is :qualifies(_) and search.judge(other) is :qualifies(_)
   claim -12 < months_between(one, other) < 12
   claim year <= one.date.year <= year + 1
+}
+
+// A run's first month is in its own calendar year. No run is cut, so the rest go with it.
+pub proof fn a_run_is_in_the_year_in_which_it_begins(search: Search, cast: Cast) {
+  require search.season.has(cast.date.month)
+    and not search.season.has(month_before(cast.date.month))
+  claim search.is_in_season(cast) == search.years.has(cast.date.year)
+}
+
+// Another harm is that she adds a month, and casts that it has nothing to do with change their year.
+pub proof fn choosing_a_month_moves_no_other_run(search: Search, added: Month, cast: Cast) {
+  require search.season.has(cast.date.month) and search.season.are_apart(added, cast.date.month)
+
+  spec wider = Search { ..search, season: search.season.including(added) }
+  claim wider.year_of(cast) == search.year_of(cast) and wider.judge(cast) == search.judge(cast)
 }
 
 // The searches differ only in their bands, which give each meter between her depths the same limit.

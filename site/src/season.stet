@@ -69,6 +69,17 @@ pub spec fn Season.year_of(self, year: Int, month: Month) -> Int {
   if @has(12) and @has(1) and is_before_the_run { year - 1 } else { year }
 }
 
+// Whichever way you go round from the one month to the other, you pass one that isn't chosen.
+pub spec fn Season.are_apart(self, one: Month, other: Month) -> Bool {
+  @has_break(one, other) and @has_break(other, one)
+}
+
+spec fn Season.has_break(self, from: Month, to: Month) -> Bool {
+  any between: Month {
+    0 < (between - from).floor_mod(12) < (to - from).floor_mod(12) and not @has(between)
+  }
+}
+
 // A year that begins in `start` is known by the calendar year in which it begins.
 pub fn year_from(start: Month, year: Int, month: Month) -> Int {
   if month >= start { year } else { year - 1 }

@@ -2,7 +2,7 @@
 import time
 import ./cast { Cast, months_between }
 import ./region { Position, per_degree }
-import ./season { Month, Season, year_from }
+import ./season { Month, Season, month_before, year_from }
 import ./share { Share }
 
 // These all divide 90, so no area straddles the equator, a pole or the date line.
@@ -76,6 +76,16 @@ pub proof fn one_run_of_months_is_one_year(
   }
 
   claim thinning.area_year(earlier, months) == thinning.area_year(later, months)
+}
+
+// That year is the one in which the run begins, whatever other months are chosen.
+pub proof fn a_run_competes_in_the_year_in_which_it_begins(
+  thinning: Thinning,
+  months: Season,
+  cast: Cast,
+) {
+  require months.has(cast.date.month) and not months.has(month_before(cast.date.month))
+  claim thinning.area_year(cast, months).year == cast.date.year
 }
 
 // The other is that a cast is dropped for one from another winter, or from far away.
