@@ -6,10 +6,6 @@ A catalog says that a cast measured oxygen and went down to 2,000 m. It doesn't 
     stet prove          # proves the claims
     stet test           # runs the tests, and needs Chromium for those of the page
 
-## An open question
-
-**Which winter is "2021"?** The request for years only shows seasons that lie within a calendar year, where 2021 to 2021 is one monsoon. The brief says that seasons crossing New Year work like any others, so here 2021 to 2021 with December to February is one winter, from December 2021 to February 2022. Thinning already calls that winter 2021–22. Calendar years would give the end of one winter and the start of the next. If those are wanted, change `Search.year_of`, the claims about it, and the note above the fields.
-
 ## Using it
 
 1. Drag out a region on the map, pull one of its corners, or type its edges. Escape abandons a drag.
@@ -33,14 +29,15 @@ The brief leaves some things open, and these are the answers that the page gives
 - **A cast needs a good reading between your depths.** Two readings just outside a narrow range don't cover it, however close they are, so a very narrow range finds few casts or none.
 - **A cast qualifies** if it's in the region, the months and the years, and each requested variable covers the range by itself. At least one variable is always requested.
 - **The years include both the first and the last,** and an empty field sets no limit at its end. So widening them never stops a cast from qualifying, and with both empty the answers, wording and links are those of a page with no years. Choosing an example empties both.
-- **A season that crosses New Year is taken whole,** and belongs to the year in which it begins, whichever years thinning counts. While a year is set, a note above the fields says so. A season crosses if it has both December and January, but not all twelve months. So with a year set, adding December to January and February moves those two into the next calendar year.
+- **Each unbroken run of your months belongs to the year in which it begins,** whichever years thinning counts. So the winter of 2021 begins in 2021, and choosing a month never changes the year of a run that it doesn't join. All twelve months are a calendar year.
+- **When a run crosses New Year, the line under the headline names both calendar years,** as in "2021–22" or "from 2021–22". While a year is set, a note above the fields gives the first and last of your months in it, as in "2021 is Dec 2021 to Feb 2022". Fields, links and suggested years are plain years.
 - **A year is from 1900 to 2100,** and is shown with no comma. Anything else, or a first year after the last, is refused with the reason, and changes nothing.
 - **Casts from other years are lost at "In season",** and look on the map like those from other months. If that loses all the casts in your region and months, the advice lists the years that have some. The sheet of such a cast says "Outside your years".
 - **The dial's count for a month** is of that month's casts that would qualify once it's chosen, with the years counted as they would be then.
 - **A region** is a box in whole degrees that includes its edges. It runs eastward from its west edge, and all the way round if both edges are the same meridian.
 - **An area** is a square of 1°, 2°, 5° or 10° on a fixed grid. The best cast is the one whose worst gap is the smallest share of its limit, compared exactly. Equal shares go to the most good readings in the range, and then the earliest date.
 - **When gaps alone leave nothing,** "Allow …" takes the best cast that's good at the ends and between. It raises only the limits that this cast breaks, each just enough, in one step.
-- **Thinning counts years by season,** unless you choose calendar years. So a season that crosses New Year is one year, and December 2019 competes with January 2020.
+- **Thinning counts years by season,** unless you choose calendar years. Each run is then in the year in which it begins, so December 2019 competes with January 2020, and with July 2019 if that's chosen too.
 - **Thinning never empties an area's year of the kind that's chosen.** It may empty one of the other kind.
 - **Every calendar year on a page of stripes has a mark** at its first stripe there, and its label is only ever at that mark. Labels never overlap or leave the screen. Where there's no room, the years with fewest stripes give up their labels, and of two with as many, the later one does.
 - **Any change to the search or to thinning returns the table and the stripes to their first page,** by Back too. The table's order, rows per page and tab stay. Picking or opening a cast leaves both pages alone.
@@ -77,13 +74,14 @@ These hold for every catalog and search. They're about the answers that the code
 
 - Your years include both ends, and the first is never after the last.
 - Widening them never stops a cast from qualifying. With both empty, no cast is turned away for its year. That the wording and links are then those of a page with no years is only tested.
-- They're calendar years, unless you choose both December and January but not all twelve months. Then a year starts where the run of months through New Year starts, and that goes for all your months. So with June, December and January, "2021" is December 2021, January 2022 and June 2022.
+- Each unbroken run of chosen months is in the year in which it begins, and all twelve are a calendar year. So with June, December and January, "2021" is June 2021, December 2021 and January 2022.
+- Choosing a month never changes the year of a run that it doesn't join, or the verdict on any cast in that run.
 - Your years never cut an unbroken run of chosen months in two, unless all twelve are chosen. The casts of a single year are less than twelve months apart.
 
 **Thinning** (`thinning.stet`, `season.stet`, `findings.stet`)
 
 - A cast competes only with those in its square of the grid and in its year, by season or by the calendar as you chose.
-- By season, a square's casts from one unbroken run of chosen months all compete, across New Year too, unless all twelve are chosen.
+- By season, a square's casts from one unbroken run of chosen months all compete, in the year in which that run begins, unless all twelve are chosen.
 - Each area and year that had a qualifying cast keeps exactly one, and no qualifying cast there is better. Better means a worst gap that's a smaller share of its limit, then more good readings, and then an earlier date.
 
 **Counts and advice** (`outcomes.stet`, `what_if.stet`)

@@ -110,7 +110,7 @@ pub fn Search.is_in_season(self, cast: Cast) -> Bool {
   @season.has(cast.date.month) and @years.has(@year_of(cast))
 }
 
-// A season that crosses New Year is all in the year that it begins in, so her years never cut it.
+// Each run of her months is all in the year that it begins in, so her years never cut it.
 pub fn Search.year_of(self, cast: Cast) -> Int {
   claim result == @season.year_of(cast.date.year, cast.date.month)
 
@@ -303,7 +303,8 @@ pub proof fn a_run_is_in_the_year_in_which_it_begins(search: Search, cast: Cast)
   claim search.is_in_season(cast) == search.years.has(cast.date.year)
 }
 
-// Another harm is that she adds a month, and casts that it has nothing to do with change their year.
+// Another harm is that she adds a month, and casts that it has nothing to do with change their
+// year.
 pub proof fn choosing_a_month_moves_no_other_run(search: Search, added: Month, cast: Cast) {
   require search.season.has(cast.date.month) and search.season.are_apart(added, cast.date.month)
 

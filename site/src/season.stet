@@ -42,31 +42,35 @@ pub fn Season.including(self, month: Month) -> Season {
   Season { chosen }
 }
 
-// Returns the month in which this season's year begins. That's January, unless the season runs
-// through New Year, and then it's the month in which that run begins.
+// Returns the month in which this season's year begins. That's January, unless a run of its months
+// crosses New Year. Only that run's end is counted with the year before, so the year begins next.
 pub fn Season.year_start(self) -> Month {
-  claim if result > 1 { @has(1) and not @has(month_before(result)) }
-  claim if result > 1 {
-    every month: Month { month < result or @has(month) }
-  }
-
+  claim if result > 1 { @has(12) and not @has(result) }
+  claim every month: Month { month >= result or @has(month) }
   claim if result == 1 and @has(1) and @has(12) {
     every month: Month { @has(month) }
   }
 
-  if not @has(1) { return 1 }
-  for month in reverse 1..13 {
-    if not @has(month) { return month_after(month) }
+  if not @has(12) { return 1 }
+  for month in 1..13 {
+    if not @has(month) { return month }
   }
 
   1
 }
 
-// A date is counted with the year before if the season runs through New Year, and that run hasn't
-// begun yet. This makes no use of `year_start` or `year_from`, so that it can judge them.
+// Returns the first chosen month of a year that crosses New Year, or none if it doesn't cross.
+pub fn Season.first_month(self) -> Month? {
+  start = @year_start()
+  if start == 1 { none } else { @months().first_where(month => month >= start) }
+}
+
+// A date is counted with the year before if its run of months began then, and all twelve have no
+// beginning. This makes no use of `year_start` or `year_from`, so that it can judge them.
 pub spec fn Season.year_of(self, year: Int, month: Month) -> Int {
-  is_before_the_run = any later: Month { later >= month and not @has(later) }
-  if @has(12) and @has(1) and is_before_the_run { year - 1 } else { year }
+  runs_from_december = @has(12) and every earlier: Month { earlier > month or @has(earlier) }
+  is_all_year = every other: Month { @has(other) }
+  if runs_from_december and not is_all_year { year - 1 } else { year }
 }
 
 // Whichever way you go round from the one month to the other, you pass one that isn't chosen.

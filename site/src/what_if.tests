@@ -32,9 +32,9 @@ test "nothing is offered for a cast that no limit would save" {
 
 test "the dial counts a month in the year that it would be in once it's chosen" {
   asked = Search { ..winter_search(), years: years_of(2021, 2021) }
-  dates = ["2021-01-15", "2021-03-15", "2021-11-15", "2021-12-15", "2022-02-15", "2022-10-15"]
-  casts = dates.map(date => sample_cast(date: date))
-  expect count_by_month(casts, asked) == [0, 1, 0, 0, 0, 0, 0, 0, 0, 1, 1, 1]
+  months = ["2021-01", "2021-03", "2021-09", "2021-11", "2021-12", "2022-02", "2022-10"]
+  casts = months.map(month => sample_cast(date: "{month}-15"))
+  expect count_by_month(casts, asked) == [0, 1, 0, 0, 0, 0, 0, 0, 1, 0, 1, 1]
 }
 
 test "neither the bars nor the offer count a cast from other years" {

@@ -37,9 +37,9 @@ pub fn year(number: Int, start: Month) -> Text {
 }
 
 // Returns none if neither end is set.
-fn years(chosen: Period) -> Text? {
-  match (chosen.first, chosen.last) {
-    (some(first), some(last)) => if first == last { "{first}" } else { "{first} to {last}" }
+fn years(chosen: Period, start: Month) -> Text? {
+  match (chosen.first.map(it => year(it, start)), chosen.last.map(it => year(it, start))) {
+    (some(first), some(last)) => if first == last { first } else { "{first} to {last}" }
     (some(first), none) => "from {first}"
     (none, some(last)) => "up to {last}"
     (none, none) => none
@@ -122,7 +122,7 @@ pub fn value(variable: Variable, amount: F64) -> Text { amount.to_fixed(variable
 pub fn question(asked: Search) -> Text {
   names = asked.variables.map(variable => Text(variable.label)).join(" + ")
   var when = months(asked.season)
-  if years(asked.years) is some(limit) { when.add(" · {limit}") }
+  if years(asked.years, asked.season.year_start()) is some(limit) { when.add(" · {limit}") }
   line = "{names} · {depths(asked.range)} · {when} · {bounds(asked.region)}"
   if not asked.bands.is_split() { return line }
   "{line} · Gaps up to {limits(asked.bands, number => asked.uses(number))}"

@@ -1,5 +1,6 @@
 import ./bands { Split }
-import ./samples { banded, box, place, share, winter_search }
+import ./period { Year }
+import ./samples { banded, box, place, share, winter_search, years_of }
 import ./season { all_months }
 
 test "a run of months reads straight through New Year" {
@@ -19,6 +20,17 @@ expect bounds(box(170, -170, -5, 0)) == "5°S to 0°, 170°E to 170°W"
 expect bounds(box(0, 180, 5, 10)) == "5°N to 10°N, 0° to 180°"
 expect position(place(-5, -17_950)) == "0.05°S 179.50°W"
 expect gap(share(1200, 1500), banded([300], [50, 1500])) == "1,200 of 1,500 m"
+
+test "the question names both calendar years of a season that crosses New Year" {
+  (first, last, expected) = each<(Year?, Year?, Text)>(
+    (2021, 2021, "2021–22"),
+    (2021, 2024, "2021–22 to 2024–25"),
+    (2021, none, "from 2021–22"),
+    (none, 2024, "up to 2024–25"),
+  )
+  asked = Search { ..winter_search(), years: years_of(first, last) }
+  expect question(asked).contains(" · Dec–Feb · {expected} · ")
+}
 
 test "the question gives the limits of just the bands that are in use" {
   (splits, ending) = each(

@@ -4,7 +4,6 @@ import ../wording
 
 pub view ThinningControls() {
   live chosen = finder.thinned_by
-  live season_start = finder.asked.season.year_start()
 
   <fieldset>
     <legend>"Thinning"</legend>
@@ -31,7 +30,7 @@ pub view ThinningControls() {
       </div>
 
       // The two ways of counting years only differ for a season that crosses New Year.
-      if @season_start != 1 {
+      if finder.asked.season.first_month() is some(first_month) {
         <div class="segmented" role="group" aria-label="When a year begins">
           for years in Years.all {
             <button
@@ -40,7 +39,7 @@ pub view ThinningControls() {
               on.click={finder.set_thinning(Thinning { ..@chosen, years })}
             >
               if years == :season {
-                "Years from {wording.month(@season_start)}"
+                "Years from {wording.month(first_month)}"
               } else {
                 "Calendar years"
               }

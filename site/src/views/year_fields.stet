@@ -9,15 +9,16 @@ import ./number_field { read_or_refuse }
 live chosen = finder.asked.years
 
 pub view YearFields() {
-  live start = finder.asked.season.year_start()
+  live months = finder.asked.season
+  live last = month_before(@months.year_start())
 
   <fieldset class="years">
     // The note has no line of its own, or leaving a field would move what she's about to click.
     <legend>
       "Years "
-      if @start != 1 and (@chosen.first else @chosen.last) is some(year) {
+      if @months.first_month() is some(first) and (@chosen.first else @chosen.last) is some(year) {
         <small>
-          "{year} is {wording.month(@start)} {year} to {wording.month(month_before(@start))} {year + 1}"
+          "{year} is {wording.month(first)} {year} to {wording.month(@last)} {year + 1}"
         </small>
       }
     </legend>

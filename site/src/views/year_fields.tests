@@ -91,7 +91,7 @@ test "the same year in both fields is one winter, whichever years thinning count
   (tab, all) = (open_tab("/"), catalog())
   expect tab.count(css(".years small")) == 0
   enter_years(tab, "2021", "2021")
-  expect tab.texts(css(".years small")) == ["2021 is Dec 2021 to Nov 2022"]
+  expect tab.texts(css(".years small")) == ["2021 is Dec 2021 to Feb 2022"]
   winter = Wish {}.qualifying(all).filter(cast => "2021-12-01" <= "{cast.date}" <= "2022-02-28")
   expect Set.of(winter.map(cast => cast.date.year)).size == 2
   expect dots_of(tab, "kept") == dots(winter)
