@@ -68,3 +68,29 @@ test "the values' labels don't run together in plots that a split's label has na
     }
   }
 }
+
+fn press_and_lift(tab: BrowserTab) {
+  tab.pointer_down()
+  tab.pointer_up()
+}
+
+// Points at a place in a plot, in pixels from the window's left and from the plot's top.
+fn point_in(tab: BrowserTab, place: Str, from_left: F64, down: F64) {
+  plot = css("{place} .plot")
+  tab.point_at(plot, from_left - tab.bounding_box(plot).x, down)
+}
+
+// The cast that the stripes' caption names.
+fn captioned(tab: BrowserTab) -> Text { tab.texts(css(".coverage .caption b"))[0].cut(',').0 }
+
+test "on a screen scaled to 200%, a click opens the stripe that the caption names" {
+  set_time_limit(2m)
+  tab = open_tab("/")
+
+  // This is a window of 1,400 pixels less its scroll bar, which the test browser doesn't draw.
+  tab.resize(1385, 900, pixel_ratio: 2.0)
+  point_in(tab, ".coverage", 624.5, 80.0)
+  expect captioned(tab) == "FUL417-01"
+  press_and_lift(tab)
+  expect tab.texts(css("dialog h2")) == ["Cast FUL417-01"]
+}
