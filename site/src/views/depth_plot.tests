@@ -1,3 +1,4 @@
+import random
 import test_tabs { BrowserTab, css, open_tab }
 import ../cruises { catalog }
 import ./steps { enter, link_with }
@@ -93,4 +94,66 @@ test "on a screen scaled to 200%, a click opens the stripe that the caption name
   expect captioned(tab) == "FUL417-01"
   press_and_lift(tab)
   expect tab.texts(css("dialog h2")) == ["Cast FUL417-01"]
+}
+
+// The outline of the line that has this class in a chart, if there is one.
+fn line_in(tab: BrowserTab, chart: Str, class: Str) -> Text? {
+  line = css("{chart} path.{class}")
+  if tab.count(line) == 0 { none } else { tab.attribute(line, "d") }
+}
+
+test "at any scale, a click takes the cast that's highlighted, and nothing if none is" {
+  set_time_limit(3m)
+  percent = each(100, 125, 150, 200)
+  (tab, ratio) = (open_tab("/"), F64(percent) / 100.0)
+  var rng = random.new(percent), picked_count = 0
+  tab.resize(1400, 900, pixel_ratio: ratio)
+
+  // A slip shows at a stripe's edge, so this goes to the first pixel of the next stripe.
+  for _ in 0..4 {
+    var pixel = rng.between(4 * percent, 13 * percent)
+    point_in(tab, ".coverage", F64(pixel) / ratio, 80.0)
+    first = captioned(tab)
+    while captioned(tab) == first {
+      pixel += 1
+      point_in(tab, ".coverage", F64(pixel) / ratio, 80.0)
+    }
+
+    highlighted = captioned(tab)
+    press_and_lift(tab)
+    expect tab.texts(css("dialog h2")) == ["Cast {highlighted}"]
+    tab.press("escape")
+  }
+
+  for chart in [".chart-oxygen", ".chart-temperature"] {
+    left = (tab.bounding_box(css("{chart} .plot")).x * ratio).round()
+    for _ in 0..6 {
+      (across, down) = (rng.between(percent / 2, 3 * percent), rng.between(10, 2 * percent))
+      point_in(tab, chart, (left + F64(across)) / ratio, F64(down) / ratio)
+      highlighted = line_in(tab, chart, "pointed")
+      press_and_lift(tab)
+      expect line_in(tab, chart, "picked") == highlighted
+      if highlighted is none { continue }
+      picked_count += 1
+      press_and_lift(tab)
+      expect line_in(tab, chart, "picked") is none
+    }
+  }
+
+  expect picked_count >= 4
+}
+
+test "a finger, which highlights nothing beforehand, takes the cast that it lands on" {
+  set_time_limit(2m)
+  tab = open_tab("/")
+  tab.finger_down(css(".coverage .plot svg"), 52.5, 500.0)
+  tab.finger_up()
+  expect tab.texts(css("dialog h2")) == ["Cast FUL417-01"]
+  tab.click("Close")
+  tab.point_at(css(".chart-oxygen svg"), 160.0, 300.0)
+  highlighted = line_in(tab, ".chart-oxygen", "pointed")
+  tab.hover(css("h1"))
+  tab.finger_down(css(".chart-oxygen svg"), 160.0, 300.0)
+  tab.finger_up()
+  expect highlighted is not none and line_in(tab, ".chart-oxygen", "picked") == highlighted
 }
