@@ -42,6 +42,7 @@ The brief leaves some things open, and these are the answers that the page gives
 - **Every calendar year on a page of stripes has a mark** at its first stripe there, and its label is only ever at that mark. Labels never overlap or leave the screen. Where there's no room, the years with fewest stripes give up their labels, and of two with as many, the later one does.
 - **Any change to the search or to thinning returns the table and the stripes to their first page,** by Back too. The table's order, rows per page and tab stay. Picking or opening a cast leaves both pages alone.
 - **The download** has the good readings in the range, and the nearest one beyond an end that has none exactly on it.
+- **A click on the stripes or a chart takes the cast that's highlighted,** at any screen scale. A finger takes the one that it lands on.
 - **Back undoes one change,** such as a click, a typed number, a drag or a pick. Key presses in a row on one slider's thumb count as one.
 - **Changing the search or thinning keeps your picks.** One whose cast isn't kept is hidden, and comes back in its color when the cast does. If a new pick needs its color, it's dropped, and the page says so.
 - **A button that vanishes hands on the focus.** "Allow … m" leaves it on the headline. Removing a split leaves it on the next split's button, or else on the group of bands. "… was kept instead" leaves it in the sheet, and closing that returns it to where it was before a sheet was opened.

@@ -18,11 +18,12 @@ const pixels_between_labels = 4.0
 
 pub view Coverage() {
   var wanted_page = 1
-  var pointed: Int? = none
+  var pointed: Size? = none
   live page_count = max(1, finder.listed.size.ceil_div(casts_per_page))
   live page = min(@wanted_page, @page_count)
   live shown: List<Size> =
     finder.listed[(@page - 1) * casts_per_page..min(finder.listed.size, @page * casts_per_page)]
+  live highlighted = @shown.first_where(index => index == @pointed)
   live columns = max(fewest_columns, @shown.size)
 
   // This is how much of the plot's width a year's label needs. However wide that is, one year has
@@ -61,15 +62,16 @@ pub view Coverage() {
       marks={year_marks(@shown, @label_columns)}
       splits={finder.splits_in_range}
       on.mount={ResizeObserver(_ => measure_label()).observe(element)}
-      on.point={@pointed = value.map(column_at)}
-      on.choose={if @shown.get(column_at(value)) is some(index) { cast_sheet.open(index) }}
+      highlighted={@highlighted}
+      on.point={@pointed = if value is some(spot) { @shown.get(column_at(spot)) } else { none }}
+      on.choose={cast_sheet.open(value)}
     >
       for column, index in @shown key index {
-        <Column index={index} x={F64(column)} is_pointed={@pointed == column}/>
+        <Column index={index} x={F64(column)} is_pointed={@highlighted == index}/>
       }
     </DepthPlot>
     <p class="caption">
-      if @pointed is some(column) and @shown.get(column) is some(index) {
+      if @highlighted is some(index) {
         cast = finder.casts[index]
         <b>"{cast.name}, {wording.date(cast.date)}. "</b>
         {explain(cast, finder.asked)}

@@ -11,7 +11,8 @@ const label_percent = 7.0
 
 pub data Spot { x: F64, depth: Int }
 
-// `on.point` follows the pointer, and is given none when that leaves.
+// `on.point` follows the pointer, and is given none when that leaves. A click chooses the cast
+// that's `highlighted`. It can't go by its own position, which the browser rounds.
 pub view DepthPlot(
   label: Str,
   range: Span,
@@ -19,11 +20,14 @@ pub view DepthPlot(
   high: F64,
   marks: List<(F64, Text)>,
   splits: List<Split>,
+  highlighted: Size? = none,
   on.point: Spot?,
-  on.choose: Spot,
+  on.choose: Size,
   children: view(),
   ...div,
 ) {
+  // A finger has left, and taken the highlight with it, by the time of its click.
+  var lifted_from: Size? = none
   live depths = axis.ticks(F64(range.top), F64(range.bottom), min(6, range.size()))
     .map(it => it.to_int_clamped())
 
@@ -36,7 +40,13 @@ pub view DepthPlot(
   }
 
   // A click is only a shortcut, since the table offers the same things to the keyboard.
-  <div class="plot" role="presentation" on.click={on.choose(spot_under(event))} ...>
+  <div
+    class="plot"
+    role="presentation"
+    on.pointerup={@lifted_from = highlighted}
+    on.click={if @lifted_from.take() is some(index) { on.choose(index) }}
+    ...
+  >
     for depth in @depths {
       <div class="depth" style.top="{percent_down(range, depth)}%">
         <span>{wording.meters(depth)}</span>
@@ -56,6 +66,7 @@ pub view DepthPlot(
       preserveAspectRatio="none"
       role="img"
       aria-label={label}
+      on.pointerenter={on.point(spot_under(event))}
       on.pointermove={on.point(spot_under(event))}
       on.pointerleave={on.point(none)}
     >

@@ -20,7 +20,7 @@ var tool = Tool.draw
 var sight = Viewport.around(finder.asked.region)
 var pointers = Pointers.new()
 var pressed_at: Point? = none
-var was_tap = false
+var tapped_at: Point? = none
 var draft: Sketch? = none
 var last_drawn: Region? = none
 
@@ -56,7 +56,7 @@ fn move(event: PointerEvent) {
 }
 
 fn lift(event: PointerEvent) {
-  @was_tap = @pointers.lift(event)
+  @tapped_at = if @pointers.lift(event) { @pressed_at } else { none }
   if @draft is some(draft) {
     @last_drawn = draft.region()
     finder.set_region(draft.region())
@@ -66,8 +66,8 @@ fn lift(event: PointerEvent) {
 }
 
 // This waits for the click. If a finger's lift opened the dialog, its click would close it again.
-fn open_cast_under(event: PointerEvent) {
-  pointer = point_under(event)
+fn open_tapped_cast(event: PointerEvent) {
+  pointer = @tapped_at else return
   index = finder.listed.min_by(it => distance(it, pointer)) else return
   if distance(index, pointer) <= reach_degrees(event) { cast_sheet.open(index) }
 }
@@ -101,7 +101,7 @@ fn press_key(event: KeyEvent) {
 pub view RegionMap() {
   <div class="map">
     <Toolbar/>
-    <div role="presentation" on.click={if @was_tap { open_cast_under(event) }}>
+    <div role="presentation" on.click={open_tapped_cast(event)}>
       <svg
         id="map"
         class="tool-{@tool.name}"

@@ -14,6 +14,7 @@ const bundle_count = 40
 var wanted_depth = 300
 var pointed: Size? = none
 
+live highlighted = finder.kept.first_where(index => index == @pointed)
 live range = finder.asked.range
 live depth = @wanted_depth.clamp(@range.top, @range.bottom)
 
@@ -91,12 +92,13 @@ view Chart(variable: Variable) {
       high={@limits.1}
       marks={value_marks(@limits.0, @limits.1, finder.splits_in_range)}
       splits={finder.splits_in_range}
+      highlighted={@highlighted}
       on.point={point_at(value)}
-      on.choose={if line_near(value) is some(index) { comparison.toggle(index) }}
+      on.choose={comparison.toggle(value)}
     >
       for i, lines in @bundles key i { <path class="bundle" d={lines}/> }
       <path class="median" d={curves.path(@median)}/>
-      if @pointed is some(index) and finder.kept.has(index) {
+      if @highlighted is some(index) {
         <path class="pointed" d={line_of(index, variable)}/>
       }
       for pick in comparison.picks {
