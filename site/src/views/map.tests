@@ -147,3 +147,40 @@ test "the grid's labels are beside their own lines" {
   expect tab.attribute(css("#map text", text: "150°W"), "x") == "420"
   expect tab.attribute(css(".date-line"), "d") == "M360 0V360"
 }
+
+// The places are in the map's drawing, which is 720 by 360.
+fn drag(tab: BrowserTab, from: (F64, F64), to: (F64, F64)) {
+  tab.point_at(css("#map"), from.0, from.1)
+  tab.pointer_down()
+  tab.point_at(css("#map"), to.0, to.1)
+  tab.pointer_up()
+}
+
+// It shows the world from 180° to 180° at two units to a degree, so 50°S is at 280 and 72°S at 324.
+fn open_southern_ocean() -> BrowserTab {
+  tab = open_tab("/")
+  tab.click("Southern Ocean summer")
+  tab
+}
+
+test "a region that goes all the way round can be pulled in from either edge of the map" {
+  set_time_limit(2m)
+  (tab, y) = (open_southern_ocean(), each(280.0, 324.0))
+  drag(tab, (2.0, y), (220.0, y))
+  expect edges(tab) == "70°W 180° 72°S 50°S"
+  expect tab.texts(css(".funnel b")) == ["590", "149", "77", "47", "30"]
+  tab.click("Southern Ocean summer")
+  drag(tab, (718.0, y), (220.0, y))
+  expect edges(tab) == "180° 70°W 72°S 50°S" and tab.is_visible("13 hold up.")
+}
+
+test "with its corners in the middle of the map, the way that one is pulled says which edge moves" {
+  set_time_limit(2m)
+  (x, expected, count) = each((420.0, "150°W 180°", 33), (300.0, "180° 150°E", 37))
+  tab = open_southern_ocean()
+  tab.click("Pan")
+  drag(tab, (100.0, 100.0), (460.0, 100.0))
+  tab.click("Draw")
+  drag(tab, (360.0, 280.0), (x, 280.0))
+  expect edges(tab) == "{expected} 72°S 50°S" and tab.is_visible("{count} hold up.")
+}
