@@ -48,3 +48,24 @@ test "whatever the region and the zoom, pulling a corner north or south moves on
   expect Sketch { ..start, pointer: Point { east, north: F64(to) } }.region()
     == Region { ..region, south: min(fixed, to), north: max(fixed, to) }
 }
+
+type Width = Int where 1 <= it <= 360
+
+test "whatever the region, pulling a corner along its parallel moves one edge, to where it's left" (
+  drawn: Region,
+  is_east: Bool,
+  is_north: Bool,
+  tenths_east: Miss,
+  width: Width,
+) {
+  (turn, reach) = (each(-360, 0, 360), each(1.0, 9.0))
+  region = each(drawn, Region { ..drawn, width: 360 })
+
+  // Where both corners are at one place, this pulls the east one west, and the west one east.
+  (west, east) = (turn + region.west, turn + region.west + region.width)
+  (from, to) = if is_east { (east, west + width) } else { (west, east - width) }
+  north = F64(if is_north { region.north } else { region.south })
+  start = Sketch(Point { east: F64(from) + F64(tenths_east) / 10.0, north }, region, reach)
+  expect Sketch { ..start, pointer: Point { east: F64(to), north } }.region()
+    == Region { ..region, west: if is_east { region.west } else { wrap(to) }, width }
+}
