@@ -35,6 +35,7 @@ The brief leaves some things open, and these are the answers that the page gives
 - **Casts from other years are lost at "In season",** and look on the map like those from other months. If that loses all the casts in your region and months, the advice lists the years that have some. The sheet of such a cast says "Outside your years".
 - **The dial's count for a month** is of that month's casts that would qualify once it's chosen, with the years counted as they would be then.
 - **A region** is a box in whole degrees that includes its edges. It runs eastward from its west edge, and all the way round if both edges are the same meridian.
+- **If a region goes all the way round,** pulling a corner east moves its west edge, and pulling one west moves its east edge, however the map is panned.
 - **An area** is a square of 1°, 2°, 5° or 10° on a fixed grid. The best cast is the one whose worst gap is the smallest share of its limit, compared exactly. Equal shares go to the most good readings in the range, and then the earliest date.
 - **When gaps alone leave nothing,** "Allow …" takes the best cast that's good at the ends and between. It raises only the limits that this cast breaks, each just enough, in one step.
 - **Thinning counts years by season,** unless you choose calendar years. Each run is then in the year in which it begins, so December 2019 competes with January 2020, and with July 2019 if that's chosen too.

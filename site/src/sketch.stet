@@ -2,33 +2,48 @@
 import ./land { Point }
 import ./region { Region, wrap }
 
-// The longitudes aren't wrapped, so a drag from 170 to 190 is 20° wide, and not 340°.
-pub data Sketch { anchor: Point, pointer: Point }
+// If a region goes all the way round, its west and east corners are at the same place.
+pub type Side = west | east | both
+
+pub data Corner { side: Side, is_north: Bool }
+
+// The longitudes aren't wrapped, so a drag from 170 to 190 is 20° wide, and not 340°. If a corner
+// of `base` is held, it's at `start`.
+pub data Sketch { base: Region, held: Corner?, start: Point, pointer: Point }
 
 // A press near the region's corners takes hold of the nearest. Any other starts a new region.
-pub fn Sketch.new(pointer: Point, current: Region, reach: F64) -> Sketch {
-  width = F64(current.width)
-  (south, north) = (F64(current.south), F64(current.north))
-  var anchor = pointer, least_distance = reach
-  for (edge, across) in [(F64(current.west), width), (F64(current.west) + width, -width)] {
-    for (held, opposite) in [(south, north), (north, south)] {
-      corner = Point { east: edge, north: held }.beside(pointer)
-      if corner.distance_to(pointer) <= least_distance {
-        anchor = Point { east: corner.east + across, north: opposite }
-        least_distance = corner.distance_to(pointer)
+pub fn Sketch.new(pointer: Point, base: Region, reach: F64) -> Sketch {
+  var held: Corner? = none, start = pointer, least_distance = reach
+  for (side, east) in [(Side.west, base.west), (Side.east, base.east())] {
+    for (is_north, north) in [(false, base.south), (true, base.north)] {
+      place = Point { east: F64(east), north: F64(north) }.beside(pointer)
+      if place.distance_to(pointer) <= least_distance {
+        held = Corner { side: if base.width == 360 { :both } else { side }, is_north }
+        (start, least_distance) = (place, place.distance_to(pointer))
       }
     }
   }
 
-  Sketch { anchor, pointer }
+  Sketch { base, held, start, pointer }
+}
+
+// The corner that stays put. Of two at the same place, the one that's pulled inward is held.
+fn Sketch.anchor(self) -> Point {
+  corner = @held else return @start
+  is_east = if corner.side == :both { @pointer.east < @start.east } else { corner.side == :east }
+  Point {
+    east: @start.east + F64(if is_east { -@base.width } else { @base.width }),
+    north: F64(if corner.is_north { @base.south } else { @base.north }),
+  }
 }
 
 // The edges snap to whole degrees, and are always at least one apart.
 pub fn Sketch.region(self) -> Region {
-  west = nearest(min(@anchor.east, @pointer.east))
-  east = nearest(max(@anchor.east, @pointer.east))
-  south = nearest(min(@anchor.north, @pointer.north)).clamp(-90, 89)
-  north = nearest(max(@anchor.north, @pointer.north)).clamp(south + 1, 90)
+  anchor = @anchor()
+  west = nearest(min(anchor.east, @pointer.east))
+  east = nearest(max(anchor.east, @pointer.east))
+  south = nearest(min(anchor.north, @pointer.north)).clamp(-90, 89)
+  north = nearest(max(anchor.north, @pointer.north)).clamp(south + 1, 90)
   Region { west: wrap(west), width: (east - west).clamp(1, 360), south, north }
 }
 
