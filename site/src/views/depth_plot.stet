@@ -26,7 +26,7 @@ pub view DepthPlot(
   children: view(),
   ...div,
 ) {
-  // A finger has left, and taken the highlight with it, by the time of its click.
+  // A finger only points while it's down, so the highlight has gone by the time of its click.
   var lifted_from: Size? = none
   live depths = axis.ticks(F64(range.top), F64(range.bottom), min(6, range.size()))
     .map(it => it.to_int_clamped())
@@ -43,6 +43,7 @@ pub view DepthPlot(
   <div
     class="plot"
     role="presentation"
+    on.pointerdown={if event.touch or highlighted is none { on.point(spot_under(event)) }}
     on.pointerup={@lifted_from = highlighted}
     on.click={if @lifted_from.take() is some(index) { on.choose(index) }}
     ...
@@ -66,7 +67,6 @@ pub view DepthPlot(
       preserveAspectRatio="none"
       role="img"
       aria-label={label}
-      on.pointerenter={on.point(spot_under(event))}
       on.pointermove={on.point(spot_under(event))}
       on.pointerleave={on.point(none)}
     >

@@ -157,3 +157,17 @@ test "a finger, which highlights nothing beforehand, takes the cast that it land
   tab.finger_up()
   expect highlighted is not none and line_in(tab, ".chart-oxygen", "picked") == highlighted
 }
+
+test "a chart that scrolls under the pointer keeps its depth, and takes a click with no move" {
+  set_time_limit(2m)
+  tab = open_tab("/")
+  chart = tab.bounding_box(css(".chart-oxygen svg"))
+  point_in(tab, ".coverage", chart.x + 0.45 * chart.width, 10.0)
+  stripes = tab.bounding_box(css(".coverage .plot"))
+  down = tab.bounding_box(css(".chart-oxygen svg")).y + 0.25 * chart.height - (stripes.y + 10.0)
+  tab.scroll_by(css(".coverage .plot"), 0.0, down)
+  expect tab.texts(css(".reader b")) == ["300 m"]
+  press_and_lift(tab)
+  expect line_in(tab, ".chart-oxygen", "picked") is not none
+  expect line_in(tab, ".chart-oxygen", "picked") == line_in(tab, ".chart-oxygen", "pointed")
+}
