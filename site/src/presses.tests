@@ -1,6 +1,6 @@
 // She types in a field, and presses something else with no Enter between.
 import test_tabs { BrowserTab, css, open_tab }
-import ./views/steps { enter }
+import ./views/steps { enter, link_with }
 
 with test_tabs
 
@@ -11,11 +11,25 @@ fn open_at(width: Int, address: Str = "/") -> BrowserTab {
   tab
 }
 
-// The mouse stays where it is, whatever the page does.
-fn click_in_place(tab: BrowserTab, target: Str) {
-  tab.hover(target)
-  tab.pointer_down()
-  tab.pointer_up()
+// The pointer stays where it is, whatever the page does.
+fn press_at(tab: BrowserTab, target: Str, x: F64, y: F64, by_finger: Bool = false) {
+  if by_finger {
+    tab.finger_down(target, x, y)
+    tab.finger_up()
+  } else {
+    tab.point_at(target, x, y)
+    tab.pointer_down()
+    tab.pointer_up()
+  }
+}
+
+// The test browser won't aim at a control that's disabled, so that's aimed at through the page.
+fn press(tab: BrowserTab, target: Str, by_finger: Bool = false) {
+  box = tab.bounding_box(target)
+  frame = if tab.is_disabled(target) { css(".page") } else { target }
+  corner = tab.bounding_box(frame)
+  (x, y) = (box.x + box.width / 2.0 - corner.x, box.y + box.height / 2.0 - corner.y)
+  press_at(tab, frame, x, y, by_finger: by_finger)
 }
 
 test "Download saves the search with the year that she has just typed" {
@@ -25,7 +39,7 @@ test "Download saves the search with the year that she has just typed" {
   tab.type("First year", "2021")
   tab.press("tab")
   tab.type("Last year", "2024")
-  click_in_place(tab, css("main .primary"))
+  press(tab, css("main .primary"))
   expect tab.downloads().size == 1
   rows = tab.downloads()[0].text().lines()[1..]
   expect rows.size == 2089 and Set.of(rows.map(row => Text(row.cut(',').0))).size == 19
@@ -37,7 +51,7 @@ test "Copy link copies the search with the year that she has just typed" {
   tab = open_at(1200)
   tab.click("Copy link")
   tab.type("First year", "2021")
-  click_in_place(tab, "Copy link")
+  press(tab, "Copy link")
   other = open_tab("/?{(tab.copied() else "").cut('?').1 else ""}", browser: "colleague")
   expect other.is_visible("18 hold up.") and other.has_text(css(".headline p"), "· from 2021–22 ·")
 }
@@ -47,7 +61,7 @@ test "the thinning switch is turned on, though the depth that she typed moves it
   tab = open_at(1400)
   enter(tab, "New split", "300")
   tab.type("To depth", "200")
-  click_in_place(tab, "Keep the best per area and year")
+  press(tab, "Keep the best per area and year")
   expect tab.texts(css(".funnel b"))[4..] == ["182", "74"]
 }
 
@@ -56,7 +70,7 @@ test "a split is removed, though the depth that she typed for it moves its butto
   tab = open_at(1400)
   enter(tab, "New split", "300")
   tab.type("Split 1", "50")
-  click_in_place(tab, "Remove the split at 300 m")
+  press(tab, "Remove the split at 300 m")
   expect tab.count(css("div.split-row")) == 0
 }
 
@@ -65,13 +79,17 @@ test "a press on an offer that her entry takes away does nothing more" {
   tab = open_at(1400)
   enter(tab, "Largest gap", "30")
   tab.type("Largest gap", "100")
-  click_in_place(tab, "Allow 46 m")
+  press(tab, "Allow 46 m")
   expect tab.value("Largest gap") == "100" and tab.is_visible("67 hold up.")
 }
 
 // The opening map has 180° and 40.5°N in its middle, at 7.2 units to a degree.
+fn map_x(east: F64) -> F64 { 360.0 + 7.2 * (east - 180.0) }
+
+fn map_y(north: F64) -> F64 { 180.0 - 7.2 * (north - 40.5) }
+
 fn point_on_map(tab: BrowserTab, east: F64, north: F64) {
-  tab.point_at(css("#map"), 360.0 + 7.2 * (east - 180.0), 180.0 - 7.2 * (north - 40.5))
+  tab.point_at(css("#map"), map_x(east), map_y(north))
 }
 
 test "on the map, a drag that leaves a typed edge goes by the places that were shown" {
@@ -94,9 +112,131 @@ test "on the map, a click that leaves a typed edge opens the dot that she presse
   set_time_limit(2m)
   tab = open_at(1400)
   tab.type("West edge", "170E")
-  point_on_map(tab, 172.32, 37.83)
-  tab.pointer_down()
-  tab.pointer_up()
+  press_at(tab, css("#map"), map_x(172.32), map_y(37.83), by_finger: each(false, true))
   expect tab.texts(css("dialog h2")) == ["Cast SKU338-04"]
   expect tab.has_text(css(".headline p"), "170°E to 155°W")
+}
+
+// In each scene, the entry moves, redraws, enables, disables or removes some of the controls.
+table Scene | width: Int | gap: Str      | field: Str    | typed: Str {
+  year      | 1200       | "100"         | "First year"  | "2021"
+  edge      | 1400       | "100"         | "West edge"   | "170E"
+  depth     | 1400       | "100_300_100" | "To depth"    | "200"
+  found     | 1000       | "30"          | "Largest gap" | "100"
+  lost      | 1000       | "100"         | "Largest gap" | "30"
+  phone     | 390        | "100_300_100" | "Split 1"     | "50"
+}
+
+fn set_up(scene: Scene, browser: Str) -> BrowserTab {
+  tab = open_tab(link_with(scene.gap), browser: browser)
+  tab.resize(scene.width, 900)
+  if scene == :phone { tab.click("Change the search") }
+  if scene == :depth { tab.click("Worst gap") }
+  tab.type(scene.field, scene.typed)
+  tab
+}
+
+// All that a press can change, and then the search that Back gives.
+fn outcome(tab: BrowserTab) -> List<Text> {
+  var seen = tab.texts(css(".headline, .funnel, dialog h2, tbody, .picks button"))
+  seen.push(tab.attribute(css(".turn0"), "transform") else "")
+  seen.push("{tab.downloads().size} {(tab.copied() else "").cut('?').1 else ""} {tab.address()}")
+  tab.back()
+  seen + [tab.address()]
+}
+
+test "by mouse or finger, a press on any kind of control gives what Enter and that press would" {
+  set_time_limit(3m)
+  download = css("main .primary")
+  (scene, control) = each(
+    (Scene.year, download),
+    (Scene.year, "Arabian Sea monsoon"),
+    (Scene.year, css(".paging [aria-label='Next page']")),
+    (Scene.year, css("[role=tab]", showing: "Left out")),
+    (Scene.year, css("tbody button", text: "SKU338-04")),
+    (Scene.edge, "Zoom in"),
+    (Scene.depth, "Keep the best per area and year"),
+    (Scene.depth, "Compare SHE300-18"),
+    (Scene.found, download),
+    (Scene.found, css(".advice button")),
+    (Scene.found, "Pan"),
+    (Scene.lost, download),
+    (Scene.phone, css(".split-row button.icon")),
+  )
+  by_finger = each(false, true)
+  (hasty, careful) = (set_up(scene, "hasty"), set_up(scene, "careful"))
+  press(hasty, control, by_finger: by_finger)
+  careful.press("enter")
+  if careful.count(control) > 0 and careful.is_enabled(control) {
+    press(careful, control, by_finger: by_finger)
+  }
+
+  expect outcome(hasty) == outcome(careful)
+}
+
+fn settings(tab: BrowserTab) -> Text {
+  ["From depth", "To depth", "Largest gap"].map(field => tab.value(field)).join(" ")
+}
+
+test "a press on a slider comes after the entry, and sets its thumb to the place that was shown" {
+  set_time_limit(2m)
+  (field, typed, slider, share, entered, slid) = each(
+    ("Largest gap", "50", "Largest gap slider", 0.52, "100 900 50", "100 900 160"),
+    ("To depth", "1500", "Deep end", 0.8, "100 1500 100", "100 1700 100"),
+    ("To depth", "1500", "Shallow end", 0.6, "100 1500 100", "300 1500 100"),
+  )
+  tab = open_at(1400)
+  tab.type(field, typed)
+
+  // A thumb is 16 pixels wide, and its middle marks the value.
+  x = 8.0 + share * (tab.bounding_box(slider).width - 16.0)
+  press_at(tab, slider, x, 5.0, by_finger: each(false, true))
+  expect settings(tab) == slid
+  tab.back()
+  expect settings(tab) == entered
+}
+
+test "a press on a stripe opens the cast that was highlighted, unless the entry takes it away" {
+  set_time_limit(2m)
+  (column, opened) = each<(F64, List<Text>)>((52.4, []), (190.4, ["Cast SHE385-06"]))
+  (tab, stripes) = (open_at(1200), css(".coverage .plot svg"))
+  tab.type("First year", "2021")
+  press_at(tab, stripes, column, 500.0, by_finger: each(false, true))
+  expect tab.texts(css("dialog h2")) == opened and tab.is_visible("18 hold up.")
+}
+
+test "whichever corner she pulls, the opposite one is as she typed it, and Back leaves her entry" {
+  set_time_limit(2m)
+  (field, typed, from, to, region) = each(
+    ("West edge", "170E", (155.0, 53.0), (150.0, 58.0), "28°N to 58°N, 150°E to 155°W"),
+    ("East edge", "100W", (155.0, 28.0), (160.0, 30.0), "30°N to 53°N, 160°E to 100°W"),
+    ("South edge", "10S", (205.0, 53.0), (200.0, 50.0), "10°S to 50°N, 155°E to 160°W"),
+  )
+  (tab, map) = (open_at(1200), css("#map"))
+  tab.type(field, typed)
+  if each(false, true) {
+    tab.finger_down(map, map_x(from.0), map_y(from.1))
+    tab.finger_move(map, map_x(to.0), map_y(to.1))
+    tab.finger_up()
+  } else {
+    point_on_map(tab, from.0, from.1)
+    tab.pointer_down()
+    point_on_map(tab, to.0, to.1)
+    expect tab.value(field).replace("°", "") == typed
+    tab.pointer_up()
+  }
+
+  expect tab.texts(css(".headline p"))[0].ends_with(region)
+  tab.back()
+  expect tab.value(field).replace("°", "") == typed
+}
+
+test "a press that leaves a bad entry or a new split makes neither, and still does its own job" {
+  set_time_limit(2m)
+  (field, typed, refusals) = each(("Last year", "soon", 1), ("New split", "300", 0))
+  tab = open_at(1400)
+  tab.type(field, typed)
+  press(tab, "Mar")
+  expect tab.address() == link_with("100").replace("1_2_12", "1_2_3_12")
+  expect tab.count(css("[data-kind=error]")) == refusals and tab.value("Last year") == ""
 }
