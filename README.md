@@ -49,6 +49,8 @@ The brief leaves some things open, and these are the answers that the page gives
 - **A button that vanishes hands on the focus.** "Allow … m" leaves it on the headline. Removing a split leaves it on the next split's button, or else on the group of bands. "… was kept instead" leaves it in the sheet, and closing that returns it to where it was before a sheet was opened.
 - **A link is read whole or not at all.** If any part of its search is missing or unreadable, or its picks or years are unreadable, the page says so and shows the first example. Other parameters are ignored. The bands are written from the top down, as in `gap=50_300_150` for 50 m down to 300 m and 150 m below, so a link with no splits is as it always was. The years are written as `years=2021_2024` or `years=2021_any`, and left out if neither is set. They come before the parts that a link needs, so cutting it short can't lose just them.
 - **A field takes a whole number within its limits,** written as 1500 or 1,500. Only a year's field can be left empty. Given anything else, it names those limits and goes back to its last value. A new split is only made by Enter or its button, and not by leaving its field. It needn't take other scripts' digits, or other ways to group them.
+- **Pressing something while a field is half typed** gives the same result as Enter and then that control, at any window size. Nothing moves under the press, since the entry is made as you let go, or as a slider first moves. If the entry removes or disables the control, the press does nothing more.
+- **On the map, places are those that it showed as you pressed.** A corner that you saw is the one that you pull, and a typed edge shows once you let go. After a drag the map stays where it is.
 - **An edge is written as on the rest of the page,** such as 155°W, 72°S, 0° or 180°. Its field takes that in either case, with or without the degree sign or a space. A number with no letter is east or north, unless it has a minus. A sign together with a letter is refused, as is a letter of the other axis, and the refusal shows both forms.
 - **Whatever a field shows, typing it back leaves the search as it was.**
 

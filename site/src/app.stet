@@ -3,6 +3,7 @@ import widgets/toasts
 import widgets/tooltips
 import ./examples
 import ./finder
+import ./presses
 import ./views/advice { Advice }
 import ./views/cast_sheet { CastSheet }
 import ./views/cast_table { CastTables }
@@ -13,7 +14,7 @@ import ./views/profiles { Profiles }
 import ./views/summary { DownloadButton, FunnelSteps, Headline, ShareButton }
 
 view Page() {
-  <div class="page">
+  <div class="page" on.mount={presses.listen()}>
     <Masthead/>
     <Controls/>
     <main>

@@ -161,7 +161,7 @@ test "by mouse or finger, a press on any kind of control gives what Enter and th
     (Scene.found, css(".advice button")),
     (Scene.found, "Pan"),
     (Scene.lost, download),
-    (Scene.phone, css(".split-row button.icon")),
+    (Scene.phone, css("dialog .split-row button.icon")),
   )
   by_finger = each(false, true)
   (hasty, careful) = (set_up(scene, "hasty"), set_up(scene, "careful"))

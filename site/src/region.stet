@@ -24,6 +24,9 @@ pub const whole_world = Region { west: -180, width: 360, south: -90, north: 90 }
 // Gives the usual name of a longitude that has run past the date line.
 pub fn wrap(longitude: Int) -> Longitude { (longitude + 180).floor_mod(360) - 180 }
 
+// The degrees from one meridian east to another. To the same one, it's all the way round.
+pub fn width_between(from: Int, to: Int) -> Int { (to - from - 1).floor_mod(360) + 1 }
+
 // If the west and east edges are the same meridian, the region goes all the way round.
 pub fn Region.between(
   west: Longitude,
@@ -40,7 +43,7 @@ pub fn Region.between(
   }
 
   if south >= north { return none }
-  Region { west: wrap(west), width: (east - west - 1).floor_mod(360) + 1, south, north }
+  Region { west: wrap(west), width: width_between(west, east), south, north }
 }
 
 pub fn Region.crosses_date_line(self) -> Bool { @west + @width > 180 }

@@ -1,14 +1,14 @@
 // A region that's being dragged out on the map.
 import ./land { Point }
-import ./region { Region, wrap }
+import ./region { Region, width_between, wrap }
 
 // If a region goes all the way round, its west and east corners are at the same place.
 pub type Side = west | east | both
 
 pub data Corner { side: Side, is_north: Bool }
 
-// The longitudes aren't wrapped, so a drag from 170 to 190 is 20° wide, and not 340°. If a corner
-// of `base` is held, it's at `start`.
+// The longitudes aren't wrapped, so a drag from 170 to 190 is 20° wide, and not 340°. A corner
+// that's held was at `start`, and the opposite one is that of `base`, which may have changed since.
 pub data Sketch { base: Region, held: Corner?, start: Point, pointer: Point }
 
 // A press near the region's corners takes hold of the nearest. Any other starts a new region.
@@ -30,9 +30,12 @@ pub fn Sketch.new(pointer: Point, base: Region, reach: F64) -> Sketch {
 // The corner that stays put. Of two at the same place, the one that's pulled inward is held.
 fn Sketch.anchor(self) -> Point {
   corner = @held else return @start
-  is_east = if corner.side == :both { @pointer.east < @start.east } else { corner.side == :east }
+  meridian = nearest(@start.east)
+  (to_west, to_east) = (width_between(@base.west, meridian), width_between(meridian, @base.east()))
+  is_either = corner.side == :both or (to_west == 360 and to_east == 360)
+  is_east = if is_either { @pointer.east < @start.east } else { corner.side == :east }
   Point {
-    east: @start.east + F64(if is_east { -@base.width } else { @base.width }),
+    east: F64(if is_east { meridian - to_west } else { meridian + to_east }),
     north: F64(if corner.is_north { @base.south } else { @base.north }),
   }
 }

@@ -28,6 +28,17 @@ test "of a small region's corners, the one that's pressed is the one that's pull
     == box(170, -167, 30, 50)
 }
 
+test "if the region changes while a corner is held, the opposite corner is the new region's" {
+  (from, to, changed, expected) = each(
+    (155.0, 150.0, box(-40, -155, 28, 53), box(150, -155, 28, 58)),
+    (155.0, 150.0, box(155, 40, 28, 53), box(150, 40, 28, 58)),
+    (205.0, 220.0, box(-155, -155, 28, 53), box(-140, -155, 28, 58)),
+  )
+  start = Sketch(Point { east: from, north: 53.0 }, box(155, -155, 28, 53), 1.0)
+  expect Sketch { ..start, base: changed, pointer: Point { east: to, north: 58.0 } }.region()
+    == expected
+}
+
 // A press misses its corner by less than half of the 1° that corners are at least apart.
 type Miss = Int where -4 <= it <= 4
 

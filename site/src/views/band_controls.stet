@@ -3,6 +3,7 @@ import icons { Icon }
 import widgets/toasts
 import ../bands { Gap, deepest_split, largest_gap, most_splits }
 import ../finder
+import ../presses
 import ../what_if
 import ../wording
 import ./number_field { NumberField, read_or_refuse }
@@ -44,6 +45,13 @@ view BandLimit(band: Int) {
 
   live counts = what_if.count_by_limit(finder.casts, finder.asked, band, gap_stops)
 
+  action slide(to: Gap) {
+    queue if running
+
+    await presses.enter_now()
+    finder.set_limit(band, to, gesture: "gap {band}")
+  }
+
   <div class="band">
     if @chosen.is_split() {
       <p>
@@ -77,7 +85,7 @@ view BandLimit(band: Int) {
         max="300"
         step="10"
         value={@limit}
-        on.input={finder.set_limit(band, value, gesture: "gap {band}")}
+        on.input={slide(value)}
       />
     </div>
   </div>

@@ -5,6 +5,7 @@ import widgets/range_slider { Range }
 import ../cast { Variable }
 import ../cruises { deepest }
 import ../finder
+import ../presses
 import ../profile { Span }
 import ../wording
 import ./band_controls { BandControls }
@@ -83,9 +84,13 @@ view DepthRange() {
   }
 
   // A depth that was typed between two stops is kept until its own thumb moves.
-  fn slide() {
-    low = if @thumbs.low == @stops.low { @top } else { @thumbs.low }
-    high = if @thumbs.high == @stops.high { @bottom } else { @thumbs.high }
+  action slide() {
+    queue if running
+
+    (slid, was) = (copy @thumbs, copy @stops)
+    await presses.enter_now()
+    low = if slid.low == was.low { @top } else { slid.low }
+    high = if slid.high == was.high { @bottom } else { slid.high }
     thumb = if low == @top { "deep end" } else { "shallow end" }
     if low < high {
       finder.set_range(Span { top: low, bottom: high }, gesture: thumb)

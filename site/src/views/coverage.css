@@ -1,7 +1,7 @@
 .coverage { --plot-height: 11rem }
 .is-covered { --tone: light-dark(#dde4ea, #323c47) }
 
-.stripe { cursor: pointer }
+.coverage :global(.plot:has(.pointed)) { cursor: pointer }
 rect { fill: var(--tone) }
 .pointed rect { stroke: var(--foreground); stroke-width: 2.5px; vector-effect: non-scaling-stroke }
 

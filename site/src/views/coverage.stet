@@ -64,7 +64,7 @@ pub view Coverage() {
       on.mount={ResizeObserver(_ => measure_label()).observe(element)}
       highlighted={@highlighted}
       on.point={@pointed = if value is some(spot) { @shown.get(column_at(spot)) } else { none }}
-      on.choose={cast_sheet.open(value)}
+      on.choose={if @shown.has(value) { cast_sheet.open(value) }}
     >
       for column, index in @shown key index {
         <Column index={index} x={F64(column)} is_pointed={@highlighted == index}/>

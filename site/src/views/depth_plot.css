@@ -1,6 +1,9 @@
 .plot { position: relative; height: var(--plot-height); margin: 0.5rem 0 1.5rem 3.25rem; color: var(--muted-foreground); font-size: 0.6875rem; line-height: 1; white-space: nowrap }
 .plot svg { position: absolute; inset: 0; width: 100%; height: 100%; overflow: visible }
 
+/* A click is lost if an entry takes away the shape that was pressed, so no shape takes one. */
+svg :global(*) { pointer-events: none }
+
 .depth, .mark { pointer-events: none }
 .depth { position: absolute; inset-inline: 0; border-top: 1px solid var(--border) }
 .depth span { position: absolute; right: calc(100% + 0.375rem); translate: 0 -50% }

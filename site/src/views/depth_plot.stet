@@ -12,7 +12,8 @@ const label_percent = 7.0
 pub data Spot { x: F64, depth: Int }
 
 // `on.point` follows the pointer, and is given none when that leaves. A click chooses the cast
-// that's `highlighted`. It can't go by its own position, which the browser rounds.
+// that's `highlighted`. It can't go by its own position, which the browser rounds. A tap can also
+// enter a typed field, so the cast may have left the plot by the time that it's chosen.
 pub view DepthPlot(
   label: Str,
   range: Span,

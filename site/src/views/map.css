@@ -1,4 +1,8 @@
 #map { display: block; width: 100%; outline-offset: -2px; background: var(--sea); touch-action: none; user-select: none }
+
+/* A click is lost if an entry takes away the shape that was pressed, so no shape takes one. */
+#map :global(*) { pointer-events: none }
+
 .tool-draw { cursor: crosshair }
 .tool-pan { cursor: grab }
 

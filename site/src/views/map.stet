@@ -3,6 +3,7 @@ import icons { Icon }
 import extra/gestures { Motion, Pointers }
 import ../finder
 import ../land { Point }
+import ../presses
 import ../region { Region }
 import ../sketch { Sketch }
 import ../viewport { Viewport, height, width }
@@ -16,21 +17,26 @@ const reach_pixels = 9.0
 
 type Tool = draw | pan
 
+// This is as the map was drawn then, since a typed edge may move it before the click comes.
+data Press { place: Point, reach: F64 }
+
 var tool = Tool.draw
 var sight = Viewport.around(finder.asked.region)
 var pointers = Pointers.new()
-var pressed_at: Point? = none
-var tapped_at: Point? = none
+var pressed: Press? = none
+var tapped: Press? = none
+var is_dragging = false
 var draft: Sketch? = none
 var last_drawn: Region? = none
 
 live current = finder.asked.region
 
-// A region that comes from anywhere but the map may be out of sight.
+// A region that comes from anywhere but the map may be out of sight. But if it's entered as a drag
+// ends, she has her eye on the map as it is.
 task follow_region {
   restart on @current
 
-  if @last_drawn.take() != @current { @sight = Viewport.around(@current) }
+  if @last_drawn.take() != @current and not @is_dragging { @sight = Viewport.around(@current) }
 }
 
 fn point_under(event: PointerEvent) -> Point {
@@ -45,31 +51,38 @@ fn press(event: PointerEvent) {
   abandon_draft()
 
   // A second finger turns a drawing into a pinch.
-  if @pointers.count() == 1 { @pressed_at = point_under(event) }
+  if @pointers.count() == 1 {
+    @pressed = Press { place: point_under(event), reach: reach_degrees(event) }
+  }
 }
 
 fn move(event: PointerEvent) {
   motion = @pointers.move(event) else return
+  @is_dragging = true
+  presses.leave_field()
   if @tool == :pan or motion.pointer_count > 1 { return follow(motion, event.width) }
-  start = @draft else Sketch(@pressed_at else return, @current, reach_degrees(event))
+  Press { place, reach } = @pressed else return
+  start = @draft else Sketch(place, @current, reach)
   @draft = Sketch { ..start, pointer: point_under(event) }
 }
 
 fn lift(event: PointerEvent) {
-  @tapped_at = if @pointers.lift(event) { @pressed_at } else { none }
+  @tapped = if @pointers.lift(event) { @pressed } else { none }
   if @draft is some(draft) {
-    @last_drawn = draft.region()
-    finder.set_region(draft.region())
+    // An edge that she had typed has only now been entered.
+    drawn = Sketch { ..draft, base: @current }.region()
+    @last_drawn = drawn
+    finder.set_region(drawn)
   }
 
   abandon_draft()
 }
 
 // This waits for the click. If a finger's lift opened the dialog, its click would close it again.
-fn open_tapped_cast(event: PointerEvent) {
-  pointer = @tapped_at else return
-  index = finder.listed.min_by(it => distance(it, pointer)) else return
-  if distance(index, pointer) <= reach_degrees(event) { cast_sheet.open(index) }
+fn open_tapped_cast() {
+  Press { place, reach } = @tapped else return
+  index = finder.listed.min_by(it => distance(it, place)) else return
+  if distance(index, place) <= reach { cast_sheet.open(index) }
 }
 
 fn distance(index: Size, from: Point) -> F64 {
@@ -78,7 +91,8 @@ fn distance(index: Size, from: Point) -> F64 {
 }
 
 fn abandon_draft() {
-  @pressed_at = none
+  @pressed = none
+  @is_dragging = false
   @draft = none
 }
 
@@ -101,7 +115,7 @@ fn press_key(event: KeyEvent) {
 pub view RegionMap() {
   <div class="map">
     <Toolbar/>
-    <div role="presentation" on.click={open_tapped_cast(event)}>
+    <div role="presentation" on.click={open_tapped_cast()}>
       <svg
         id="map"
         class="tool-{@tool.name}"

@@ -1,5 +1,6 @@
 // A field for a whole number, which says what it takes when it refuses something.
 import widgets/toasts
+import ../presses
 import ../wording
 
 pub type Unit = meters | years | degrees_east | degrees_north
@@ -25,14 +26,28 @@ pub view NumberField(
   <label class="input">
     {caption}
     // A phone's numeric keypad may have no minus sign.
-    <input
+    <Entry
       inputmode={if least < 0 { "text" } else { "numeric" }}
       aria-label={label}
-      value={unit.write(number)}
-      on.change={submit(value)}
+      text={unit.write(number)}
+      on.enter={submit(value)}
     />
     if unit == :meters { "m" }
   </label>
+}
+
+// What's typed is entered by Enter or by leaving. If a press leaves it, it waits for that to end.
+pub view Entry(text: Str, on.enter: Text, ...input) {
+  var waiting: Text? = none
+
+  fn submit(typed: Text) {
+    @waiting = typed
+    await presses.wait_for_release()
+    @waiting = none
+    await on.enter(typed)
+  }
+
+  <input value={@waiting else text} on.change={await submit(value)} .../>
 }
 
 // `why` is a sentence about the limits, for a field whose limits aren't obvious.

@@ -94,7 +94,7 @@ view Chart(variable: Variable) {
       splits={finder.splits_in_range}
       highlighted={@highlighted}
       on.point={point_at(value)}
-      on.choose={comparison.toggle(value)}
+      on.choose={if finder.kept.has(value) { comparison.toggle(value) }}
     >
       for i, lines in @bundles key i { <path class="bundle" d={lines}/> }
       <path class="median" d={curves.path(@median)}/>

@@ -4,7 +4,7 @@ import ../finder
 import ../period { Period, Year, earliest_year, latest_year }
 import ../season { month_before }
 import ../wording
-import ./number_field { read_or_refuse }
+import ./number_field { Entry, read_or_refuse }
 
 live chosen = finder.asked.years
 
@@ -38,7 +38,7 @@ view YearField(label: Str, year: Year?, on.enter: Year?) {
 
   <label class="input">
     {label}
-    <input inputmode="numeric" value={year.map(it => "{it}") else ""} on.change={submit(value)}/>
+    <Entry inputmode="numeric" text={year.map(it => "{it}") else ""} on.enter={submit(value)}/>
   </label>
 }
 
