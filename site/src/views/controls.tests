@@ -1,4 +1,4 @@
-import test_tabs { css, open_tab }
+import test_tabs { BrowserTab, css, open_tab }
 import ../cruises { catalog }
 import ../plain { Wish }
 import ./steps { enter }
@@ -68,4 +68,58 @@ test "an entry that makes no sense changes nothing" {
     enter(tab, field, text)
     expect tab.texts(css(".funnel li")) == before
   }
+}
+
+// A slider's thumb is 16 pixels wide, and its middle marks the value.
+fn thumb_x(tab: BrowserTab, slider: Str, value: Int) -> F64 {
+  [least, most] = ["min", "max"].filter_map(name => tab.attribute(slider, name)?.to_float())
+    else panic("a slider has its limits")
+  8.0 + (tab.bounding_box(slider).width - 16.0) * (F64(value) - least) / (most - least)
+}
+
+fn value_of(tab: BrowserTab, slider: Str) -> Int {
+  tab.value(slider).to_int() else panic("a slider has a number")
+}
+
+// Drags a thumb in two moves. They're aimed through the panel, since a drag resizes a depth's
+// slider.
+fn drag_by(tab: BrowserTab, slider: Str, change: Int, by_finger: Bool = false) {
+  tab.focus(slider)
+  (panel, from) = (css("aside"), value_of(tab, slider))
+  (box, corner) = (tab.bounding_box(slider), tab.bounding_box(panel))
+  [start, middle, end] = [from, from + change / 2, from + change].map(
+    value => box.x - corner.x + thumb_x(tab, slider, value)
+  ) else panic("there are three")
+  y = box.y - corner.y + box.height / 2.0
+  if by_finger {
+    tab.finger_down(panel, start, y)
+    for x in [middle, end] { tab.finger_move(panel, x, y) }
+    tab.finger_up()
+  } else {
+    tab.point_at(panel, start, y)
+    tab.pointer_down()
+    for x in [middle, end] { tab.point_at(panel, x, y) }
+    tab.pointer_up()
+  }
+}
+
+test "Back undoes the key presses on a slider, and then the drag before them" {
+  set_time_limit(2m)
+  tab = open_tab("/")
+  drag_by(tab, "Largest gap slider", 60)
+  for _ in 0..2 { tab.press("right") }
+  expect tab.value("Largest gap") == "180" and tab.is_visible("114 hold up.")
+  tab.back()
+  expect tab.value("Largest gap") == "160" and tab.is_visible("112 hold up.")
+  tab.back()
+  expect tab.value("Largest gap") == "100" and tab.is_visible("67 hold up.")
+
+  drag_by(tab, "Deep end", 800)
+  tab.press("right")
+  for depth in ["1710", "1700"] {
+    expect tab.value("To depth") == depth
+    tab.back()
+  }
+
+  expect tab.value("To depth") == "900"
 }
