@@ -1,7 +1,8 @@
+import random
 import test_tabs { BrowserTab, css, open_tab }
 import ../cruises { catalog }
 import ../plain { Wish }
-import ./steps { enter }
+import ./steps { enter, link_with }
 
 with test_tabs
 
@@ -122,4 +123,42 @@ test "Back undoes the key presses on a slider, and then the drag before them" {
   }
 
   expect tab.value("To depth") == "900"
+}
+
+// Each slider has a value that it's dragged to and fro across, and how far a drag goes.
+const sliders: List<(Text, Int, Int)> = [
+  ("Shallow end", 300, 250),
+  ("Deep end", 1200, 300),
+  ("Largest gap above 300 m slider", 100, 50),
+  ("Largest gap below 300 m slider", 100, 50),
+]
+
+fn slider_values(tab: BrowserTab) -> List<Int> { sliders.map(it => value_of(tab, it.0)) }
+
+test "in any mix of drags and keys on the sliders, Back undoes one drag or one run of keys" {
+  set_time_limit(3m)
+  favorite = each(0..sliders.size)
+  tab = open_tab(link_with("50_300_50"))
+  tab.resize(1400, 1200)
+  var rng = random.new(favorite), earlier = List<List<Int>>(), last_keyed: Int? = none
+  for _ in 0..8 {
+    which = if rng.chance(0.75) { favorite } else { rng.below(sliders.size) }
+    (slider, middle, distance) = sliders[which]
+    (before, is_keyed) = (slider_values(tab), rng.chance(0.55))
+    if not (is_keyed and last_keyed == which) { earlier.push(before) }
+    if is_keyed {
+      tab.press_in(slider, "right")
+    } else {
+      change = if before[which] < middle { distance } else { -distance }
+      drag_by(tab, slider, change, by_finger: rng.chance(0.5))
+    }
+
+    last_keyed = if is_keyed { which } else { none }
+    expect slider_values(tab)[which] != before[which]
+  }
+
+  for values in reverse earlier {
+    tab.back()
+    expect slider_values(tab) == values
+  }
 }
