@@ -44,7 +44,7 @@ The brief leaves some things open, and these are the answers that the page gives
 - **Any change to the search or to thinning returns the table and the stripes to their first page,** by Back too. The table's order, rows per page and tab stay. Picking or opening a cast leaves both pages alone.
 - **The download** has the good readings in the range, and the nearest one beyond an end that has none exactly on it.
 - **A click on the stripes or a chart takes the cast that's highlighted,** at any screen scale. A finger takes the one that it lands on.
-- **Back undoes one change,** such as a click, a typed number, a drag or a pick. Key presses in a row on one slider's thumb count as one.
+- **Back undoes one change,** such as a click, a typed number, a drag or a pick. Key presses in a row on one slider's thumb count as one, apart from any drag before them.
 - **Changing the search or thinning keeps your picks.** One whose cast isn't kept is hidden, and comes back in its color when the cast does. If a new pick needs its color, it's dropped, and the page says so.
 - **A button that vanishes hands on the focus.** "Allow … m" leaves it on the headline. Removing a split leaves it on the next split's button, or else on the group of bands. "… was kept instead" leaves it in the sheet, and closing that returns it to where it was before a sheet was opened.
 - **A link is read whole or not at all.** If any part of its search is missing or unreadable, or its picks or years are unreadable, the page says so and shows the first example. Other parameters are ignored. The bands are written from the top down, as in `gap=50_300_150` for 50 m down to 300 m and 150 m below, so a link with no splits is as it always was. The years are written as `years=2021_2024` or `years=2021_any`, and left out if neither is set. They come before the parts that a link needs, so cutting it short can't lose just them.

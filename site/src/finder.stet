@@ -8,6 +8,7 @@ import ./findings { find }
 import ./link { Link, Slots, mentions_a_search }
 import ./outcomes { Funnel, indexes_from, outcomes_of }
 import ./period { Period }
+import ./presses
 import ./profile { Span }
 import ./region { Region }
 import ./search { Search }
@@ -39,10 +40,11 @@ pub fn kept_in_place_of(index: Size) -> Size? {
   @found.kept.first_where(it => it.area_year == area_year)?.index
 }
 
-// The changes that one drag of a slider makes have the same `gesture`, so Back undoes them
-// together. Any other change has none, and is a step of its own.
+// A slider's changes give its thumb as their `gesture`, so Back undoes a run of them together. A
+// drag has another name than the keys that follow it. Any other change is a step of its own.
 fn step_to(next: Link, gesture: Str = "") {
-  if next != @shown or @is_link_damaged { router.step(next.address(), name: gesture) }
+  name = if gesture != "" and presses.is_down { "drag" } else { gesture }
+  if next != @shown or @is_link_damaged { router.step(next.address(), name: name) }
 }
 
 pub fn ask(next: Search, gesture: Str = "") {

@@ -4,6 +4,8 @@
 import browser
 import page { exists }
 
+pub var is_down = false
+
 // While this is true, an entry has to wait.
 var is_holding = false
 var is_entry_waiting = false
@@ -24,11 +26,11 @@ pub fn listen() {
 }
 
 fn begin(event: MouseEvent) {
-  @is_holding = true
+  (@is_down, @is_holding) = (true, true)
   @pressed = if event.button == 0 { control_of(event) } else { none }
 }
 
-fn end() { @is_holding = false }
+fn end() { (@is_down, @is_holding) = (false, false) }
 
 fn control_of(event: MouseEvent) -> HTMLElement? {
   (try event.target_element?.closest("button, input, select")).as<HTMLElement>()
@@ -78,6 +80,6 @@ pub fn enter_now() {
 
   // The field only hears that it was left once this handler waits.
   await next_draw()
-  end()
+  @is_holding = false
   await until not @is_entry_waiting
 }
