@@ -54,6 +54,12 @@ The brief leaves some things open, and these are the answers that the page gives
 - **An edge is written as on the rest of the page,** such as 155°W, 72°S, 0° or 180°. Its field takes that in either case, with or without the degree sign or a space. A number with no letter is east or north, unless it has a minus. A sign together with a letter is refused, as is a letter of the other axis, and the refusal shows both forms.
 - **Whatever a field shows, typing it back leaves the search as it was.**
 
+## Known limits
+
+- A double click on a split's remove button can remove two splits, since the next one's button takes its place.
+- The dashed median can cut corners, so it may differ from the figure under the chart.
+- On a touch screen, a scroll that starts on a slider moves it.
+
 ## What's proved
 
 These hold for every catalog and search. They're about the answers that the code works out, and don't promise that it finishes without a panic. Reading your controls and showing the answers are only tested, as the next section says.
@@ -105,7 +111,7 @@ These hold for every catalog and search. They're about the answers that the code
 
 No proof covers the controls or the screen.
 
-- **Going in:** gestures and the regions that they draw, links, picks, Back, paging, the focus, and each field's forms, its limits and what it says when it refuses.
+- **Going in:** gestures and the regions that they draw, links, picks, Back, paging, the focus, and each field's forms, its limits and what it says when it refuses. Presses that leave a typed field are compared with Enter and then the same press, by mouse and finger, and clicks are compared with the highlight at four screen scales.
 - **Coming out:** the funnel's other totals, the medians, all labels and sentences, which advice is shown, the map, the stripes and their marked gaps, the charts, and the table and its order. Page tests read these back, and compare their figures with a slow, separate finder in `plain.tests`. That finder also checks the search on generated catalogs, seasons, years and bands.
 - **The download** is compared line for line with that finder's, and with lines written by hand for each variable and hemisphere.
 
@@ -115,6 +121,6 @@ The limits on values, such as that a range's top is above its bottom, that a sea
 
 ## The code
 
-It's all in `site/src`. The files named above are the rules, and have no state or views. `cruises.stet` and `water.stet` make up the casts, `finder.stet` and `comparison.stet` hold the state, and `views/` draws it.
+It's all in `site/src`. The files named above are the rules, and have no state or views. `cruises.stet` and `water.stet` make up the casts, `finder.stet` and `comparison.stet` hold the state, and `views/` draws it. `presses.stet` holds back a field's entry during a press, so a field that's entered by leaving it should be an `Entry`.
 
 The page uses Stet's look, data table, pagination, gestures, range slider, dialogs, tabs, toasts, tooltips and icons. It leaves out extra/zoomable, which is for a picture with edges, since this map wraps round and a drag on it draws. It leaves out the combobox's MultiSelect, since twelve months and four variables are better all in sight, and extra/panes, since the page scrolls as one and its controls need no resizing.

@@ -8,5 +8,5 @@ rect { fill: var(--tone) }
 /* Only one year's label is measured, so they all have to be as wide. */
 .coverage :global(.mark) { font-variant-numeric: tabular-nums }
 
-/* Its room is kept, or leaving a field could move the table from under a click. */
+/* Its room is kept, so the table doesn't move as it comes and goes. */
 .pager { min-height: 2rem; margin-bottom: -0.75rem }

@@ -13,7 +13,7 @@ pub view YearFields() {
   live last = month_before(@months.year_start())
 
   <fieldset class="years">
-    // The note has no line of its own, or leaving a field would move what she's about to click.
+    // The note has no line of its own, so setting a year moves nothing below it.
     <legend>
       "Years "
       if @months.first_month() is some(first) and (@chosen.first else @chosen.last) is some(year) {
