@@ -59,6 +59,7 @@ The brief leaves some things open, and these are the answers that the page gives
 - A double click on a split's remove button can remove two splits, since the next one's button takes its place.
 - The dashed median can cut corners, so it may differ from the figure under the chart.
 - On a touch screen, a scroll that starts on a slider moves it.
+- Closing the phone's sheet by Escape or a swipe drops a half-typed entry.
 
 ## What's proved
 
