@@ -3,7 +3,7 @@ import ./cruises { catalog }
 import ./examples
 import ./plain { Wish }
 import ./samples { banded, winter_search, years_of }
-import ./views/steps { enter, link_with }
+import ./views/steps { enter, link_with, open_at }
 
 const shared =
   "/?region=100_-90_-30_60&months=1_11_12&vars=nitrate&depths=0_450&gap=90&thin=off_2_season"
@@ -423,4 +423,20 @@ test "a copied link has her years, and the pick that they hide" with test_tabs {
 
   other.visit("/?years=")
   expect other.has_text(role(:alert), "couldn't be read")
+}
+
+test "a link with a pick, a year, bands and thinning has its parts in this order" with test_tabs {
+  set_time_limit(2m)
+  tab = open_at(1400)
+  enter(tab, "First year", "2021")
+  enter(tab, "New split", "300")
+  enter(tab, "Largest gap above 300 m", "50")
+  enter(tab, "Largest gap below 300 m", "150")
+  for control in ["Keep the best per area and year", "2°", "Calendar years"] { tab.click(control) }
+  tab.click("Compare TER451-08")
+  tab.click("Copy link")
+  expect tab.texts(css(".funnel b"))[4..] == ["24", "21"]
+  expect (tab.copied() else "").ends_with(
+    "/?picks=3946_____&years=2021_any&region=155_-155_28_53&months=1_2_12&vars=oxygen_temperature&depths=100_900&gap=50_300_150&thin=on_2_calendar"
+  )
 }

@@ -1,15 +1,8 @@
 // She types in a field, and presses something else with no Enter between.
 import test_tabs { BrowserTab, css, open_tab }
-import ./views/steps { enter, link_with }
+import ./views/steps { enter, link_with, open_at }
 
 with test_tabs
-
-// The test browser draws no scroll bar, so its width is taken off the window's.
-fn open_at(width: Int, address: Str = "/") -> BrowserTab {
-  tab = open_tab(address)
-  tab.resize(width - 15, 900)
-  tab
-}
 
 // The pointer stays where it is, whatever the page does.
 fn press_at(tab: BrowserTab, target: Str, x: F64, y: F64, by_finger: Bool = false) {
@@ -239,4 +232,82 @@ test "a press that leaves a bad entry or a new split makes neither, and still do
   press(tab, "Mar")
   expect tab.address() == link_with("100").replace("1_2_12", "1_2_3_12")
   expect tab.count(css("[data-kind=error]")) == refusals and tab.value("Last year") == ""
+}
+
+test "sliding off Download makes just her entry, and a refused entry doesn't stop a download" {
+  set_time_limit(2m)
+  (tab, download) = (open_at(1400), css("main .primary"))
+  tab.type("First year", "2021")
+  tab.point_at(download, 20.0, 10.0)
+  tab.pointer_down()
+  tab.point_at(download, 20.0, 150.0)
+  tab.pointer_up()
+  expect tab.downloads().is_empty() and tab.is_visible("18 hold up.")
+
+  tab.type("Last year", "2019")
+  press(tab, download)
+  expect tab.is_visible("Last year: It can't be before the first year.")
+  expect tab.value("Last year") == "" and tab.downloads().size == 1
+  rows = tab.downloads()[0].text().lines()[1..]
+  expect rows.size == 691 and Set.of(rows.map(row => Text(row.cut(',').0))).size == 18
+}
+
+test "a click in another field leaves the focus there, and it shows what her entry did to it" {
+  set_time_limit(2m)
+  tab = open_at(1400)
+  tab.type("From depth", "1500")
+  press(tab, "To depth")
+  expect tab.is_focused("To depth") and tab.value("To depth") == "2000"
+  enter(tab, "To depth", "1800")
+  expect tab.is_visible("3 hold up.")
+  for depths in ["1,500–2,000 m", "100–900 m"] {
+    tab.back()
+    expect tab.has_text(css(".headline p"), " · {depths} · ")
+  }
+}
+
+// Drags the map 100 pixels to the right, and returns where that leaves it.
+fn pan_right(tab: BrowserTab) -> Text? {
+  tab.point_at(css(".map"), 300.0, 200.0)
+  tab.pointer_down()
+  tab.point_at(css(".map"), 400.0, 200.0)
+  tab.pointer_up()
+  tab.attribute(css(".turn0"), "transform")
+}
+
+test "a pan that leaves a typed edge enters it, and moves the map as it would with nothing typed" {
+  set_time_limit(2m)
+  tab = open_at(1400)
+  at_first = tab.attribute(css(".turn0"), "transform")
+  tab.click("Pan")
+  with_nothing_typed = pan_right(tab)
+  expect with_nothing_typed != at_first
+
+  tab.reload()
+  tab.click("Pan")
+  tab.type("West edge", "170E")
+  expect pan_right(tab) == with_nothing_typed
+  expect tab.texts(css(".headline p"))[0].ends_with(" · 28°N to 53°N, 170°E to 155°W")
+  expect tab.is_visible("60 hold up.")
+}
+
+type SheetStep = tap_outside | tap_november | escape
+
+test "in the phone's sheet, a tap outside or on a month makes her entry, and Escape drops it" {
+  set_time_limit(2m)
+  (step, sheet_count, holding_up) =
+    each((SheetStep.tap_outside, 0, 18), (SheetStep.tap_november, 1, 38), (SheetStep.escape, 0, 67))
+  tab = open_tab("/")
+  tab.resize(390, 800)
+  tab.click("Change the search")
+  tab.type("First year", "2021")
+  match step {
+    :tap_outside => press_at(tab, css("dialog"), 195.0, -20.0, by_finger: true)
+    :tap_november => press(tab, "Nov", by_finger: true)
+    :escape => tab.press("escape")
+  }
+
+  expect tab.count(css("dialog")) == sheet_count
+  expect tab.texts(css(".headline strong")) == ["{holding_up} hold up."]
+  expect tab.address().contains("years=2021_any") == (step != :escape)
 }

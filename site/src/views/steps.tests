@@ -1,5 +1,12 @@
 // Steps that several views' tests take.
-import test_tabs { BrowserTab, css }
+import test_tabs { BrowserTab, css, open_tab }
+
+// The test browser draws no scroll bar, so its width is taken off the window's.
+pub fn open_at(width: Int) -> BrowserTab {
+  tab = open_tab("/")
+  tab.resize(width - 15, 900)
+  tab
+}
 
 pub fn enter(tab: BrowserTab, field: Str, text: Str) {
   tab.type(field, text)

@@ -1,7 +1,7 @@
 import test_tabs { BrowserTab, css, open_tab, wait }
 import ../cruises { catalog }
 import ../plain { Wish, dots, monsoon }
-import ./steps { enter, enter_years }
+import ./steps { enter, enter_years, open_at }
 
 with test_tabs
 
@@ -164,6 +164,34 @@ test "eleven months that cross New Year are one run, and the line names both of 
   tab.click("Nov")
   expect_wording(tab, "Dec–Oct · 2021–22", ["2021 is Dec 2021 to Oct 2022"])
   expect download_casts(tab, 8).all(cast => "2022-07" < (cast.cut(' ').1 else "") < "2022-11")
+}
+
+test "a last year alone is named with its winter, and so is the latest first year" {
+  set_time_limit(2m)
+  tab = open_at(1400)
+  enter(tab, "Last year", "2021")
+  expect_wording(tab, "Dec–Feb · up to 2021–22", ["2021 is Dec 2021 to Feb 2022"])
+  expect tab.texts(css(".funnel b")) == ["1,194", "222", "168", "122", "58"]
+  tab.visit("/")
+  enter(tab, "First year", "2100")
+  expect_wording(tab, "Dec–Feb · from 2100–01", ["2100 is Dec 2100 to Feb 2101"])
+}
+
+test "every month but February crosses New Year, and every month but January doesn't" {
+  set_time_limit(2m)
+  tab = open_at(1400)
+  for month in "Feb Mar Apr May Jun Jul Aug Sep Oct Nov".words() { tab.click(month) }
+  enter_years(tab, "2021", "2021")
+  tab.click("Keep the best per area and year")
+  year_kinds = css("[aria-label='When a year begins'] button")
+  expect_wording(tab, "Mar–Jan · 2021–22", ["2021 is Mar 2021 to Jan 2022"])
+  expect tab.texts(year_kinds) == ["Years from Mar", "Calendar years"]
+  expect tab.texts(css(".funnel b")) == ["1,194", "134", "75", "51", "19", "8"]
+
+  for month in ["Feb", "Jan"] { tab.click(month) }
+  expect_wording(tab, "Feb–Dec · 2021", [])
+  expect tab.count(year_kinds) == 0
+  expect tab.texts(css(".funnel b")) == ["1,194", "125", "68", "48", "19", "8"]
 }
 
 fn expect_refused(tab: BrowserTab, field: Str, text: Str, reason: Str) {
