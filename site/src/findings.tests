@@ -45,7 +45,7 @@ test "a winter is one year, unless years go by the calendar" {
     sample_cast(name: "Dec 2020", date: "2020-12-01"),
   ]
   expect names_kept(casts) == ["Dec 2019", "Dec 2020"]
-  by_calendar = Thinning { is_on: true, years: :calendar }
+  by_calendar = Thinning { is_on: true, year_kind: :calendar }
   expect names_kept(casts, thinning: by_calendar) == ["Dec 2019", "Jan 2020"]
 }
 
@@ -162,7 +162,7 @@ test "where the equator meets the date line, any season and bands keep what the 
     wish.thinned_by(
       casts.sorted_by(cast => cast.date),
       thinning.area_size,
-      cast => if thinning.years == :season { wish.year_of(cast) } else { cast.date.year },
+      cast => if thinning.year_kind == :season { wish.year_of(cast) } else { cast.date.year },
     )
   } else {
     wish.qualifying(casts)

@@ -8,7 +8,7 @@ import ./profile { Span }
 import ./region { Latitude, Longitude, Region }
 import ./search { Search }
 import ./season { Month, Season }
-import ./thinning { AreaSize, Thinning, Years }
+import ./thinning { AreaSize, Thinning, YearKind }
 
 pub const color_count = 6
 
@@ -26,7 +26,7 @@ pub fn Link.address(self) -> Href {
   names = @asked.variables.map(variable => variable.name).join("_")
   depths = "{range.top}_{range.bottom}"
   gap = write_bands(@asked.bands)
-  thin = "{if @thinned_by.is_on { "on" } else { "off" }}_{@thinned_by.area_size}_{@thinned_by.years.name}"
+  thin = "{if @thinned_by.is_on { "on" } else { "off" }}_{@thinned_by.area_size}_{@thinned_by.year_kind.name}"
 
   // A link can do without these, so they come first, where cutting it short can't lose just them.
   picks = @slots.map(slot => slot.map(index => "{index}") else "").join("_")
@@ -154,11 +154,11 @@ fn read_bands(text: Str) -> Bands? {
 }
 
 fn read_thinning(text: Str) -> Thinning? {
-  [switch, size, years] = text.split('_').list() else return none
+  [switch, size, year_kind] = text.split('_').list() else return none
   if switch != "on" and switch != "off" { return none }
   Thinning {
     is_on: switch == "on",
     area_size: try AreaSize.of(try size.to_int()),
-    years: try Years.from_name(years),
+    year_kind: try YearKind.from_name(year_kind),
   }
 }

@@ -4,7 +4,7 @@ import ./cast { Cast, Variable, months_between }
 import ./period { Period, Year, all_years }
 import ./profile { Depth, Profile, Span }
 import ./region { Region }
-import ./season { Month, Season, month_before, year_from }
+import ./season { Month, Season, month_before }
 import ./share { Share }
 
 pub data Search {
@@ -33,7 +33,7 @@ pub spec fn Search.accepts(self, cast: Cast) -> Bool {
 }
 
 pub spec fn Search.is_timely(self, cast: Cast) -> Bool {
-  @season.has(cast.date.month) and @years.has(@season.year_of(cast.date.year, cast.date.month))
+  @season.has(cast.date.month) and @years.has(@season.year_begun(cast.date.year, cast.date.month))
 }
 
 pub spec fn Search.is_covered(self, cast: Cast, bands: Bands) -> Bool {
@@ -107,14 +107,7 @@ pub fn Search.judge(self, cast: Cast) -> Verdict {
 pub fn Search.is_in_season(self, cast: Cast) -> Bool {
   claim result == @is_timely(cast)
 
-  @season.has(cast.date.month) and @years.has(@year_of(cast))
-}
-
-// Each run of her months is all in the year that it begins in, so her years never cut it.
-pub fn Search.year_of(self, cast: Cast) -> Int {
-  claim result == @season.year_of(cast.date.year, cast.date.month)
-
-  year_from(@season.year_start(), cast.date.year, cast.date.month)
+  @season.has(cast.date.month) and @years.has(@season.year_of(cast.date))
 }
 
 // A band is only used if it has some thickness between her depths.
@@ -309,7 +302,8 @@ pub proof fn choosing_a_month_moves_no_other_run(search: Search, added: Month, c
   require search.season.has(cast.date.month) and search.season.are_apart(added, cast.date.month)
 
   spec wider = Search { ..search, season: search.season.including(added) }
-  claim wider.year_of(cast) == search.year_of(cast) and wider.judge(cast) == search.judge(cast)
+  claim wider.season.year_of(cast.date) == search.season.year_of(cast.date)
+    and wider.judge(cast) == search.judge(cast)
 }
 
 // The searches differ only in their bands, which give each meter between her depths the same limit.

@@ -1,4 +1,5 @@
 // The months that a search asks for, and the years that they fall into.
+import time
 
 pub type Month = Int where 1 <= it <= 12
 
@@ -42,32 +43,39 @@ pub fn Season.including(self, month: Month) -> Season {
   Season { chosen }
 }
 
-// Returns the month in which this season's year begins. That's January, unless a run of its months
-// crosses New Year. Only that run's end is counted with the year before, so the year begins next.
-pub fn Season.year_start(self) -> Month {
-  claim if result > 1 { @has(12) and not @has(result) }
-  claim every month: Month { month >= result or @has(month) }
-  claim if result == 1 and @has(1) and @has(12) {
-    every month: Month { @has(month) }
+// If a run of months crosses New Year, the season's year goes from the `first` of its months in one
+// calendar year to the `last` of them in the next. For Dec–Feb, those are December and February.
+pub data Crossing { first: Month, last: Month }
+
+// Returns none if the season's year is a calendar year, as it is with all twelve months.
+pub fn Season.crossing(self) -> Crossing? {
+  spec is_all_year = every month: Month { @has(month) }
+  claim (result is not none) == (@has(12) and @has(1) and not is_all_year)
+  claim if result is some(months) {
+    months.last + 1 < months.first and every month: Month {
+      month > months.first or @has(month) == (month <= months.last or month == months.first)
+    }
   }
 
-  if not @has(12) { return 1 }
-  for month in 1..13 {
-    if not @has(month) { return month }
-  }
-
-  1
+  if not (@has(12) and @has(1)) { return none }
+  left_out = try all_months.first_where(month => not @has(month))
+  first = all_months.first_where(month => month > left_out and @has(month))
+    else panic("December is chosen")
+  Crossing { first, last: left_out - 1 }
 }
 
-// Returns the first chosen month of a year that crosses New Year, or none if it doesn't cross.
-pub fn Season.first_month(self) -> Month? {
-  start = @year_start()
-  if start == 1 { none } else { @months().first_where(month => month >= start) }
+pub fn Season.crosses_new_year(self) -> Bool { @crossing() is not none }
+
+// Each run of months is all in the year in which it begins.
+pub fn Season.year_of(self, date: time.Date) -> Int {
+  claim result == @year_begun(date.year, date.month)
+
+  if @crossing() is some(months) and date.month <= months.last { date.year - 1 } else { date.year }
 }
 
 // A date is counted with the year before if its run of months began then, and all twelve have no
-// beginning. This makes no use of `year_start` or `year_from`, so that it can judge them.
-pub spec fn Season.year_of(self, year: Int, month: Month) -> Int {
+// beginning. This makes no use of `crossing`, so that it can judge `year_of`.
+pub spec fn Season.year_begun(self, year: Int, month: Month) -> Int {
   runs_from_december = @has(12) and every earlier: Month { earlier > month or @has(earlier) }
   is_all_year = every other: Month { @has(other) }
   if runs_from_december and not is_all_year { year - 1 } else { year }
@@ -82,19 +90,4 @@ spec fn Season.has_break(self, from: Month, to: Month) -> Bool {
   any between: Month {
     0 < (between - from).floor_mod(12) < (to - from).floor_mod(12) and not @has(between)
   }
-}
-
-// A year that begins in `start` is known by the calendar year in which it begins.
-pub fn year_from(start: Month, year: Int, month: Month) -> Int {
-  if month >= start { year } else { year - 1 }
-}
-
-// Two chosen months in a row are in the same year, even if they're December and January. All twelve
-// months have to be cut somewhere, so they're left out.
-pub proof fn season_is_never_split(season: Season, year: u16, month: Month, left_out: Month) {
-  require season.has(month) and season.has(month_after(month)) and not season.has(left_out)
-
-  spec start = season.year_start()
-  spec next_year = if month == 12 { year + 1 } else { year }
-  claim year_from(start, year, month) == year_from(start, next_year, month_after(month))
 }

@@ -2,7 +2,7 @@
 import time
 import ./cast { Cast, months_between }
 import ./region { Position, per_degree }
-import ./season { Month, Season, month_before, year_from }
+import ./season { Month, Season, month_before }
 import ./share { Share }
 
 // These all divide 90, so no area straddles the equator, a pole or the date line.
@@ -11,12 +11,13 @@ pub type AreaSize = Int where it == 1 or it == 2 or it == 5 or it == 10
 pub const area_sizes: List<AreaSize> = [1, 2, 5, 10]
 
 // By season, a winter that runs through New Year is one year. By the calendar it's two.
-pub type Years = season | calendar
+pub type YearKind = season | calendar
 
-pub data Thinning { is_on: Bool = false, area_size: AreaSize = 5, years: Years = :season }
+pub data Thinning { is_on: Bool = false, area_size: AreaSize = 5, year_kind: YearKind = :season }
 
-pub fn Thinning.year_start(self, months: Season) -> Month {
-  if @years == :season { months.year_start() } else { 1 }
+// The years that thinning counts run from one calendar year into the next.
+pub fn Thinning.crosses_new_year(self, months: Season) -> Bool {
+  @year_kind == :season and months.crosses_new_year()
 }
 
 // A square of the grid, known by its southwest corner in degrees.
@@ -44,7 +45,7 @@ pub spec fn Thinning.puts_in(self, slot: AreaYear, cast: Cast, months: Season) -
     and area.west * 100 <= place.longitude < (area.west + @area_size) * 100
     and area.south * 100 <= min(place.latitude, 8999) < (area.south + @area_size) * 100
     and slot.year
-      == if @years == :calendar { date.year } else { months.year_of(date.year, date.month) }
+      == if @year_kind == :calendar { date.year } else { months.year_begun(date.year, date.month) }
 }
 
 pub fn Thinning.area_year(self, cast: Cast, months: Season) -> AreaYear {
@@ -52,8 +53,18 @@ pub fn Thinning.area_year(self, cast: Cast, months: Season) -> AreaYear {
 
   AreaYear {
     area: area_of(cast.position, @area_size),
-    year: year_from(@year_start(months), cast.date.year, cast.date.month),
+    year: if @year_kind == :season { months.year_of(cast.date) } else { cast.date.year },
   }
+}
+
+// A run's year is the one in which it begins, whatever other months are chosen.
+pub proof fn a_run_competes_in_the_year_in_which_it_begins(
+  thinning: Thinning,
+  months: Season,
+  cast: Cast,
+) {
+  require months.has(cast.date.month) and not months.has(month_before(cast.date.month))
+  claim thinning.area_year(cast, months).year == cast.date.year
 }
 
 // One harm is that a winter is counted twice. So two casts of one area compete if every month from
@@ -65,7 +76,7 @@ pub proof fn one_run_of_months_is_one_year(
   later: Cast,
   left_out: Month,
 ) {
-  require thinning.years == :season and not months.has(left_out)
+  require thinning.year_kind == :season and not months.has(left_out)
   require area_of(earlier.position, thinning.area_size)
     == area_of(later.position, thinning.area_size)
   require months_between(earlier, later) >= 0
@@ -76,16 +87,6 @@ pub proof fn one_run_of_months_is_one_year(
   }
 
   claim thinning.area_year(earlier, months) == thinning.area_year(later, months)
-}
-
-// That year is the one in which the run begins, whatever other months are chosen.
-pub proof fn a_run_competes_in_the_year_in_which_it_begins(
-  thinning: Thinning,
-  months: Season,
-  cast: Cast,
-) {
-  require months.has(cast.date.month) and not months.has(month_before(cast.date.month))
-  claim thinning.area_year(cast, months).year == cast.date.year
 }
 
 // The other is that a cast is dropped for one from another winter, or from far away.

@@ -10,7 +10,7 @@ spec fn would_qualify(cast: Cast, asked: Search, month: Int) -> Bool {
   season = asked.season.including(cast.date.month)
   cast.date.month == month
     and asked.region.encloses(cast.position)
-    and asked.years.has(season.year_of(cast.date.year, cast.date.month))
+    and asked.years.has(season.year_begun(cast.date.year, cast.date.month))
     and asked.is_covered(cast, asked.bands)
 }
 
@@ -21,7 +21,7 @@ pub fn count_by_month(casts: [Cast], asked: Search) -> List<Int> {
     result[month - 1] == casts.count(cast => would_qualify(cast, asked, month))
   }
 
-  // Choosing a month can move the start of the season's year, so each has its own search.
+  // Choosing a month can change the year that a run is in, so each has its own search.
   searches = all_months.map(month => Search { ..asked, season: asked.season.including(month) })
   var counts = List.filled(12, 0)
   for at, cast in casts {
@@ -44,14 +44,14 @@ pub fn years_with_casts(casts: [Cast], asked: Search) -> List<Int> {
     result.has(year) == any cast in casts {
       asked.region.encloses(cast.position)
         and asked.season.has(cast.date.month)
-        and asked.season.year_of(cast.date.year, cast.date.month) == year
+        and asked.season.year_begun(cast.date.year, cast.date.month) == year
     }
   }
 
   var years = List<Int>()
   for cast in casts {
     if asked.region.has(cast.position) and asked.season.has(cast.date.month) {
-      year = asked.year_of(cast)
+      year = asked.season.year_of(cast.date)
       if not years.has(year) { years.push(year) }
     }
   }

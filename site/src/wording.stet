@@ -6,7 +6,7 @@ import ./period { Period }
 import ./profile { Span }
 import ./region { Position, Region, wrap }
 import ./search { Search }
-import ./season { Month, Season, month_after, month_before }
+import ./season { Crossing, Month, Season, month_after, month_before }
 import ./share { Share }
 
 const month_names: List<Text> = [
@@ -31,14 +31,20 @@ fn run_from(chosen: Season, first: Month) -> Text {
   if last == first { month(first) } else { "{month(first)}–{month(last)}" }
 }
 
-// A year that doesn't begin in January is written as 2019–20.
-pub fn year(number: Int, start: Month) -> Text {
-  if start == 1 { "{number}" } else { "{number}–{((number + 1) % 100).zero_pad(2)}" }
+// A year that crosses New Year is written as 2019–20.
+pub fn year(number: Int, crosses_new_year: Bool) -> Text {
+  if crosses_new_year { "{number}–{((number + 1) % 100).zero_pad(2)}" } else { "{number}" }
+}
+
+// Spells out such a year, as in "Dec 2019 to Feb 2020".
+pub fn months_in(number: Int, crossing: Crossing) -> Text {
+  "{month(crossing.first)} {number} to {month(crossing.last)} {number + 1}"
 }
 
 // Returns none if neither end is set.
-fn years(chosen: Period, start: Month) -> Text? {
-  match (chosen.first.map(it => year(it, start)), chosen.last.map(it => year(it, start))) {
+fn years(chosen: Period, season: Season) -> Text? {
+  crosses = season.crosses_new_year()
+  match (chosen.first.map(it => year(it, crosses)), chosen.last.map(it => year(it, crosses))) {
     (some(first), some(last)) => if first == last { first } else { "{first} to {last}" }
     (some(first), none) => "from {first}"
     (none, some(last)) => "up to {last}"
@@ -122,7 +128,7 @@ pub fn value(variable: Variable, amount: F64) -> Text { amount.to_fixed(variable
 pub fn question(asked: Search) -> Text {
   names = asked.variables.map(variable => Text(variable.label)).join(" + ")
   var when = months(asked.season)
-  if years(asked.years, asked.season.year_start()) is some(limit) { when.add(" · {limit}") }
+  if years(asked.years, asked.season) is some(limit) { when.add(" · {limit}") }
   line = "{names} · {depths(asked.range)} · {when} · {bounds(asked.region)}"
   if not asked.bands.is_split() { return line }
   "{line} · Gaps up to {limits(asked.bands, number => asked.uses(number))}"

@@ -15,7 +15,7 @@ test "a date has its day, its month's name and its year" {
   expect date(time.Date { year: 2019, month: 12, day: 3 }) == "3 Dec 2019"
 }
 
-expect year(1999, 12) == "1999–00" and year(1999, 1) == "1999"
+expect year(1999, true) == "1999–00" and year(1999, false) == "1999"
 expect bounds(box(170, -170, -5, 0)) == "5°S to 0°, 170°E to 170°W"
 expect bounds(box(0, 180, 5, 10)) == "5°N to 10°N, 0° to 180°"
 expect position(place(-5, -17_950)) == "0.05°S 179.50°W"

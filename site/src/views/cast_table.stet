@@ -132,6 +132,6 @@ view Cell(row: Row, field: Str) {
 
 fn area_and_year(index: Size) -> Text {
   slot = finder.thinned_by.area_year(finder.casts[index], finder.asked.season)
-  year = wording.year(slot.year, finder.thinned_by.year_start(finder.asked.season))
+  year = wording.year(slot.year, finder.thinned_by.crosses_new_year(finder.asked.season))
   "{wording.latitude(slot.area.south)} {wording.longitude(slot.area.west)}, {year}"
 }

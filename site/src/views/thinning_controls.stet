@@ -1,5 +1,5 @@
 import ../finder
-import ../thinning { Thinning, Years, area_sizes }
+import ../thinning { Thinning, YearKind, area_sizes }
 import ../wording
 
 pub view ThinningControls() {
@@ -30,16 +30,16 @@ pub view ThinningControls() {
       </div>
 
       // The two ways of counting years only differ for a season that crosses New Year.
-      if finder.asked.season.first_month() is some(first_month) {
+      if finder.asked.season.crossing() is some(crossing) {
         <div class="segmented" role="group" aria-label="When a year begins">
-          for years in Years.all {
+          for year_kind in YearKind.all {
             <button
               class="small"
-              aria-pressed={@chosen.years == years}
-              on.click={finder.set_thinning(Thinning { ..@chosen, years })}
+              aria-pressed={@chosen.year_kind == year_kind}
+              on.click={finder.set_thinning(Thinning { ..@chosen, year_kind })}
             >
-              if years == :season {
-                "Years from {wording.month(first_month)}"
+              if year_kind == :season {
+                "Years from {wording.month(crossing.first)}"
               } else {
                 "Calendar years"
               }

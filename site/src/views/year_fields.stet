@@ -2,24 +2,20 @@
 import widgets/toasts
 import ../finder
 import ../period { Period, Year, earliest_year, latest_year }
-import ../season { month_before }
 import ../wording
 import ./number_field { Entry, read_or_refuse }
 
 live chosen = finder.asked.years
 
 pub view YearFields() {
-  live months = finder.asked.season
-  live last = month_before(@months.year_start())
+  live crossing = finder.asked.season.crossing()
 
   <fieldset class="years">
     // The note has no line of its own, so setting a year moves nothing below it.
     <legend>
       "Years "
-      if @months.first_month() is some(first) and (@chosen.first else @chosen.last) is some(year) {
-        <small>
-          "{year} is {wording.month(first)} {year} to {wording.month(@last)} {year + 1}"
-        </small>
+      if @crossing is some(crossing) and (@chosen.first else @chosen.last) is some(year) {
+        <small>"{year} is {wording.months_in(year, crossing)}"</small>
       }
     </legend>
     <div class="ends">
