@@ -8,7 +8,6 @@ import ./findings { find }
 import ./link { Link, Slots, mentions_a_search }
 import ./outcomes { Funnel, indexes_from, outcomes_of }
 import ./period { Period }
-import ./presses
 import ./profile { Span }
 import ./region { Region }
 import ./search { Search }
@@ -40,11 +39,10 @@ pub fn kept_in_place_of(index: Size) -> Size? {
   @found.kept.first_where(it => it.area_year == area_year)?.index
 }
 
-// A slider's changes give its thumb as their `gesture`, so Back undoes a run of them together. A
-// drag has another name than the keys that follow it. Any other change is a step of its own.
+// Back undoes a run of changes together if they name the same `gesture`, as a slider's do. Any
+// other change is a step of its own.
 fn step_to(next: Link, gesture: Str = "") {
-  name = if gesture != "" and presses.is_down { "drag" } else { gesture }
-  if next != @shown or @is_link_damaged { router.step(next.address(), name: name) }
+  if next != @shown or @is_link_damaged { router.step(next.address(), name: gesture) }
 }
 
 pub fn ask(next: Search, gesture: Str = "") {

@@ -49,7 +49,7 @@ view BandLimit(band: Int) {
     queue if running
 
     await presses.enter_now()
-    finder.set_limit(band, to, gesture: "gap {band}")
+    finder.set_limit(band, to, gesture: presses.gesture_on("gap {band}"))
   }
 
   <div class="band">

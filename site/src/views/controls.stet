@@ -93,7 +93,7 @@ view DepthRange() {
     high = if slid.high == was.high { @bottom } else { slid.high }
     thumb = if low == @top { "deep end" } else { "shallow end" }
     if low < high {
-      finder.set_range(Span { top: low, bottom: high }, gesture: thumb)
+      finder.set_range(Span { top: low, bottom: high }, gesture: presses.gesture_on(thumb))
     } else {
       @thumbs = @stops
     }
