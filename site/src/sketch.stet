@@ -2,7 +2,7 @@
 import ./land { Point }
 import ./region { Region, width_between, wrap }
 
-// If a region goes all the way round, its west and east corners are at the same place.
+// Where a west and an east corner are at the same place, a press holds `both`.
 pub type Side = west | east | both
 
 pub data Corner { side: Side, is_north: Bool }
@@ -18,7 +18,7 @@ pub fn Sketch.new(pointer: Point, base: Region, reach: F64) -> Sketch {
     for (is_north, north) in [(false, base.south), (true, base.north)] {
       place = Point { east: F64(east), north: F64(north) }.beside(pointer)
       if place.distance_to(pointer) <= least_distance {
-        held = Corner { side: if base.width == 360 { :both } else { side }, is_north }
+        held = Corner { side: if has_both_edges_on(east, base) { :both } else { side }, is_north }
         (start, least_distance) = (place, place.distance_to(pointer))
       }
     }
@@ -27,12 +27,20 @@ pub fn Sketch.new(pointer: Point, base: Region, reach: F64) -> Sketch {
   Sketch { base, held, start, pointer }
 }
 
+// Only a region that goes all the way round has such a meridian.
+fn has_both_edges_on(meridian: Int, region: Region) -> Bool {
+  region.width == 360 and wrap(meridian) == region.west
+}
+
 // The corner that stays put. Of two at the same place, the one that's pulled inward is held.
 fn Sketch.anchor(self) -> Point {
   corner = @held else return @start
   meridian = nearest(@start.east)
   (to_west, to_east) = (width_between(@base.west, meridian), width_between(meridian, @base.east()))
-  is_either = corner.side == :both or (to_west == 360 and to_east == 360)
+
+  // An edge that she had typed is entered during the drag, and can part two corners or bring them
+  // together. So they count if they were at one place as she pressed, or if they are now.
+  is_either = corner.side == :both or has_both_edges_on(meridian, @base)
   is_east = if is_either { @pointer.east < @start.east } else { corner.side == :east }
   Point {
     east: F64(if is_east { meridian - to_west } else { meridian + to_east }),

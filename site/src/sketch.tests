@@ -39,6 +39,13 @@ test "if the region changes while a corner is held, the opposite corner is the n
     == expected
 }
 
+test "if two corners that she holds are then parted, the way that she pulls still says which" {
+  (to, expected) = each((190.0, box(-170, 180, 28, 58)), (175.0, box(170, 175, 28, 58)))
+  start = Sketch(Point { east: 180.0, north: 53.0 }, box(180, 180, 28, 53), 1.0)
+  pulled = Sketch { ..start, base: box(170, 180, 28, 53), pointer: Point { east: to, north: 58.0 } }
+  expect pulled.region() == expected
+}
+
 // A press misses its corner by less than half of the 1° that corners are at least apart.
 type Miss = Int where -4 <= it <= 4
 

@@ -20,23 +20,41 @@ type Tool = draw | pan
 // This is as the map was drawn then, since a typed edge may move it before the click comes.
 data Press { place: Point, reach: F64 }
 
+// A gesture ends as `tapped`, `drawn` or `idle`.
+type Gesture =
+  | idle
+  // One pointer is down, and hasn't moved yet.
+  | pressed(Press)
+  // It has moved, and isn't drawing. A second finger or Escape loses the press, so it never will.
+  | dragging(from: Press?)
+  | drawing(Sketch)
+  // These wait for what follows the lift, which is a click or the search's new region.
+  | tapped(Press)
+  | drawn(Region)
+
 var tool = Tool.draw
 var sight = Viewport.around(finder.asked.region)
 var pointers = Pointers.new()
-var pressed: Press? = none
-var tapped: Press? = none
-var is_dragging = false
-var draft: Sketch? = none
-var last_drawn: Region? = none
+var gesture = Gesture.idle
 
 live current = finder.asked.region
+live draft: Region? = if @gesture is :drawing(sketch) { sketch.region() } else { none }
 
 // A region that comes from anywhere but the map may be out of sight. But if it's entered as a drag
 // ends, she has her eye on the map as it is.
 task follow_region {
   restart on @current
 
-  if @last_drawn.take() != @current and not @is_dragging { @sight = Viewport.around(@current) }
+  match @gesture {
+    :dragging(_) | :drawing(_) => return
+    :drawn(region) => {
+      @gesture = :idle
+      if region == @current { return }
+    }
+    else => {}
+  }
+
+  @sight = Viewport.around(@current)
 }
 
 fn point_under(event: PointerEvent) -> Point {
@@ -48,39 +66,54 @@ fn reach_degrees(event: PointerEvent) -> F64 { reach_pixels * width / event.widt
 fn press(event: PointerEvent) {
   if event.button != 0 { return }
   @pointers.press(event)
-  abandon_draft()
 
   // A second finger turns a drawing into a pinch.
-  if @pointers.count() == 1 {
-    @pressed = Press { place: point_under(event), reach: reach_degrees(event) }
+  @gesture = if @pointers.count() == 1 {
+    :pressed(Press { place: point_under(event), reach: reach_degrees(event) })
+  } else {
+    :idle
   }
 }
 
 fn move(event: PointerEvent) {
   motion = @pointers.move(event) else return
-  @is_dragging = true
   presses.leave_field()
+  match @gesture {
+    :pressed(from) => @gesture = :dragging(from)
+    :dragging(_) | :drawing(_) => {}
+    else => @gesture = :dragging(none)
+  }
+
   if @tool == :pan or motion.pointer_count > 1 { return follow(motion, event.width) }
-  Press { place, reach } = @pressed else return
-  start = @draft else Sketch(place, @current, reach)
-  @draft = Sketch { ..start, pointer: point_under(event) }
+  sketch = match @gesture {
+    :dragging(some(from)) => Sketch(from.place, @current, from.reach)
+    :drawing(begun) => begun
+    else => return
+  }
+
+  @gesture = :drawing(Sketch { ..sketch, pointer: point_under(event) })
 }
 
 fn lift(event: PointerEvent) {
-  @tapped = if @pointers.lift(event) { @pressed } else { none }
-  if @draft is some(draft) {
+  is_tap = @pointers.lift(event)
+  @gesture = match @gesture {
+    :pressed(from) if is_tap => :tapped(from)
     // An edge that she had typed has only now been entered.
-    drawn = Sketch { ..draft, base: @current }.region()
-    @last_drawn = drawn
-    finder.set_region(drawn)
+    :drawing(sketch) => :drawn(Sketch { ..sketch, base: @current }.region())
+    else => :idle
   }
 
-  abandon_draft()
+  if @gesture is :drawn(region) { finder.set_region(region) }
+}
+
+fn cancel(event: PointerEvent) {
+  @pointers.cancel(event)
+  @gesture = :idle
 }
 
 // This waits for the click. If a finger's lift opened the dialog, its click would close it again.
 fn open_tapped_cast() {
-  Press { place, reach } = @tapped else return
+  :tapped(Press { place, reach }) = @gesture else return
   index = finder.listed.min_by(it => distance(it, place)) else return
   if distance(index, place) <= reach { cast_sheet.open(index) }
 }
@@ -88,12 +121,6 @@ fn open_tapped_cast() {
 fn distance(index: Size, from: Point) -> F64 {
   place = finder.casts[index].position
   from.distance_to(Point { east: place.degrees_east(), north: place.degrees_north() })
-}
-
-fn abandon_draft() {
-  @pressed = none
-  @is_dragging = false
-  @draft = none
 }
 
 fn follow(motion: Motion, pixels_across: F64) { @sight = @sight.followed(motion, pixels_across) }
@@ -106,7 +133,7 @@ fn turn_wheel(event: PointerEvent) {
 }
 
 fn press_key(event: KeyEvent) {
-  if event.key == "Escape" { abandon_draft() }
+  if event.key == "Escape" { @gesture = :idle }
   motion = gestures.key(event, width, height) else return
   event.prevent_default()
   follow(motion, width)
@@ -126,14 +153,11 @@ pub view RegionMap() {
         on.pointerdown={press(event)}
         on.pointermove={move(event)}
         on.pointerup={lift(event)}
-        on.pointercancel={
-          @pointers.cancel(event)
-          abandon_draft()
-        }
+        on.pointercancel={cancel(event)}
         on.wheel={turn_wheel(event)}
         on.keydown={press_key(event)}
       >
-        <MapLayers sight={@sight} box={@draft?.region() else @current}/>
+        <MapLayers sight={@sight} box={@draft else @current}/>
       </svg>
     </div>
     <RegionFields/>
@@ -172,7 +196,7 @@ view ZoomButton(label: Str, to: Viewport, children: view()) {
 
 view Hint() {
   if @draft is some(draft) {
-    {wording.bounds(draft.region())}
+    {wording.bounds(draft)}
   } else if @tool == :draw {
     "Drag out a region, or click one of its larger dots."
   } else {

@@ -41,6 +41,19 @@ test "a region that's drawn over the date line finds the casts on both sides" {
   expect tab.attribute(css(".turn0"), "transform") == "translate(0 180) scale(2 -2)"
 }
 
+test "the map stays still for a region that she draws, and goes to it by Forward" {
+  set_time_limit(2m)
+  tab = open_world()
+  world = tab.attribute(css(".turn0"), "transform")
+  begin_drag(tab)
+  tab.pointer_up()
+  expect tab.attribute(css(".turn0"), "transform") == world
+  tab.back()
+  expect tab.attribute(css(".turn0"), "transform") == "translate(-936 471.6) scale(7.2 -7.2)"
+  tab.forward()
+  expect tab.attribute(css(".turn0"), "transform") == "translate(-1305 540) scale(9 -9)"
+}
+
 test "the casts east of the date line are drawn beside those west of it" {
   tab = open_world()
   expect tab.attribute(css(".turn360"), "transform") == "translate(720 180) scale(2 -2)"
