@@ -1,7 +1,8 @@
 import test_tabs { css, open_tab }
 import ./cruises { catalog }
 import ./plain { Wish, dots, southern_summer, two_bands }
-import ./views/steps { enter, link_with }
+import ./views/addresses { opening_link }
+import ./views/steps { enter }
 
 with test_tabs
 
@@ -26,9 +27,7 @@ test "the funnel accounts for each of the 6,000 casts" {
 }
 
 test "a range that's narrower than the limit keeps only casts with a reading in it" {
-  tab = open_tab(
-    "/?region=155_-155_28_53&months=1_2_12&vars=oxygen&depths=800_830&gap=100&thin=off_5_season"
-  )
+  tab = open_tab(opening_link(vars: "oxygen", depths: "800_830"))
   expect tab.texts(css(".funnel b"))
     == Wish { variables: [:oxygen], top: 800, bottom: 830 }.funnel(catalog())
   tab.click("Download 79 casts")
@@ -40,7 +39,7 @@ test "a range that's narrower than the limit keeps only casts with a reading in 
 
 test "the funnel, dial, map, profiles and download all follow the bands" {
   set_time_limit(2m)
-  (tab, casts) = (open_tab(link_with("50_300_150")), two_bands.qualifying(catalog()))
+  (tab, casts) = (open_tab(opening_link(gap: "50_300_150")), two_bands.qualifying(catalog()))
   expect tab.texts(css(".funnel b")) == ["1,194", "311", "204", "150", "83"]
   expect tab.texts(css(".dial [aria-pressed=true] small")) == ["15", "24", "44"]
   expect tab.attribute(css(".turn0 .dots.is-kept"), "d") == dots(casts)
@@ -99,7 +98,13 @@ test "the download has the thinned casts, and each one's readings span the range
 test "the widest search, which keeps thousands of casts, is still right" {
   set_time_limit(2m)
   tab = open_tab(
-    "/?region=-180_180_-90_90&months=1_2_3_4_5_6_7_8_9_10_11_12&vars=temperature_salinity&depths=0_500&gap=300&thin=off_5_season"
+    opening_link(
+      region: "-180_180_-90_90",
+      months: "1_2_3_4_5_6_7_8_9_10_11_12",
+      vars: "temperature_salinity",
+      depths: "0_500",
+      gap: "300",
+    )
   )
   expect tab.is_visible("6,000")
   tab.type("Largest gap slider", "200")
@@ -137,6 +142,6 @@ test "on a phone the page fits, and the search is changed in a sheet" {
 
 test "clicking and typing at random breaks nothing" {
   set_time_limit(3m)
-  open_tab(each("/", link_with("50_300_100_600_200"), "{link_with("100")}&years=2020_2022"))
+  open_tab(each("/", opening_link(gap: "50_300_100_600_200"), "{opening_link()}&years=2020_2022"))
     .run_random_steps(60)
 }

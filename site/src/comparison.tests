@@ -2,6 +2,7 @@ import random { Rng }
 import test_tabs { BrowserTab, css, open_tab }
 import ./cruises { catalog }
 import ./plain { Wish }
+import ./views/addresses { copied_address }
 import ./views/steps { Step, take_step }
 
 with test_tabs
@@ -88,8 +89,7 @@ test "whatever she does, its link has all that she chose, and Back retraces ever
   }
 
   tab.click("Copy link")
-  query = (tab.copied() else "").cut('?').1 else panic("a link has a search")
-  expect choices(open_tab("/?{query}", browser: "colleague")) == earlier.pop()
+  expect choices(open_tab(copied_address(tab), browser: "colleague")) == earlier.pop()
   for before in reverse earlier {
     tab.back()
     expect choices(tab) == before

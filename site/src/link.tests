@@ -3,7 +3,8 @@ import ./cruises { catalog }
 import ./examples
 import ./plain { Wish }
 import ./samples { banded, winter_search, years_of }
-import ./views/steps { enter, link_with, open_at }
+import ./views/addresses { copied_address, opening_link }
+import ./views/steps { enter, open_at }
 
 const shared =
   "/?region=100_-90_-30_60&months=1_11_12&vars=nitrate&depths=0_450&gap=90&thin=off_2_season"
@@ -139,7 +140,7 @@ test "bands are written from the top down, and a link with them is never read if
 }
 
 test "a link with unreadable bands isn't read" {
-  expect read_address(link_with("1_1_11000_2_5_1999_7"))?.asked.bands
+  expect read_address(opening_link(gap: "1_1_11000_2_5_1999_7"))?.asked.bands
     == banded([1, 2, 1999], [1, 11_000, 5, 7])
   gap = each(
     "",
@@ -159,7 +160,7 @@ test "a link with unreadable bands isn't read" {
     "50_600_100_300_150",
     "50_1_50_2_50_3_50_4_50",
   )
-  expect read_address(link_with(gap)) is none
+  expect read_address(opening_link(gap: gap)) is none
 }
 
 test "years are written only if one is set, and a link with them is never read if it's cut short" {
@@ -344,19 +345,19 @@ test "the link that's copied is to the search on the screen" with test_tabs {
   tab = open_tab(shared)
   tab.click("Feb")
   tab.click("Copy link")
-  expect (tab.copied() else "").ends_with(shared.replace("months=1_", "months=1_2_"))
+  expect copied_address(tab) == shared.replace("months=1_", "months=1_2_")
 }
 
 test "the link that's copied from a damaged one is whole" with test_tabs {
   tab = open_tab("/?region=100_-90")
   tab.click("Copy link")
-  expect read_address(tab.copied() else "") == Link { asked: examples.all[0].search }
+  expect read_address(copied_address(tab)) == Link { asked: examples.all[0].search }
 }
 
 test "whatever address she came by, the link that's copied spells out the search and no more"
     with test_tabs {
   set_time_limit(2m)
-  opening = "/?region=155_-155_28_53&months=1_2_12&vars=oxygen_temperature&depths=100_900&gap=100&thin=off_5_season"
+  opening = opening_link()
   (address, expected) = each(
     ("/", opening),
     ("/#top", opening),
@@ -366,27 +367,26 @@ test "whatever address she came by, the link that's copied spells out the search
   )
   tab = open_tab(address)
   tab.click("Copy link")
-  (scheme, some(rest)) = (tab.copied() else "").cut_text("://") else panic("it's a whole link")
-  expect scheme.starts_with("http") and "/{rest.cut('/').1 else ""}" == expected
+  expect copied_address(tab) == expected
 }
 
 test "a copied link has the bands and the pick, and an example removes the split" with test_tabs {
   set_time_limit(2m)
-  tab = open_tab(link_with("50_300_150"))
+  tab = open_tab(opening_link(gap: "50_300_150"))
   while not tab.is_visible("KIT243-12") { tab.click("Next page") }
   tab.click("Compare KIT243-12")
   tab.click("Copy link")
-  query = (tab.copied() else "").cut('?').1 else panic("a link has a search")
-  expect part_of("?{query}", "gap") == "50_300_150"
-  other = open_tab("/?{query}", browser: "colleague")
+  address = copied_address(tab)
+  expect part_of(address, "gap") == "50_300_150"
+  other = open_tab(address, browser: "colleague")
   expect other.is_visible("83 hold up.") and other.is_visible("Remove KIT243-12")
   expect other.count(css(".examples [aria-pressed=true]")) == 0
   other.click("North Pacific winter")
   expect other.is_visible("67 hold up.") and part_of(other.address(), "gap") == "100"
 
   // Every cut leaves a link that's known to be damaged. The page is shown those in the bands.
-  for size in "picks=".size..query.size {
-    cut = "/?{query.first_bytes(size)}"
+  for size in "/?picks=".size..address.size {
+    cut = address.first_bytes(size)
     expect read_address(cut) is none and mentions_a_search(name => part_of(cut, name))
     if ["picks=", "gap=50", "_300_15", "_300_150", "_seaso"].any(end => cut.ends_with(end)) {
       other.visit(cut)
@@ -404,16 +404,16 @@ test "a copied link has her years, and the pick that they hide" with test_tabs {
   enter(tab, "First year", "2021")
   expect tab.texts(picks) == ["PET525-05, 1 Jun 2021"]
   tab.click("Copy link")
-  query = (tab.copied() else "").cut('?').1 else panic("a link has a search")
-  other = open_tab("/?{query}", browser: "colleague")
+  address = copied_address(tab)
+  other = open_tab(address, browser: "colleague")
   expect other.value("First year") == "2021" and other.value("Last year") == ""
   expect other.is_visible("34 hold up.") and other.texts(picks) == ["PET525-05, 1 Jun 2021"]
   enter(other, "First year", "")
   expect other.texts(picks) == both and other.has_text(css("button.pick-0"), "TER203-01")
 
   // Every cut leaves a link that's known to be damaged. The page is shown those near the years.
-  for size in "picks=".size..query.size {
-    cut = "/?{query.first_bytes(size)}"
+  for size in "/?picks=".size..address.size {
+    cut = address.first_bytes(size)
     expect read_address(cut) is none and mentions_a_search(name => part_of(cut, name))
     if ["picks=", "years=", "=202", "=2021_", "_any", "_seaso"].any(end => cut.ends_with(end)) {
       other.visit(cut)
@@ -436,7 +436,6 @@ test "a link with a pick, a year, bands and thinning has its parts in this order
   tab.click("Compare TER451-08")
   tab.click("Copy link")
   expect tab.texts(css(".funnel b"))[4..] == ["24", "21"]
-  expect (tab.copied() else "").ends_with(
-    "/?picks=3946_____&years=2021_any&region=155_-155_28_53&months=1_2_12&vars=oxygen_temperature&depths=100_900&gap=50_300_150&thin=on_2_calendar"
-  )
+  expect copied_address(tab)
+    == "/?picks=3946_____&years=2021_any&region=155_-155_28_53&months=1_2_12&vars=oxygen_temperature&depths=100_900&gap=50_300_150&thin=on_2_calendar"
 }

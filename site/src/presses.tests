@@ -1,20 +1,9 @@
 // She types in a field, and presses something else with no Enter between.
 import test_tabs { BrowserTab, css, open_tab }
-import ./views/steps { enter, link_with, open_at }
+import ./views/addresses { copied_address, opening_link }
+import ./views/steps { click_at, drag, enter, hold, on_opening_map, open_at, thumb_x }
 
 with test_tabs
-
-// The pointer stays where it is, whatever the page does.
-fn press_at(tab: BrowserTab, target: Str, x: F64, y: F64, by_finger: Bool = false) {
-  if by_finger {
-    tab.finger_down(target, x, y)
-    tab.finger_up()
-  } else {
-    tab.point_at(target, x, y)
-    tab.pointer_down()
-    tab.pointer_up()
-  }
-}
 
 // The test browser won't aim at a control that's disabled, so that's aimed at through the page.
 fn press(tab: BrowserTab, target: Str, by_finger: Bool = false) {
@@ -22,7 +11,7 @@ fn press(tab: BrowserTab, target: Str, by_finger: Bool = false) {
   frame = if tab.is_disabled(target) { css(".page") } else { target }
   corner = tab.bounding_box(frame)
   (x, y) = (box.x + box.width / 2.0 - corner.x, box.y + box.height / 2.0 - corner.y)
-  press_at(tab, frame, x, y, by_finger: by_finger)
+  click_at(tab, frame, (x, y), by_finger: by_finger)
 }
 
 test "Download saves the search with the year that she has just typed" {
@@ -45,7 +34,7 @@ test "Copy link copies the search with the year that she has just typed" {
   tab.click("Copy link")
   tab.type("First year", "2021")
   press(tab, "Copy link")
-  other = open_tab("/?{(tab.copied() else "").cut('?').1 else ""}", browser: "colleague")
+  other = open_tab(copied_address(tab), browser: "colleague")
   expect other.is_visible("18 hold up.") and other.has_text(css(".headline p"), "· from 2021–22 ·")
 }
 
@@ -76,15 +65,6 @@ test "a press on an offer that her entry takes away does nothing more" {
   expect tab.value("Largest gap") == "100" and tab.is_visible("67 hold up.")
 }
 
-// The opening map has 180° and 40.5°N in its middle, at 7.2 units to a degree.
-fn map_x(east: F64) -> F64 { 360.0 + 7.2 * (east - 180.0) }
-
-fn map_y(north: F64) -> F64 { 180.0 - 7.2 * (north - 40.5) }
-
-fn point_on_map(tab: BrowserTab, east: F64, north: F64) {
-  tab.point_at(css("#map"), map_x(east), map_y(north))
-}
-
 test "on the map, a drag that leaves a typed edge goes by the places that were shown" {
   set_time_limit(2m)
   (from, to, region, count) = each(
@@ -93,10 +73,7 @@ test "on the map, a drag that leaves a typed edge goes by the places that were s
   )
   tab = open_at(1400)
   tab.type("West edge", "170E")
-  point_on_map(tab, from.0, from.1)
-  tab.pointer_down()
-  point_on_map(tab, to.0, to.1)
-  tab.pointer_up()
+  drag(tab, css("#map"), [on_opening_map(from.0, from.1), on_opening_map(to.0, to.1)])
   expect tab.texts(css(".headline p"))[0].split_text(" · ").list().last() == region
   expect tab.is_visible("{count} hold up.")
 }
@@ -105,7 +82,7 @@ test "on the map, a click that leaves a typed edge opens the dot that she presse
   set_time_limit(2m)
   tab = open_at(1400)
   tab.type("West edge", "170E")
-  press_at(tab, css("#map"), map_x(172.32), map_y(37.83), by_finger: each(false, true))
+  click_at(tab, css("#map"), on_opening_map(172.32, 37.83), by_finger: each(false, true))
   expect tab.texts(css("dialog h2")) == ["Cast SKU338-04"]
   expect tab.has_text(css(".headline p"), "170°E to 155°W")
 }
@@ -121,7 +98,7 @@ table Scene | width: Int | gap: Str      | field: Str    | typed: Str {
 }
 
 fn set_up(scene: Scene, browser: Str) -> BrowserTab {
-  tab = open_tab(link_with(scene.gap), browser: browser)
+  tab = open_tab(opening_link(gap: scene.gap), browser: browser)
   tab.resize(scene.width, 900)
   if scene == :phone { tab.click("Change the search") }
   if scene == :depth { tab.click("Worst gap") }
@@ -133,7 +110,7 @@ fn set_up(scene: Scene, browser: Str) -> BrowserTab {
 fn outcome(tab: BrowserTab) -> List<Text> {
   var seen = tab.texts(css(".headline, .funnel, dialog h2, tbody, .picks button"))
   seen.push(tab.attribute(css(".turn0"), "transform") else "")
-  seen.push("{tab.downloads().size} {(tab.copied() else "").cut('?').1 else ""} {tab.address()}")
+  seen.push("{tab.downloads().size} {copied_address(tab)} {tab.address()}")
   tab.back()
   seen + [tab.address()]
 }
@@ -180,10 +157,7 @@ test "a press on a slider comes after the entry, and sets its thumb to the place
   )
   tab = open_at(1400)
   tab.type(field, typed)
-
-  // A thumb is 16 pixels wide, and its middle marks the value.
-  x = 8.0 + share * (tab.bounding_box(slider).width - 16.0)
-  press_at(tab, slider, x, 5.0, by_finger: each(false, true))
+  click_at(tab, slider, (thumb_x(tab, slider, share), 5.0), by_finger: each(false, true))
   expect settings(tab) == slid
   tab.back()
   expect settings(tab) == entered
@@ -194,7 +168,7 @@ test "a press on a stripe opens the cast that was highlighted, unless the entry 
   (column, opened) = each<(F64, List<Text>)>((52.4, []), (190.4, ["Cast SHE385-06"]))
   (tab, stripes) = (open_at(1200), css(".coverage .plot svg"))
   tab.type("First year", "2021")
-  press_at(tab, stripes, column, 500.0, by_finger: each(false, true))
+  click_at(tab, stripes, (column, 500.0), by_finger: each(false, true))
   expect tab.texts(css("dialog h2")) == opened and tab.is_visible("18 hold up.")
 }
 
@@ -207,14 +181,11 @@ test "whichever corner she pulls, the opposite one is as she typed it, and Back 
   )
   (tab, map) = (open_at(1200), css("#map"))
   tab.type(field, typed)
+  places = [on_opening_map(from.0, from.1), on_opening_map(to.0, to.1)]
   if each(false, true) {
-    tab.finger_down(map, map_x(from.0), map_y(from.1))
-    tab.finger_move(map, map_x(to.0), map_y(to.1))
-    tab.finger_up()
+    drag(tab, map, places, by_finger: true)
   } else {
-    point_on_map(tab, from.0, from.1)
-    tab.pointer_down()
-    point_on_map(tab, to.0, to.1)
+    hold(tab, map, places)
     expect tab.value(field).replace("°", "") == typed
     tab.pointer_up()
   }
@@ -230,7 +201,7 @@ test "a press that leaves a bad entry or a new split makes neither, and still do
   tab = open_at(1400)
   tab.type(field, typed)
   press(tab, "Mar")
-  expect tab.address() == link_with("100").replace("1_2_12", "1_2_3_12")
+  expect tab.address() == opening_link(months: "1_2_3_12")
   expect tab.count(css("[data-kind=error]")) == refusals and tab.value("Last year") == ""
 }
 
@@ -238,10 +209,7 @@ test "sliding off Download makes just her entry, and a refused entry doesn't sto
   set_time_limit(2m)
   (tab, download) = (open_at(1400), css("main .primary"))
   tab.type("First year", "2021")
-  tab.point_at(download, 20.0, 10.0)
-  tab.pointer_down()
-  tab.point_at(download, 20.0, 150.0)
-  tab.pointer_up()
+  drag(tab, download, [(20.0, 10.0), (20.0, 150.0)])
   expect tab.downloads().is_empty() and tab.is_visible("18 hold up.")
 
   tab.type("Last year", "2019")
@@ -268,10 +236,7 @@ test "a click in another field leaves the focus there, and it shows what her ent
 
 // Drags the map 100 pixels to the right, and returns where that leaves it.
 fn pan_right(tab: BrowserTab) -> Text? {
-  tab.point_at(css(".map"), 300.0, 200.0)
-  tab.pointer_down()
-  tab.point_at(css(".map"), 400.0, 200.0)
-  tab.pointer_up()
+  drag(tab, css(".map"), [(300.0, 200.0), (400.0, 200.0)])
   tab.attribute(css(".turn0"), "transform")
 }
 
@@ -302,7 +267,7 @@ test "in the phone's sheet, a tap outside or on a month makes her entry, and Esc
   tab.click("Change the search")
   tab.type("First year", "2021")
   match step {
-    :tap_outside => press_at(tab, css("dialog"), 195.0, -20.0, by_finger: true)
+    :tap_outside => click_at(tab, css("dialog"), (195.0, -20.0), by_finger: true)
     :tap_november => press(tab, "Nov", by_finger: true)
     :escape => tab.press("escape")
   }

@@ -1,7 +1,8 @@
 import test_tabs { css, open_tab }
 import ../cruises { catalog }
 import ../plain { Wish, monsoon }
-import ./steps { enter, enter_years, link_with }
+import ./addresses { opening_link }
+import ./steps { enter, enter_years }
 
 with test_tabs
 
@@ -51,9 +52,7 @@ test "when no cast reaches both ends, she isn't offered a wider gap" {
   wish = Wish { months: [1], variables: [:nitrate], bottom: 2000 }
   counts = wish.funnel(catalog())
   expect counts[1] != "0" and counts[3] == "0"
-  tab = open_tab(
-    "/?region=155_-155_28_53&months=1&vars=nitrate&depths=100_2000&gap=100&thin=off_5_season"
-  )
+  tab = open_tab(opening_link(months: "1", vars: "nitrate", depths: "100_2000"))
   expect tab.texts(css(".advice"))
     == ["No cast is good at the ends and between. Ask for fewer variables, or other depths."]
 }
@@ -67,25 +66,26 @@ test "taking the offer leaves the focus on the headline" {
 
 test "with bands, the button names the limits that the best cast needs, and is one step" {
   set_time_limit(2m)
-  tab = open_tab(link_with("20_300_40"))
+  tab = open_tab(opening_link(gap: "20_300_40"))
   expect tab.is_visible("None holds up.")
   expect tab.has_text(
     css(".advice p"),
     "SHE300-18, whose worst gap is 46 m, against a limit of 40 m.",
   )
   tab.press_in("Allow 22 m above 300 m and 46 m below 300 m", "enter")
-  expect tab.address() == link_with("22_300_46") and tab.texts(css("tbody button")) == ["SHE300-18"]
+  expect tab.address() == opening_link(gap: "22_300_46")
+    and tab.texts(css("tbody button")) == ["SHE300-18"]
   expect tab.texts(css("h2:focus")) == ["The catalog lists 204 casts. 1 holds up."]
   tab.back()
-  expect tab.address() == link_with("20_300_40")
+  expect tab.address() == opening_link(gap: "20_300_40")
   enter(tab, "Largest gap below 300 m", "150")
   tab.click("Allow 22 m above 300 m")
-  expect tab.address() == link_with("22_300_150")
+  expect tab.address() == opening_link(gap: "22_300_150")
 }
 
 test "a button that names four limits fits a phone" {
   set_time_limit(2m)
-  tab = open_tab(link_with("1_200_1_400_1_600_1"))
+  tab = open_tab(opening_link(gap: "1_200_1_400_1_600_1"))
   tab.resize(320, 700)
   expect tab.texts(css(".advice button"))[0].ends_with(" m below 600 m")
   expect not tab.overflows_horizontally(css("html"))

@@ -1,7 +1,8 @@
 import test_tabs { BrowserTab, css, open_tab, wait }
 import ../cruises { catalog }
 import ../plain { Wish, dots, good_readings, two_bands }
-import ./steps { enter, link_with }
+import ./addresses { opening_link }
+import ./steps { enter }
 
 with test_tabs
 
@@ -50,7 +51,7 @@ test "a split keeps the same casts, thinned or not, until a limit is changed" {
 
 test "a band's bars count the casts that would qualify if only its limit changed" {
   set_time_limit(2m)
-  (tab, listed) = (open_tab(link_with("50_300_150")), Wish {}.listed(catalog()))
+  (tab, listed) = (open_tab(opening_link(gap: "50_300_150")), Wish {}.listed(catalog()))
   expect has_bar(tab, 0, 40, 46) and has_bar(tab, 0, 100, 99)
   expect has_bar(tab, 1, 100, 60) and has_bar(tab, 1, 200, 91)
   for limit in [10, 50, 150, 300] {
@@ -69,7 +70,7 @@ test "a band's bars count the casts that would qualify if only its limit changed
 
 test "a gap that begins at a split doesn't reach into the band above" {
   set_time_limit(2m)
-  tab = open_tab(link_with("50_300_150"))
+  tab = open_tab(opening_link(gap: "50_300_150"))
   enter(tab, "Split 1", "252")
   expect_bands(tab, "50 252 150", 87)
   expect is_kept(tab, "KIT243-09") and tab.is_focused("Split 1")
@@ -80,7 +81,7 @@ test "a gap that begins at a split doesn't reach into the band above" {
 
 test "a band outside her depths is marked as unused, and can be edited to no effect" {
   set_time_limit(2m)
-  tab = open_tab(link_with("50_300_150"))
+  tab = open_tab(opening_link(gap: "50_300_150"))
   enter(tab, "From depth", "300")
   expect_bands(tab, "50 300 150", 108)
   expect tab.texts(css(".band:has(.badge) b")) == ["Above 300 m"] and is_kept(tab, "KIT243-09")
@@ -107,7 +108,7 @@ fn expect_refused(tab: BrowserTab, field: Str, text: Str, reason: Str) {
 
 test "a thin band needs no reading, and splits can't meet, cross or number four" {
   set_time_limit(3m)
-  tab = open_tab(link_with("150"))
+  tab = open_tab(opening_link(gap: "150"))
   for depth in ["400", "410"] { enter(tab, "New split", depth) }
   expect_bands(tab, "150 400 150 410 150", 104)
   enter(tab, "Largest gap at 400–410 m", "60")
@@ -131,7 +132,7 @@ test "a thin band needs no reading, and splits can't meet, cross or number four"
 
 test "a split is a whole number of meters from 1 to 1,999, and a band's limit is as the one was" {
   set_time_limit(3m)
-  tab = open_tab(link_with("50_300_150"))
+  tab = open_tab(opening_link(gap: "50_300_150"))
   for field in ["New split", "Split 1"] {
     for text in ["0", "2000", "28.5", "deep", ""] {
       expect_refused(tab, field, text, "Enter whole meters from 1 to 1999.")
@@ -146,7 +147,7 @@ test "a split is a whole number of meters from 1 to 1,999, and a band's limit is
 
 test "removing a split joins its bands under the smaller limit, and Back parts them again" {
   set_time_limit(2m)
-  tab = open_tab(link_with("50_300_100_600_200"))
+  tab = open_tab(opening_link(gap: "50_300_100_600_200"))
   expect_bands(tab, "50 300 100 600 200", 80)
   tab.press_in("Remove the split at 600 m", "enter")
   expect_bands(tab, "50 300 100", 60)

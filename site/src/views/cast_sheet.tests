@@ -1,22 +1,16 @@
-import test_tabs { BrowserTab, css, open_tab }
+import test_tabs { css, open_tab }
 import ../cruises { catalog }
 import ../plain { Wish, good_readings }
-import ./steps { enter }
+import ./steps { click_at, enter, on_opening_map }
 
 with test_tabs
-
-fn click_at(tab: BrowserTab, selector: Str, x: F64, y: F64) {
-  tab.point_at(css(selector), x, y)
-  tab.pointer_down()
-  tab.pointer_up()
-}
 
 test "a click on a stripe shows that cast's good readings apart from the rest" {
   set_time_limit(2m)
   (tab, listed) = (open_tab("/"), Wish {}.listed(catalog()))
   column = listed.find_where(it => not Wish { variables: [:oxygen] }.can_climb(it, 2000))
     else panic("one falls short")
-  click_at(tab, ".coverage .plot svg", F64(column) + 0.5, 500.0)
+  click_at(tab, css(".coverage .plot svg"), (F64(column) + 0.5, 500.0))
   good = good_readings(listed[column], :oxygen)
   expect tab.texts(css("dialog h2, .verdict b")) == ["Cast {listed[column].name}", "Falls short."]
   expect tab.texts(css(".record-oxygen small"))[0].starts_with("{good.size} good, ")
@@ -41,7 +35,7 @@ test "a click on the map opens the cast there, east of the date line too, and ke
   cast = Wish {}.qualifying(catalog()).first_where(it => it.position.longitude < 0)
     else panic("one is there")
   (east, north) = (cast.position.degrees_east() + 360.0, cast.position.degrees_north())
-  click_at(tab, "#map", 360.0 + 7.2 * (east - 180.0), 180.0 - 7.2 * (north - 40.5))
+  click_at(tab, css("#map"), on_opening_map(east, north))
   expect tab.texts(css("dialog h2")) == ["Cast {cast.name}"]
   tab.click("Compare it")
   tab.click("Close")
@@ -59,7 +53,7 @@ test "a cast that was thinned out leads to the one that was kept" {
   column = listed.find(thinned[each(0, thinned.size - 1)]) else panic("it's listed")
   winner = kept.first_where(it => Wish {}.thinned([it, listed[column]], 5, 12).size == 1)
     else panic("one is kept")
-  click_at(tab, ".coverage .plot svg", F64(column) + 0.5, 500.0)
+  click_at(tab, css(".coverage .plot svg"), (F64(column) + 0.5, 500.0))
   tab.click("{winner.name} was kept instead")
   expect tab.texts(css("dialog h2, .verdict b")) == ["Cast {winner.name}", "Qualifies."]
 }

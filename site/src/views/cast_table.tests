@@ -3,7 +3,8 @@ import ../cast { Cast }
 import ../cruises { catalog }
 import ../examples
 import ../plain { Wish, dots, two_bands }
-import ./steps { enter, link_with }
+import ./addresses { opening_link }
+import ./steps { enter }
 
 with test_tabs
 
@@ -36,7 +37,7 @@ fn cell_after(cells: [Text], name: Str) -> Text {
 
 test "with bands, the table gives each cast's worst gap with its limit, and sorts by share" {
   set_time_limit(2m)
-  tab = open_tab(link_with("50"))
+  tab = open_tab(opening_link(gap: "50"))
   tab.click("Widest gap")
   enter(tab, "New split", "300")
   enter(tab, "Largest gap below 300 m", "150")
@@ -54,7 +55,7 @@ test "with bands, the table gives each cast's worst gap with its limit, and sort
 
 test "with bands, a cast is thinned out for its worst gap, though its widest is narrower" {
   set_time_limit(2m)
-  tab = open_tab(link_with("50_300_150"))
+  tab = open_tab(opening_link(gap: "50_300_150"))
   tab.click("Keep the best per area and year")
   kept = whole_table(tab, ":nth-child(1), :nth-child(4), :nth-child(5)")
   expect kept.size == 3 * 48

@@ -2,7 +2,8 @@ import random
 import test_tabs { BrowserTab, css, open_tab }
 import ../cruises { catalog }
 import ../plain { Wish }
-import ./steps { enter, link_with }
+import ./addresses { opening_link }
+import ./steps { drag, enter, thumb_x }
 
 with test_tabs
 
@@ -71,13 +72,6 @@ test "an entry that makes no sense changes nothing" {
   }
 }
 
-// A slider's thumb is 16 pixels wide, and its middle marks the value.
-fn thumb_x(tab: BrowserTab, slider: Str, value: Int) -> F64 {
-  [least, most] = ["min", "max"].filter_map(name => tab.attribute(slider, name)?.to_float())
-    else panic("a slider has its limits")
-  8.0 + (tab.bounding_box(slider).width - 16.0) * (F64(value) - least) / (most - least)
-}
-
 fn value_of(tab: BrowserTab, slider: Str) -> Int {
   tab.value(slider).to_int() else panic("a slider has a number")
 }
@@ -88,20 +82,14 @@ fn drag_by(tab: BrowserTab, slider: Str, change: Int, by_finger: Bool = false) {
   tab.focus(slider)
   (panel, from) = (css("aside"), value_of(tab, slider))
   (box, corner) = (tab.bounding_box(slider), tab.bounding_box(panel))
-  [start, middle, end] = [from, from + change / 2, from + change].map(
-    value => box.x - corner.x + thumb_x(tab, slider, value)
-  ) else panic("there are three")
-  y = box.y - corner.y + box.height / 2.0
-  if by_finger {
-    tab.finger_down(panel, start, y)
-    for x in [middle, end] { tab.finger_move(panel, x, y) }
-    tab.finger_up()
-  } else {
-    tab.point_at(panel, start, y)
-    tab.pointer_down()
-    for x in [middle, end] { tab.point_at(panel, x, y) }
-    tab.pointer_up()
-  }
+  [least, most] = ["min", "max"].filter_map(name => tab.attribute(slider, name)?.to_float())
+    else panic("a slider has its limits")
+  places = [from, from + change / 2, from + change].map(value => {
+    x = thumb_x(tab, slider, (F64(value) - least) / (most - least))
+    (box.x - corner.x + x, box.y - corner.y + box.height / 2.0)
+  })
+
+  drag(tab, panel, places, by_finger: by_finger)
 }
 
 test "Back undoes the key presses on a slider, and then the drag before them" {
@@ -138,7 +126,7 @@ fn slider_values(tab: BrowserTab) -> List<Int> { sliders.map(it => value_of(tab,
 test "in any mix of drags and keys on the sliders, Back undoes one drag or one run of keys" {
   set_time_limit(3m)
   favorite = each(0..sliders.size)
-  tab = open_tab(link_with("50_300_50"))
+  tab = open_tab(opening_link(gap: "50_300_50"))
   tab.resize(1400, 1200)
   var rng = random.new(favorite), earlier = List<List<Int>>(), last_keyed: Int? = none
   for _ in 0..8 {

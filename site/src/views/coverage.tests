@@ -2,7 +2,8 @@ import random
 import test_tabs { BoundingBox, BrowserTab, css, open_tab }
 import ../cruises { catalog }
 import ../plain { Wish, good_readings, two_bands }
-import ./steps { enter, link_with }
+import ./addresses { opening_link }
+import ./steps { click_at, click_here, enter }
 
 with test_tabs
 
@@ -41,7 +42,7 @@ test "a gap is drawn between the good readings round it, and pointing at it give
 
 test "a stripe and its sheet mark just the gaps that break their own limit" {
   set_time_limit(2m)
-  (tab, listed) = (open_tab(link_with("50_300_150")), two_bands.listed(catalog()))
+  (tab, listed) = (open_tab(opening_link(gap: "50_300_150")), two_bands.listed(catalog()))
   expect tab.count(css(".stripe .hole.is-gappy"))
     == listed.sum(cast => two_bands.gaps(cast).count(gap => gap.width() > gap.limit))
   expect tab.count(css(".stripe.is-kept .hole")) == 0
@@ -51,8 +52,7 @@ test "a stripe and its sheet mark just the gaps that break their own limit" {
   tab.point_at(css(".coverage .plot svg"), F64(column) + 0.5, 500.0)
   sentence = "Temperature has a gap of 74 m, at 252–326 m, against a limit of 50 m."
   expect tab.has_text(css(".coverage .caption"), sentence)
-  tab.pointer_down()
-  tab.pointer_up()
+  click_here(tab)
   expect tab.texts(css(".verdict p")) == ["Gap too wide. {sentence}"]
   for place in [".stripe:nth-of-type({column + 1})", "dialog"] {
     expect tab.count(css("{place} .hole")) == 1
@@ -79,9 +79,7 @@ test "a stripe on a later page has its own year, and opens its own cast" {
   tab.click(css(".coverage button", text: "2"))
   cast = Wish { months: [12, 1, 2, 3, 4] }.listed(catalog())[240]
   expect tab.texts(css(".coverage .mark"))[0] == "{cast.date.year}"
-  tab.point_at(css(".coverage .plot svg"), 0.5, 500.0)
-  tab.pointer_down()
-  tab.pointer_up()
+  click_at(tab, css(".coverage .plot svg"), (0.5, 500.0))
   expect tab.texts(css("dialog h2")) == ["Cast {cast.name}"]
 }
 
@@ -162,9 +160,8 @@ test "whatever the search, page and screen, every year has its mark, and a label
     months: rng.sample(List.filled_by(12, i => i + 1), rng.between(3, 9)),
   }
 
-  tab = open_tab(
-    "/?region={wish.west}_{wish.east}_28_53&months={wish.months.map(it => "{it}").join("_")}&vars=oxygen_temperature&depths=100_900&gap=100&thin=off_5_season"
-  )
+  months = wish.months.map(it => "{it}").join("_")
+  tab = open_tab(opening_link(region: "{wish.west}_{wish.east}_28_53", months: months))
   for page, years in wish.listed(catalog()).map(cast => Int(cast.date.year)).chunks(240) {
     if page > 0 { tab.click(css(".coverage button", text: "{page + 1}")) }
     for width in [320, rng.between(321, 799), rng.between(800, 1100), 1600] {
@@ -176,7 +173,7 @@ test "whatever the search, page and screen, every year has its mark, and a label
 
 test "the years' labels are fitted again when a split's label narrows the plot" {
   set_time_limit(2m)
-  tab = open_tab(link_with("100_50_100"))
+  tab = open_tab(opening_link(gap: "100_50_100"))
   years = Wish {}.listed(catalog()).map(cast => Int(cast.date.year))
   tab.resize(390, 800)
   expect_years_marked(tab, years, 390)

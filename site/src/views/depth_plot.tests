@@ -1,7 +1,8 @@
 import random
 import test_tabs { BrowserTab, css, open_tab }
 import ../cruises { catalog }
-import ./steps { enter, link_with }
+import ./addresses { opening_link }
+import ./steps { click_at, click_here, enter }
 
 with test_tabs
 
@@ -27,7 +28,7 @@ test "the stripes, the charts and the sheet label each split in the range, howev
     ("150_400_150_410_150_1500_150", [400, 410]),
     ("150_897_150_898_150_899_150", [897, 898, 899]),
   )
-  tab = open_tab(link_with(gap))
+  tab = open_tab(opening_link(gap: gap))
   cast = catalog().first_where(it => it.name == tab.texts(css("tbody button"))[0])
     else panic("it's listed")
   for width in [1280, 320] {
@@ -49,7 +50,7 @@ test "the stripes, the charts and the sheet label each split in the range, howev
 
 test "a split's line comes and goes with her depths" {
   set_time_limit(2m)
-  tab = open_tab(link_with("50_300_150"))
+  tab = open_tab(opening_link(gap: "50_300_150"))
   enter(tab, "From depth", "300")
   expect tab.count(css(".split-line, .split-label")) == 0
   enter(tab, "From depth", "299")
@@ -58,7 +59,7 @@ test "a split's line comes and goes with her depths" {
 
 test "the values' labels don't run together in plots that a split's label has narrowed" {
   set_time_limit(2m)
-  tab = open_tab(link_with("150_300_150").replace("temperature", "temperature_salinity_nitrate"))
+  tab = open_tab(opening_link(vars: "oxygen_temperature_salinity_nitrate", gap: "150_300_150"))
   tab.click(css("tbody tr:first-child button"))
   for width in [320, 640, 1280] {
     tab.resize(width, 800)
@@ -68,11 +69,6 @@ test "the values' labels don't run together in plots that a split's label has na
       for i, mark in marks { expect not marks[..i].any(it => it.overlaps(mark)) }
     }
   }
-}
-
-fn press_and_lift(tab: BrowserTab) {
-  tab.pointer_down()
-  tab.pointer_up()
 }
 
 // Points at a place in a plot, in pixels from the window's left and from the plot's top.
@@ -92,7 +88,7 @@ test "on a screen scaled to 200%, a click opens the stripe that the caption name
   tab.resize(1385, 900, pixel_ratio: 2.0)
   point_in(tab, ".coverage", 624.5, 80.0)
   expect captioned(tab) == "FUL417-01"
-  press_and_lift(tab)
+  click_here(tab)
   expect tab.texts(css("dialog h2")) == ["Cast FUL417-01"]
 }
 
@@ -120,7 +116,7 @@ test "at any scale, a click takes the cast that's highlighted, and nothing if no
     }
 
     highlighted = captioned(tab)
-    press_and_lift(tab)
+    click_here(tab)
     expect tab.texts(css("dialog h2")) == ["Cast {highlighted}"]
     tab.press("escape")
   }
@@ -131,11 +127,11 @@ test "at any scale, a click takes the cast that's highlighted, and nothing if no
       (across, down) = (rng.between(percent / 2, 3 * percent), rng.between(10, 2 * percent))
       point_in(tab, chart, (left + F64(across)) / ratio, F64(down) / ratio)
       highlighted = line_in(tab, chart, "pointed")
-      press_and_lift(tab)
+      click_here(tab)
       expect line_in(tab, chart, "picked") == highlighted
       if highlighted is none { continue }
       picked_count += 1
-      press_and_lift(tab)
+      click_here(tab)
       expect line_in(tab, chart, "picked") is none
     }
   }
@@ -146,15 +142,13 @@ test "at any scale, a click takes the cast that's highlighted, and nothing if no
 test "a finger, which highlights nothing beforehand, takes the cast that it lands on" {
   set_time_limit(2m)
   tab = open_tab("/")
-  tab.finger_down(css(".coverage .plot svg"), 52.5, 500.0)
-  tab.finger_up()
+  click_at(tab, css(".coverage .plot svg"), (52.5, 500.0), by_finger: true)
   expect tab.texts(css("dialog h2")) == ["Cast FUL417-01"]
   tab.click("Close")
   tab.point_at(css(".chart-oxygen svg"), 160.0, 300.0)
   highlighted = line_in(tab, ".chart-oxygen", "pointed")
   tab.hover(css("h1"))
-  tab.finger_down(css(".chart-oxygen svg"), 160.0, 300.0)
-  tab.finger_up()
+  click_at(tab, css(".chart-oxygen svg"), (160.0, 300.0), by_finger: true)
   expect highlighted is not none and line_in(tab, ".chart-oxygen", "picked") == highlighted
 }
 
@@ -167,7 +161,7 @@ test "a chart that scrolls under the pointer keeps its depth, and takes a click 
   down = tab.bounding_box(css(".chart-oxygen svg")).y + 0.25 * chart.height - (stripes.y + 10.0)
   tab.scroll_by(css(".coverage .plot"), 0.0, down)
   expect tab.texts(css(".reader b")) == ["300 m"]
-  press_and_lift(tab)
+  click_here(tab)
   expect line_in(tab, ".chart-oxygen", "picked") is not none
   expect line_in(tab, ".chart-oxygen", "picked") == line_in(tab, ".chart-oxygen", "pointed")
 }

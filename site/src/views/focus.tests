@@ -1,23 +1,22 @@
 // Whatever she presses, the keyboard keeps a place on the page.
 import test_tabs { BrowserTab, css, open_tab, role }
+import ./addresses { opening_link }
 
 with test_tabs
 
 // Between them, these show each kind of button that the page draws.
 type Scene = results | advice | cast_sheet | phone_sheet | phone_bands
 
-// This search keeps two pages of casts, so Next page leads to the last.
-const thinned_link = "/?region=155_-155_28_53&months=1_2_12&vars=oxygen_temperature&depths=100_900&gap=80&thin=on_10_season"
-
 fn set_up(tab: BrowserTab, scene: Scene) {
   tab.resize(if scene is :phone_sheet | :phone_bands { 390 } else { 1280 }, 800)
   gap = match scene {
-    :advice => "gap=5"
-    :phone_bands => "gap=50_300_100_600_200"
-    else => "gap=80"
+    :advice => "5"
+    :phone_bands => "50_300_100_600_200"
+    // This keeps two pages of casts, so Next page leads to the last.
+    else => "80"
   }
 
-  tab.visit(thinned_link.replace("gap=80", gap))
+  tab.visit(opening_link(gap: gap, thin: "on_10_season"))
   match scene {
     :results => tab.click("Compare {tab.texts(css("tbody button"))[0]}")
     :advice => {}

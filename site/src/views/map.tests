@@ -1,7 +1,7 @@
 import test_tabs { BrowserTab, css, open_tab }
 import ../cruises { catalog }
 import ../plain { Wish, dots }
-import ./steps { enter }
+import ./steps { drag, enter, hold }
 
 with test_tabs
 
@@ -11,7 +11,8 @@ test "the bright dots are just the qualifying casts, inside the region's outline
   expect tab.attribute(css(".turn0 .region"), "d") == "M155 28h50V53H155Z"
 }
 
-// Shows the whole world with the date line in the middle, at two units to a degree.
+// The map's drawing is 720 by 360. This shows the whole world with the date line in the middle, at
+// two units to a degree.
 fn open_world() -> BrowserTab {
   tab = open_tab("/")
   tab.click("Show the world")
@@ -19,11 +20,7 @@ fn open_world() -> BrowserTab {
 }
 
 // Holds a drag from 170°E 50°N to 160°W 30°N.
-fn begin_drag(tab: BrowserTab) {
-  tab.point_at(css("#map"), 340.0, 80.0)
-  tab.pointer_down()
-  tab.point_at(css("#map"), 400.0, 120.0)
-}
+fn begin_drag(tab: BrowserTab) { hold(tab, css("#map"), [(340.0, 80.0), (400.0, 120.0)]) }
 
 fn edges(tab: BrowserTab) -> Text {
   ["West", "East", "South", "North"].map(side => tab.value("{side} edge")).join(" ")
@@ -63,10 +60,7 @@ test "the casts east of the date line are drawn beside those west of it" {
 test "pulling a corner leaves the opposite one where it is" {
   set_time_limit(2m)
   tab = open_world()
-  tab.point_at(css("#map"), 410.0, 74.0)
-  tab.pointer_down()
-  tab.point_at(css("#map"), 440.0, 60.0)
-  tab.pointer_up()
+  drag(tab, css("#map"), [(410.0, 74.0), (440.0, 60.0)])
   expect edges(tab) == "155°E 140°W 28°N 60°N"
 }
 
@@ -93,12 +87,10 @@ test "Escape abandons a drawing, even if the drag goes on" {
 test "an interrupted touch or a pinch leaves the region alone" {
   set_time_limit(2m)
   tab = open_world()
-  tab.finger_down(css("#map"), 100.0, 200.0)
-  tab.finger_move(css("#map"), 200.0, 250.0)
+  hold(tab, css("#map"), [(100.0, 200.0), (200.0, 250.0)], by_finger: true)
   tab.cancel_touch()
   expect tab.attribute(css(".turn0 .region"), "d") == "M155 28h50V53H155Z"
-  tab.finger_down(css("#map"), 100.0, 200.0)
-  tab.finger_move(css("#map"), 200.0, 250.0)
+  hold(tab, css("#map"), [(100.0, 200.0), (200.0, 250.0)], by_finger: true)
   tab.finger_down(css("#map"), 300.0, 250.0, finger: 2)
   tab.finger_move(css("#map"), 400.0, 250.0, finger: 2)
   tab.finger_up(finger: 2)
@@ -161,14 +153,6 @@ test "the grid's labels are beside their own lines" {
   expect tab.attribute(css(".date-line"), "d") == "M360 0V360"
 }
 
-// The places are in the map's drawing, which is 720 by 360.
-fn drag(tab: BrowserTab, from: (F64, F64), to: (F64, F64)) {
-  tab.point_at(css("#map"), from.0, from.1)
-  tab.pointer_down()
-  tab.point_at(css("#map"), to.0, to.1)
-  tab.pointer_up()
-}
-
 // It shows the world from 180° to 180° at two units to a degree, so 50°S is at 280 and 72°S at 324.
 fn open_southern_ocean() -> BrowserTab {
   tab = open_tab("/")
@@ -179,11 +163,11 @@ fn open_southern_ocean() -> BrowserTab {
 test "a region that goes all the way round can be pulled in from either edge of the map" {
   set_time_limit(2m)
   (tab, y) = (open_southern_ocean(), each(280.0, 324.0))
-  drag(tab, (2.0, y), (220.0, y))
+  drag(tab, css("#map"), [(2.0, y), (220.0, y)])
   expect edges(tab) == "70°W 180° 72°S 50°S"
   expect tab.texts(css(".funnel b")) == ["590", "149", "77", "47", "30"]
   tab.click("Southern Ocean summer")
-  drag(tab, (718.0, y), (220.0, y))
+  drag(tab, css("#map"), [(718.0, y), (220.0, y)])
   expect edges(tab) == "180° 70°W 72°S 50°S" and tab.is_visible("13 hold up.")
 }
 
@@ -192,8 +176,8 @@ test "with its corners in the middle of the map, the way that one is pulled says
   (x, expected, count) = each((420.0, "150°W 180°", 33), (300.0, "180° 150°E", 37))
   tab = open_southern_ocean()
   tab.click("Pan")
-  drag(tab, (100.0, 100.0), (460.0, 100.0))
+  drag(tab, css("#map"), [(100.0, 100.0), (460.0, 100.0)])
   tab.click("Draw")
-  drag(tab, (360.0, 280.0), (x, 280.0))
+  drag(tab, css("#map"), [(360.0, 280.0), (x, 280.0)])
   expect edges(tab) == "{expected} 72°S 50°S" and tab.is_visible("{count} hold up.")
 }

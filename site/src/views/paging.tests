@@ -1,6 +1,7 @@
 // The stripes and the table each have pages, which follow the same rules.
 import test_tabs { BrowserTab, css, open_tab }
-import ./steps { BandStep, Step, enter, link_with, take_band_step, take_step }
+import ./addresses { opening_link }
+import ./steps { BandStep, Step, enter, take_band_step, take_step }
 
 with test_tabs
 
@@ -55,7 +56,7 @@ fn expect_both_on_page(tab: BrowserTab, page: Int, sorted_by: Str = "Widest gap"
 test "both go to their first page just when the search or thinning changes, by Back too" {
   set_time_limit(3m)
   asks_anew = each(true, false)
-  start = "/?region=155_-155_28_53&months=1_2_3_4_12&vars=oxygen_temperature&depths=100_900&gap=100&thin=on_5_season"
+  start = opening_link(months: "1_2_3_4_12", thin: "on_5_season")
   tab = open_tab(start)
   tab.click("Widest gap")
   tab.click("Widest gap")
@@ -76,7 +77,7 @@ test "both go to their first page just when the search or thinning changes, by B
 
 test "each change to the bands returns both to their first page, and keeps the order and the pick" {
   set_time_limit(3m)
-  tab = open_tab(link_with("100_300_150").replace("1_2_12", "1_2_3_4_12"))
+  tab = open_tab(opening_link(months: "1_2_3_4_12", gap: "100_300_150"))
   tab.click("Worst gap")
   pick = tab.texts(css("tbody button"))[0]
   tab.click("Compare {pick}")

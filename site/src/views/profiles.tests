@@ -1,7 +1,7 @@
 import test_tabs { css, open_tab }
 import ../cruises { catalog }
 import ../plain { Wish, good_readings, value_at }
-import ./steps { enter }
+import ./steps { click_at, enter }
 
 with test_tabs
 
@@ -51,9 +51,7 @@ test "a click on a line picks out that cast in every chart" {
   tab = open_tab("/")
   cast = Wish {}.qualifying(catalog()).max_by(it => value_at(it, :oxygen, 400))
     else panic("some qualify")
-  tab.point_at(css(".chart-oxygen svg"), value_at(cast, :oxygen, 400) + 2.0, 400.0)
-  tab.pointer_down()
-  tab.pointer_up()
+  click_at(tab, css(".chart-oxygen svg"), (value_at(cast, :oxygen, 400) + 2.0, 400.0))
   tab.type("Depth to read", "650")
   expect tab.texts(css(".chart-temperature li.pick-0"))
     == ["{cast.name} {value_at(cast, :temperature, 650).to_fixed(2)}"]

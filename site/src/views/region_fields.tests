@@ -1,5 +1,6 @@
 import random
 import test_tabs { BrowserTab, css, open_tab }
+import ./addresses { opening_link }
 import ./steps { enter }
 
 with test_tabs
@@ -50,7 +51,8 @@ test "every edge reads as in the headline, and typing any field back leaves the 
 
   tab = open_tab("/")
   for region in regions + ["-180_180_10_20", "-35_-35_10_20"] {
-    address = "/?region={region}&months=1&vars=oxygen&depths=1000_2000&gap=11000&thin=off_5_season"
+    address =
+      opening_link(region: region, months: "1", vars: "oxygen", depths: "1000_2000", gap: "11000")
     tab.visit(address)
     [west, east, south, north] = edges(tab) else panic("there are four")
     across = if west == east { "all longitudes" } else { "{west} to {east}" }

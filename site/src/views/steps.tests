@@ -18,9 +18,44 @@ pub fn enter_years(tab: BrowserTab, first: Str, last: Str) {
   enter(tab, "Last year", last)
 }
 
-// The opening search with other bands, written as in a link.
-pub fn link_with(gap: Str) -> Text {
-  "/?region=155_-155_28_53&months=1_2_12&vars=oxygen_temperature&depths=100_900&gap={gap}&thin=off_5_season"
+// The pointer stays where it is, whatever the page does.
+pub fn click_here(tab: BrowserTab) {
+  tab.pointer_down()
+  tab.pointer_up()
+}
+
+// A place in an `<svg>` is in its drawing's units, and in anything else it's in pixels.
+pub fn click_at(tab: BrowserTab, target: Str, place: (F64, F64), by_finger: Bool = false) {
+  drag(tab, target, [place], by_finger: by_finger)
+}
+
+// Presses at the first place, moves through the others, and lets go.
+pub fn drag(tab: BrowserTab, target: Str, places: [(F64, F64)], by_finger: Bool = false) {
+  hold(tab, target, places, by_finger: by_finger)
+  if by_finger { tab.finger_up() } else { tab.pointer_up() }
+}
+
+// This is a drag that she hasn't let go of yet.
+pub fn hold(tab: BrowserTab, target: Str, places: [(F64, F64)], by_finger: Bool = false) {
+  (x, y) = places[0]
+  if by_finger {
+    tab.finger_down(target, x, y)
+    for place in places[1..] { tab.finger_move(target, place.0, place.1) }
+  } else {
+    tab.point_at(target, x, y)
+    tab.pointer_down()
+    for place in places[1..] { tab.point_at(target, place.0, place.1) }
+  }
+}
+
+// The opening map has 180° and 40.5°N in its middle, at 7.2 units to a degree.
+pub fn on_opening_map(east: F64, north: F64) -> (F64, F64) {
+  (360.0 + 7.2 * (east - 180.0), 180.0 - 7.2 * (north - 40.5))
+}
+
+// Where a slider's thumb is at this share of its travel. It's 16 pixels wide.
+pub fn thumb_x(tab: BrowserTab, slider: Str, share: F64) -> F64 {
+  8.0 + share * (tab.bounding_box(slider).width - 16.0)
 }
 
 // There's a step for each part of a search and of thinning, and some that change neither.
