@@ -1,7 +1,8 @@
 import test_tabs { css, open_tab }
 import ./cruises { catalog }
-import ./plain { Wish, dots, southern_summer, two_bands }
+import ./plain { Wish, southern_summer, two_bands }
 import ./views/addresses { opening_link }
+import ./views/readouts { expect_kept }
 import ./views/steps { enter }
 
 with test_tabs
@@ -42,7 +43,7 @@ test "the funnel, dial, map, profiles and download all follow the bands" {
   (tab, casts) = (open_tab(opening_link(gap: "50_300_150")), two_bands.qualifying(catalog()))
   expect tab.texts(css(".funnel b")) == ["1,194", "311", "204", "150", "83"]
   expect tab.texts(css(".dial [aria-pressed=true] small")) == ["15", "24", "44"]
-  expect tab.attribute(css(".turn0 .dots.is-kept"), "d") == dots(casts)
+  expect_kept(tab, casts)
   expect tab.texts(css(".readout li")) == ["Median at 300 m 165.1", "Median at 300 m 8.29"]
   tab.click("Download 83 casts")
   lines = tab.downloads()[0].text().lines().map(line => Text(line))

@@ -4,6 +4,7 @@ import ./examples
 import ./plain { Wish }
 import ./samples { banded, winter_search, years_of }
 import ./views/addresses { copied_address, opening_link }
+import ./views/readouts { depths_and_gap }
 import ./views/steps { enter, open_at }
 
 const shared =
@@ -263,8 +264,7 @@ test "Back undoes one slider's moves together, and nothing that came before them
   for stop in ["800", "700"] { tab.type("Deep end", stop) }
   for earlier in ["70 900 120", "50 900 120", "100 900 120", "100 900 80", "100 900 100"] {
     tab.back()
-    expect ["From depth", "To depth", "Largest gap"].map(field => tab.value(field)).join(" ")
-      == earlier
+    expect depths_and_gap(tab) == earlier
   }
 }
 

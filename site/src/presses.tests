@@ -1,6 +1,7 @@
 // She types in a field, and presses something else with no Enter between.
 import test_tabs { BrowserTab, css, open_tab }
 import ./views/addresses { copied_address, opening_link }
+import ./views/readouts { depths_and_gap }
 import ./views/steps { click_at, drag, enter, hold, on_opening_map, open_at, thumb_x }
 
 with test_tabs
@@ -14,6 +15,12 @@ fn press(tab: BrowserTab, target: Str, by_finger: Bool = false) {
   click_at(tab, frame, (x, y), by_finger: by_finger)
 }
 
+fn expect_one_file(tab: BrowserTab, casts: Int, readings: Int) {
+  expect tab.downloads().size == 1
+  rows = tab.downloads()[0].text().lines()[1..]
+  expect rows.size == readings and Set.of(rows.map(row => Text(row.cut(',').0))).size == casts
+}
+
 test "Download saves the search with the year that she has just typed" {
   set_time_limit(2m)
   tab = open_at(1280)
@@ -22,9 +29,7 @@ test "Download saves the search with the year that she has just typed" {
   tab.press("tab")
   tab.type("Last year", "2024")
   press(tab, css("main .primary"))
-  expect tab.downloads().size == 1
-  rows = tab.downloads()[0].text().lines()[1..]
-  expect rows.size == 2089 and Set.of(rows.map(row => Text(row.cut(',').0))).size == 19
+  expect_one_file(tab, 19, 2089)
   expect tab.has_text(css(".headline p"), " · 2021–22 to 2024–25 · ")
 }
 
@@ -144,10 +149,6 @@ test "by mouse or finger, a press on any kind of control gives what Enter and th
   expect outcome(hasty) == outcome(careful)
 }
 
-fn settings(tab: BrowserTab) -> Text {
-  ["From depth", "To depth", "Largest gap"].map(field => tab.value(field)).join(" ")
-}
-
 test "a press on a slider comes after the entry, and sets its thumb to the place that was shown" {
   set_time_limit(2m)
   (field, typed, slider, share, entered, slid) = each(
@@ -158,9 +159,9 @@ test "a press on a slider comes after the entry, and sets its thumb to the place
   tab = open_at(1400)
   tab.type(field, typed)
   click_at(tab, slider, (thumb_x(tab, slider, share), 5.0), by_finger: each(false, true))
-  expect settings(tab) == slid
+  expect depths_and_gap(tab) == slid
   tab.back()
-  expect settings(tab) == entered
+  expect depths_and_gap(tab) == entered
 }
 
 test "a press on a stripe opens the cast that was highlighted, unless the entry takes it away" {
@@ -215,9 +216,8 @@ test "sliding off Download makes just her entry, and a refused entry doesn't sto
   tab.type("Last year", "2019")
   press(tab, download)
   expect tab.is_visible("Last year: It can't be before the first year.")
-  expect tab.value("Last year") == "" and tab.downloads().size == 1
-  rows = tab.downloads()[0].text().lines()[1..]
-  expect rows.size == 691 and Set.of(rows.map(row => Text(row.cut(',').0))).size == 18
+  expect tab.value("Last year") == ""
+  expect_one_file(tab, 18, 691)
 }
 
 test "a click in another field leaves the focus there, and it shows what her entry did to it" {

@@ -1,34 +1,19 @@
-import test_tabs { BrowserTab, css, open_tab, wait }
+import test_tabs { BrowserTab, css, open_tab }
 import ../cruises { catalog }
-import ../plain { Wish, dots, good_readings, two_bands }
+import ../plain { Wish, good_readings, two_bands }
 import ./addresses { opening_link }
+import ./readouts { band_fields, expect_kept, expect_refused, has_dot }
 import ./steps { enter }
 
 with test_tabs
 
-// The limits and splits as their fields show them, from the top down.
-fn fields(tab: BrowserTab) -> Text {
-  var shown = List<Text>()
-  for row in 1..=tab.count(css("aside :is(.band, div.split-row)")) {
-    shown.push(tab.value(css("aside .bands > div:nth-of-type({row}) label input")))
-  }
-
-  shown.join(" ")
-}
-
 fn expect_bands(tab: BrowserTab, shown: Str, holding_up: Int) {
-  expect fields(tab) == shown
+  expect band_fields(tab) == shown
   expect tab.texts(css(".headline strong")) == ["{holding_up} hold up."]
 }
 
 fn has_bar(tab: BrowserTab, band: Int, limit: Int, count: Int) -> Bool {
   tab.count(css(".band:nth-of-type({2 * band + 1}) [title='{limit} m: {count}']")) == 1
-}
-
-fn is_kept(tab: BrowserTab, name: Str) -> Bool {
-  (tab.attribute(css(".turn0 .dots.is-kept"), "d") else "").contains(
-    dots(catalog().filter(cast => cast.name == name))
-  )
 }
 
 test "a split keeps the same casts, thinned or not, until a limit is changed" {
@@ -37,16 +22,15 @@ test "a split keeps the same casts, thinned or not, until a limit is changed" {
   enter(tab, "New split", "300")
   expect_bands(tab, "100 300 100", 67)
   expect tab.value("New split") == ""
-  expect tab.attribute(css(".turn0 .dots.is-kept"), "d") == dots(Wish {}.qualifying(catalog()))
+  expect_kept(tab, Wish {}.qualifying(catalog()))
   tab.click("Keep the best per area and year")
   expect tab.is_visible("Kept (41)")
-  expect tab.attribute(css(".turn0 .dots.is-kept"), "d") == dots(Wish {}.thinned(catalog(), 5, 12))
+  expect_kept(tab, Wish {}.thinned(catalog(), 5, 12))
   enter(tab, "Largest gap above 300 m", "50")
   tab.type("Largest gap below 300 m slider", "150")
   expect_bands(tab, "50 300 150", 83)
   expect tab.is_visible("Kept (48)")
-  expect tab.attribute(css(".turn0 .dots.is-kept"), "d")
-    == dots(two_bands.thinned(catalog(), 5, 12))
+  expect_kept(tab, two_bands.thinned(catalog(), 5, 12))
 }
 
 test "a band's bars count the casts that would qualify if only its limit changed" {
@@ -73,10 +57,10 @@ test "a gap that begins at a split doesn't reach into the band above" {
   tab = open_tab(opening_link(gap: "50_300_150"))
   enter(tab, "Split 1", "252")
   expect_bands(tab, "50 252 150", 87)
-  expect is_kept(tab, "KIT243-09") and tab.is_focused("Split 1")
+  expect has_dot(tab, :kept, "KIT243-09") and tab.is_focused("Split 1")
   enter(tab, "Split 1", "253")
   expect_bands(tab, "50 253 150", 86)
-  expect not is_kept(tab, "KIT243-09")
+  expect not has_dot(tab, :kept, "KIT243-09")
 }
 
 test "a band outside her depths is marked as unused, and can be edited to no effect" {
@@ -84,7 +68,8 @@ test "a band outside her depths is marked as unused, and can be edited to no eff
   tab = open_tab(opening_link(gap: "50_300_150"))
   enter(tab, "From depth", "300")
   expect_bands(tab, "50 300 150", 108)
-  expect tab.texts(css(".band:has(.badge) b")) == ["Above 300 m"] and is_kept(tab, "KIT243-09")
+  expect tab.texts(css(".band:has(.badge) b")) == ["Above 300 m"]
+    and has_dot(tab, :kept, "KIT243-09")
   expect tab.has_text(css(".band .badge"), "Unused")
   enter(tab, "Largest gap above 300 m", "1")
   expect_bands(tab, "1 300 150", 108)
@@ -92,18 +77,10 @@ test "a band outside her depths is marked as unused, and can be edited to no eff
   enter(tab, "Largest gap above 300 m", "50")
   enter(tab, "From depth", "299")
   expect_bands(tab, "50 300 150", 95)
-  expect tab.count(css(".band .badge")) == 0 and not is_kept(tab, "KIT243-09")
+  expect tab.count(css(".band .badge")) == 0 and not has_dot(tab, :kept, "KIT243-09")
   tab.type("Deep end", "300")
-  expect fields(tab) == "50 300 150" and tab.texts(css(".band:has(.badge) b")) == ["Below 300 m"]
-}
-
-fn expect_refused(tab: BrowserTab, field: Str, text: Str, reason: Str) {
-  (address, before) = (tab.address(), fields(tab))
-  expect not tab.is_visible("{field}: {reason}")
-  enter(tab, field, text)
-  expect tab.is_visible("{field}: {reason}")
-  expect tab.address() == address and fields(tab) == before
-  wait(10s)
+  expect band_fields(tab) == "50 300 150"
+    and tab.texts(css(".band:has(.badge) b")) == ["Below 300 m"]
 }
 
 test "a thin band needs no reading, and splits can't meet, cross or number four" {
@@ -114,7 +91,7 @@ test "a thin band needs no reading, and splits can't meet, cross or number four"
   enter(tab, "Largest gap at 400–410 m", "60")
   expect_bands(tab, "150 400 60 410 150", 93)
   casts = Wish { max_gap: 150, splits: [(400, 60), (410, 150)] }.qualifying(catalog())
-  expect tab.attribute(css(".turn0 .dots.is-kept"), "d") == dots(casts)
+  expect_kept(tab, casts)
   expect casts.count(cast => not good_readings(cast, :oxygen).any(it => 400 <= it.depth <= 410))
     == 72
 
@@ -142,7 +119,7 @@ test "a split is a whole number of meters from 1 to 1,999, and a band's limit is
   expect_refused(tab, "Largest gap below 300 m", "0", "Enter whole meters from 1 to 11000.")
   for depth in ["1999", "1"] { enter(tab, "New split", depth) }
   for depth in ["2", "1998"] { enter(tab, "Split 2", depth) }
-  expect fields(tab) == "50 1 50 1998 150 1999 150"
+  expect band_fields(tab) == "50 1 50 1998 150 1999 150"
 }
 
 test "removing a split joins its bands under the smaller limit, and Back parts them again" {
@@ -169,7 +146,7 @@ test "Back undoes one change to the bands at a time, and each band's slider by i
   tab.focus("Largest gap below 320 m")
   for earlier in ["50 310 150", "50 300 150", "50 300 100", "100 300 100", "100"] {
     tab.back()
-    expect fields(tab) == earlier
+    expect band_fields(tab) == earlier
   }
 
   // The field that had the focus went with its band.

@@ -1,13 +1,14 @@
 import test_tabs { BrowserTab, css, open_tab }
 import ../cruises { catalog }
 import ../plain { Wish, dots }
+import ./readouts { dots_of, edges, expect_kept }
 import ./steps { drag, enter, hold }
 
 with test_tabs
 
 test "the bright dots are just the qualifying casts, inside the region's outline" {
   tab = open_tab("/")
-  expect tab.attribute(css(".turn0 .is-kept"), "d") == dots(Wish {}.qualifying(catalog()))
+  expect_kept(tab, Wish {}.qualifying(catalog()))
   expect tab.attribute(css(".turn0 .region"), "d") == "M155 28h50V53H155Z"
 }
 
@@ -21,10 +22,6 @@ fn open_world() -> BrowserTab {
 
 // Holds a drag from 170°E 50°N to 160°W 30°N.
 fn begin_drag(tab: BrowserTab) { hold(tab, css("#map"), [(340.0, 80.0), (400.0, 120.0)]) }
-
-fn edges(tab: BrowserTab) -> Text {
-  ["West", "East", "South", "North"].map(side => tab.value("{side} edge")).join(" ")
-}
 
 test "a region that's drawn over the date line finds the casts on both sides" {
   set_time_limit(2m)
@@ -54,7 +51,7 @@ test "the map stays still for a region that she draws, and goes to it by Forward
 test "the casts east of the date line are drawn beside those west of it" {
   tab = open_world()
   expect tab.attribute(css(".turn360"), "transform") == "translate(720 180) scale(2 -2)"
-  expect tab.attribute(css(".turn360 .is-kept"), "d") == dots(Wish {}.qualifying(catalog()))
+  expect dots_of(tab, :kept, turn: 360) == dots(Wish {}.qualifying(catalog()))
 }
 
 test "pulling a corner leaves the opposite one where it is" {

@@ -1,20 +1,17 @@
 import random
-import test_tabs { BrowserTab, css, open_tab }
+import test_tabs { css, open_tab }
 import ./addresses { opening_link }
+import ./readouts { edge_fields, edges }
 import ./steps { enter }
 
 with test_tabs
 
-const edge_fields: List<Text> = ["West edge", "East edge", "South edge", "North edge"]
-
-fn edges(tab: BrowserTab) -> List<Text> { edge_fields.map(field => tab.value(field)) }
-
 test "the edges are written as on the rest of the page, with nothing after them" {
   tab = open_tab("/")
-  expect edges(tab) == ["155°E", "155°W", "28°N", "53°N"]
+  expect edges(tab) == "155°E 155°W 28°N 53°N"
   expect tab.texts(css(".edges label")) == ["West", "East", "South", "North"]
   tab.click("Southern Ocean summer")
-  expect edges(tab) == ["180°", "180°", "72°S", "50°S"]
+  expect edges(tab) == "180° 180° 72°S 50°S"
 }
 
 test "an edge takes a letter or a minus, and is east with neither" {
@@ -54,7 +51,7 @@ test "every edge reads as in the headline, and typing any field back leaves the 
     address =
       opening_link(region: region, months: "1", vars: "oxygen", depths: "1000_2000", gap: "11000")
     tab.visit(address)
-    [west, east, south, north] = edges(tab) else panic("there are four")
+    [west, east, south, north] = edges(tab).words().list() else panic("there are four")
     across = if west == east { "all longitudes" } else { "{west} to {east}" }
     expect tab.texts(css(".headline p"))[0].ends_with(" · {south} to {north}, {across}")
 

@@ -1,14 +1,9 @@
-import test_tabs { BrowserTab, css, open_tab }
-import ../cast { Cast }
+import test_tabs { css, open_tab }
 import ../cruises { catalog }
 import ../plain { Wish, dots, southern_summer }
+import ./readouts { expect_kept }
 
 with test_tabs
-
-fn expect_kept(tab: BrowserTab, kept: [Cast]) {
-  expect tab.attribute(css(".turn0 .dots.is-kept"), "d") == dots(kept)
-  expect tab.texts(css(".funnel li:last-child b")) == ["{kept.size}"]
-}
 
 test "thinning keeps the best casts, by the area and the kind of year that are chosen" {
   tab = open_tab("/")

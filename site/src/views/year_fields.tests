@@ -1,6 +1,7 @@
-import test_tabs { BrowserTab, css, open_tab, wait }
+import test_tabs { BrowserTab, css, open_tab }
 import ../cruises { catalog }
-import ../plain { Wish, dots, monsoon }
+import ../plain { Wish, monsoon }
+import ./readouts { expect_kept, expect_refused, has_dot }
 import ./steps { enter, enter_years, open_at }
 
 with test_tabs
@@ -21,29 +22,24 @@ fn expect_line(tab: BrowserTab, when: Str) {
     == ["Oxygen + Nitrate · 0–500 m · {when} · 4°N to 26°N, 50°E to 77°E"]
 }
 
-fn dots_of(tab: BrowserTab, outcome: Str) -> Text {
-  tab.attribute(css(".turn0 .dots.is-{outcome}"), "d") else ""
-}
-
 test "the funnel, map, dial, bars, stripes, profiles, download and thinning follow the years" {
   set_time_limit(2m)
   (tab, all) = (open_monsoon(), catalog())
   expect tab.texts(css(".funnel b")) == ["398", "136", "60", "50", "35"]
   expect tab.is_visible("262 in other months")
-  ter = dots(all.filter(cast => cast.name == "TER203-01"))
-  expect dots_of(tab, "kept").contains(ter)
+  expect has_dot(tab, :kept, "TER203-01")
 
   enter(tab, "First year", "2021")
   expect_line(tab, "Jun–Sep · from 2021")
   expect_years(tab, "2021", "", 34)
-  expect not dots_of(tab, "kept").contains(ter) and dots_of(tab, "out_of_season").contains(ter)
+  expect not has_dot(tab, :kept, "TER203-01") and has_dot(tab, :out_of_season, "TER203-01")
 
   enter(tab, "Last year", "2024")
   wish = Wish { ..monsoon, first_year: 2021, last_year: 2024 }
   expect_line(tab, "Jun–Sep · 2021 to 2024")
   expect tab.texts(css(".funnel b")) == ["398", "61", "43", "35", "23"]
   expect tab.is_visible("337 in other months or years")
-  expect dots_of(tab, "kept") == dots(wish.qualifying(all))
+  expect_kept(tab, wish.qualifying(all))
   expect tab.texts(css(".dial [aria-pressed=true] small")) == ["8", "0", "2", "13"]
   for bar in ["100 m: 14", "200 m: 28"] { expect tab.count(css(".yields [title='{bar}']")) == 1 }
   expect tab.count(css(".stripe")) == 43 and tab.is_visible("Left out (20)")
@@ -53,7 +49,8 @@ test "the funnel, map, dial, bars, stripes, profiles, download and thinning foll
   lines = tab.downloads()[0].text().lines().map(line => Text(line))
   expect lines.size == 1 + 628 and lines == wish.file_lines(wish.qualifying(all))
   tab.click("Keep the best per area and year")
-  expect tab.is_visible("Kept (10)") and dots_of(tab, "kept") == dots(wish.thinned(all, 5, 1))
+  expect tab.is_visible("Kept (10)")
+  expect_kept(tab, wish.thinned(all, 5, 1))
 }
 
 test "emptying a field removes its limit, and with both empty the page is as it was" {
@@ -94,7 +91,7 @@ test "the same year in both fields is one winter, whichever years thinning count
   expect tab.texts(css(".years small")) == ["2021 is Dec 2021 to Feb 2022"]
   winter = Wish {}.qualifying(all).filter(cast => "2021-12-01" <= "{cast.date}" <= "2022-02-28")
   expect Set.of(winter.map(cast => cast.date.year)).size == 2
-  expect dots_of(tab, "kept") == dots(winter)
+  expect_kept(tab, winter)
 
   wish = Wish { first_year: 2021, last_year: 2021 }
   counts = List.filled_by(12, i => {
@@ -192,15 +189,6 @@ test "every month but February crosses New Year, and every month but January doe
   expect_wording(tab, "Feb–Dec · 2021", [])
   expect tab.count(year_kinds) == 0
   expect tab.texts(css(".funnel b")) == ["1,194", "125", "68", "48", "19", "8"]
-}
-
-fn expect_refused(tab: BrowserTab, field: Str, text: Str, reason: Str) {
-  (address, first, last) = (tab.address(), tab.value("First year"), tab.value("Last year"))
-  expect not tab.is_visible("{field}: {reason}")
-  enter(tab, field, text)
-  expect tab.is_visible("{field}: {reason}") and tab.address() == address
-  expect tab.value("First year") == first and tab.value("Last year") == last
-  wait(10s)
 }
 
 test "years out of order, and anything but a year from 1900 to 2100, are refused with the reason" {
