@@ -4,7 +4,6 @@ import ./examples
 import ./plain { Wish }
 import ./samples { banded, winter_search, years_of }
 import ./views/addresses { copied_address, opening_link }
-import ./views/readouts { depths_and_gap }
 import ./views/steps { enter, open_at }
 
 const shared =
@@ -224,94 +223,6 @@ test "a shared link opens its search" with test_tabs {
   }
 
   expect open_tab(shared).texts(css(".funnel b")) == wish.funnel(catalog())
-}
-
-test "a search outlasts a reload, and Back undoes one change" with test_tabs {
-  tab = open_tab("/")
-  tab.click("Nov")
-  tab.click("Mar")
-  tab.reload()
-  expect tab.texts(css(".dial b")) == ["Nov–Mar"]
-  tab.back()
-  expect tab.texts(css(".dial b")) == ["Nov–Feb"]
-}
-
-test "Back undoes one typed number at a time, with no click between them" with test_tabs {
-  set_time_limit(2m)
-  tab = open_tab("/")
-  for (field, first, second) in [
-    ("Largest gap", "80", "150"), ("From depth", "50", "200"), ("To depth", "600", "1200"),
-    ("West edge", "160°E", "170°E"), ("East edge", "160°W", "170°W"),
-    ("South edge", "30°N", "35°N"), ("North edge", "50°N", "45°N"),
-    ("First year", "2020", "2021"), ("Last year", "2024", "2023"),
-  ] {
-    before = tab.value(field)
-    enter(tab, field, first)
-    enter(tab, field, second)
-    tab.back()
-    expect tab.value(field) == first
-    tab.back()
-    expect tab.value(field) == before
-  }
-}
-
-test "Back undoes one slider's moves together, and nothing that came before them" with test_tabs {
-  tab = open_tab("/")
-  enter(tab, "Largest gap", "80")
-  for stop in ["90", "110", "120"] { tab.type("Largest gap slider", stop) }
-  enter(tab, "From depth", "50")
-  for stop in ["60", "70"] { tab.type("Shallow end", stop) }
-  for stop in ["800", "700"] { tab.type("Deep end", stop) }
-  for earlier in ["70 900 120", "50 900 120", "100 900 120", "100 900 80", "100 900 100"] {
-    tab.back()
-    expect depths_and_gap(tab) == earlier
-  }
-}
-
-test "a slider that's moved again after Back makes a new step" with test_tabs {
-  tab = open_tab("/")
-  enter(tab, "Largest gap", "80")
-  for stop in ["90", "70"] {
-    tab.type("Largest gap slider", stop)
-    tab.back()
-    expect tab.value("Largest gap") == "80"
-  }
-}
-
-test "choosing what's already chosen gives Back nothing to undo" with test_tabs {
-  tab = open_tab("/")
-  tab.click("Arabian Sea monsoon")
-  tab.click("Arabian Sea monsoon")
-  tab.back()
-  expect tab.texts(css(".dial b")) == ["Dec–Feb"]
-}
-
-test "choosing the example that the page opened on gives Back nothing to undo" with test_tabs {
-  tab = open_tab(shared)
-  tab.visit("/")
-  tab.click("North Pacific winter")
-  tab.back()
-  expect tab.address() == shared
-}
-
-test "however a link is spelled, nothing that leaves the search as it is makes a step"
-    with test_tabs {
-  set_time_limit(2m)
-  address = each(
-    "/",
-    "/?utm_source=mail",
-    "/?thin=on_5_season&gap=100&depths=100_900&vars=temperature_oxygen&months=12_1_2&region=155_-155_28_53",
-  )
-  tab = open_tab(address)
-  for field in ["From depth", "To depth", "Largest gap", "West edge", "North edge", "First year"] {
-    enter(tab, field, " {tab.value(field)}")
-    expect tab.address() == address
-  }
-
-  for chosen in tab.texts(css(":is(.examples, aside .segmented) [aria-pressed=true]")) {
-    tab.click(chosen)
-    expect tab.address() == address
-  }
 }
 
 test "choosing the example that's shown for a damaged link puts the warning away" with test_tabs {

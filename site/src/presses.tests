@@ -61,6 +61,19 @@ test "a split is removed, though the depth that she typed for it moves its butto
   expect tab.count(css("div.split-row")) == 0
 }
 
+test "a click on the table lands, though the field that it leaves adds or removes pages of stripes" {
+  set_time_limit(2m)
+  tab = open_tab("/")
+  tab.type("East edge", "0")
+  tab.click("Left out (137)")
+  expect tab.count(css(".coverage nav")) == 1
+  expect tab.has_text(css("[role=tab][aria-selected=true]"), "Left out")
+  tab.type("First year", "2022")
+  tab.click(css("[role=tab]", showing: "Kept"))
+  expect tab.count(css(".coverage nav")) == 0
+  expect tab.has_text(css("[role=tab][aria-selected=true]"), "Kept")
+}
+
 test "a press on an offer that her entry takes away does nothing more" {
   set_time_limit(2m)
   tab = open_at(1400)

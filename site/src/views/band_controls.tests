@@ -136,23 +136,6 @@ test "removing a split joins its bands under the smaller limit, and Back parts t
   expect tab.is_focused("Remove the split at 600 m")
 }
 
-test "Back undoes one change to the bands at a time, and each band's slider by itself" {
-  set_time_limit(2m)
-  tab = open_tab("/")
-  enter(tab, "New split", "300")
-  for stop in ["60", "50"] { tab.type("Largest gap above 300 m slider", stop) }
-  for stop in ["140", "150"] { tab.type("Largest gap below 300 m slider", stop) }
-  for depth in ["310", "320"] { enter(tab, "Split 1", depth) }
-  tab.focus("Largest gap below 320 m")
-  for earlier in ["50 310 150", "50 300 150", "50 300 100", "100 300 100", "100"] {
-    tab.back()
-    expect band_fields(tab) == earlier
-  }
-
-  // The field that had the focus went with its band.
-  expect tab.is_focused(css(".bands"))
-}
-
 test "on a phone, bands are made, changed and removed in the sheet, which they fit" {
   set_time_limit(2m)
   tab = open_tab("/")

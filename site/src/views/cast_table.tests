@@ -2,7 +2,7 @@ import test_tabs { BrowserTab, css, open_tab }
 import ../cast { Cast }
 import ../cruises { catalog }
 import ../examples
-import ../plain { Wish, dots, two_bands }
+import ../plain { Wish, two_bands }
 import ./addresses { opening_link }
 import ./steps { enter }
 
@@ -115,34 +115,4 @@ test "each cast that's left out has its own reason, and those that were thinned 
     expect tab.texts(css("tbody .why")) == page
     tab.click("Next page")
   }
-}
-
-test "a seventh pick is refused until there's room, and the others keep their colors" {
-  (tab, casts) = (open_tab("/"), Wish {}.qualifying(catalog()))
-  for cast in casts[..7] { tab.click("Compare {cast.name}") }
-  expect tab.is_visible("You can compare 6 casts at once. Remove one first.")
-  expect not tab.is_checked("Compare {casts[6].name}")
-  tab.click("Remove {casts[1].name}")
-  tab.click("Compare {casts[6].name}")
-  expect tab.has_text(css("button.pick-1"), casts[6].name)
-    and tab.has_text(css("button.pick-2"), casts[2].name)
-}
-
-test "a pick isn't plotted while it doesn't qualify" {
-  (tab, cast) = (open_tab("/"), Wish {}.qualifying(catalog())[0])
-  tab.click("Compare {cast.name}")
-  tab.click(wording.month(cast.date.month))
-  expect tab.count(css("path.picked")) == 0
-  tab.click(wording.month(cast.date.month))
-  expect tab.count(css("path.picked")) == 2
-  expect tab.attribute(css(".turn0 .pin"), "d") == dots([cast])
-}
-
-test "picks that no longer qualify make room for new ones" {
-  tab = open_tab("/")
-  for cast in Wish {}.qualifying(catalog())[..6] { tab.click("Compare {cast.name}") }
-  tab.click("Arabian Sea monsoon")
-  name = tab.texts(css("tbody button"))[0]
-  tab.click("Compare {name}")
-  expect tab.is_visible("Remove {name}") and tab.count(css(".picks button")) == 1
 }

@@ -106,16 +106,3 @@ test "the other tab's table starts afresh, and choosing the same tab changes not
   tab.click("Left out (137)")
   expect rows_shown(tab) == "1–10 of 137" and tab.texts(css("[aria-sort]")) == ["Date"]
 }
-
-test "a click on the table lands, though the field that it leaves adds or removes pages of stripes" {
-  set_time_limit(2m)
-  tab = open_tab("/")
-  tab.type("East edge", "0")
-  tab.click("Left out (137)")
-  expect tab.count(css(".coverage nav")) == 1
-  expect tab.has_text(css("[role=tab][aria-selected=true]"), "Left out")
-  tab.type("First year", "2022")
-  tab.click(css("[role=tab]", showing: "Kept"))
-  expect tab.count(css(".coverage nav")) == 0
-  expect tab.has_text(css("[role=tab][aria-selected=true]"), "Kept")
-}
