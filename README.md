@@ -65,7 +65,7 @@ The brief leaves some things open, and these are the answers that the page gives
 
 These hold for every catalog and search. They're about the answers that the code works out, and don't promise that it finishes without a panic. Reading your controls and showing the answers are only tested, as the next section says.
 
-**Which casts are kept** (`findings.stet`, `search.stet`, `profile.stet`, `region.stet`)
+**Which casts are kept** (`findings.stet`, `search.stet`, `hole_proofs.stet`, `profile.stet`, `region.stet`)
 
 - Every kept cast qualifies, and none is kept twice. Without thinning, every cast that qualifies is kept.
 - A kept cast has a good reading of each requested variable between your depths.
@@ -73,7 +73,7 @@ These hold for every catalog and search. They're about the answers that the code
 - A cast that's turned away really fails the test that the search blames.
 - A region has just the places on or between its edges, wherever the date line falls.
 
-**Gaps and bands** (`bands.stet`, `search.stet`, `findings.stet`)
+**Gaps and bands** (`bands.stet`, `band_proofs.stet`, `search.stet`, `findings.stet`)
 
 - Raising a limit never stops a cast from qualifying.
 - Splitting a band, or changing an unused band's limit, never changes which casts are kept, thinned or not.
@@ -81,7 +81,7 @@ These hold for every catalog and search. They're about the answers that the code
 - Removing a split gives the joined band the smaller limit, and changes no other.
 - A cast's worst gap is the one that's the largest share of its limit, and of two with equal shares, the wider.
 
-**Years** (`period.stet`, `season.stet`, `search.stet`)
+**Years** (`period.stet`, `season.stet`, `year_proofs.stet`)
 
 - Your years include both ends, and the first is never after the last.
 - Widening them never stops a cast from qualifying. With both empty, no cast is turned away for its year. That the wording and links are then those of a page with no years is only tested.

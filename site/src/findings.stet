@@ -1,6 +1,7 @@
 // Runs a search over a whole catalog.
+import ./band_proofs { ask_as_much, same_limits_give_the_same_verdict }
 import ./cast { Cast }
-import ./search { Search, Verdict, same_limits_give_the_same_verdict }
+import ./search { Search, Verdict }
 import ./thinning { Match, Merit, Thinning, thin }
 
 // There's a verdict for each cast of the catalog. `kept` is what's listed, plotted and downloaded.
@@ -125,7 +126,7 @@ pub proof fn same_limits_keep_the_same_casts(
   other: Search,
   thinning: Thinning,
 ) {
-  require search.asks_as_much_as(other)
+  require ask_as_much(search, other)
   claim find(casts, search, thinning).kept == find(casts, other, thinning).kept
 
   same_limits_give_the_same_matches(casts.size, casts, search, other, thinning)
@@ -138,7 +139,7 @@ proof fn same_limits_give_the_same_matches(
   other: Search,
   thinning: Thinning,
 ) {
-  require search.asks_as_much_as(other) and count <= casts.size
+  require ask_as_much(search, other) and count <= casts.size
   claim matches_among(count, casts, search, thinning)
     == matches_among(count, casts, other, thinning)
 

@@ -1,10 +1,11 @@
-// What an oceanographer asks for, and the verdict on each cast.
+// What an oceanographer asks for, and the verdict on each cast. What follows from those
+// verdicts is proved in hole_proofs.stet, band_proofs.stet and year_proofs.stet.
 import ./bands { Bands }
-import ./cast { Cast, Variable, months_between }
-import ./period { Period, Year, all_years }
-import ./profile { Depth, Profile, Span }
+import ./cast { Cast, Variable }
+import ./period { Period, all_years }
+import ./profile { Depth, Span }
 import ./region { Region }
-import ./season { Month, Season, month_before }
+import ./season { Season }
 import ./share { Share }
 
 pub data Search {
@@ -184,138 +185,4 @@ pub fn Search.count_good(self, cast: Cast) -> Int {
   })
 
   @variables.sum(variable => cast.profiles.get(variable)?.count_good(@range) else 0)
-}
-
-// The harm to rule out is that she downloads a cast and finds a hole in it. Wherever she looks in
-// her range, a stretch as long as the limit where it begins has a reading that passed its checks.
-pub proof fn no_hole_in_a_qualifying_cast(
-  search: Search,
-  cast: Cast,
-  variable: Variable,
-  stretch: Span,
-) {
-  require search.judge(cast) is :qualifies(_) and search.variables.has(variable)
-  require search.range.top <= stretch.top and stretch.bottom <= search.range.bottom
-  require stretch.bottom - stretch.top >= search.bands.limit_at(stretch.top)
-  claim cast.profiles.get(variable) is some(profile) and any reading in profile.good {
-    reading.flag == :good and stretch.top <= reading.depth <= stretch.bottom
-  }
-}
-
-// A range that's narrower than her limit has no such stretch. Even so, what she downloads of a
-// qualifying cast has a good reading of each variable between her depths.
-pub proof fn a_qualifying_cast_has_what_she_came_for(
-  search: Search,
-  cast: Cast,
-  variable: Variable,
-) {
-  require search.judge(cast) is :qualifies(_) and search.variables.has(variable)
-  claim cast.profiles.get(variable) is some(profile)
-    and any reading in profile.excerpt(search.range).good {
-      reading.flag == :good and search.range.top <= reading.depth <= search.range.bottom
-    }
-}
-
-// Take any stretch of water with no good reading inside it. If some meter of it is in a band and
-// between her depths, then all of it is within that band's limit.
-pub proof fn no_gap_over_the_limit_of_a_band_that_it_reaches(
-  search: Search,
-  cast: Cast,
-  variable: Variable,
-  profile: Profile,
-  gap: Span,
-  band: Int,
-  depth: Int,
-) {
-  require search.accepts(cast) and search.variables.has(variable)
-  require cast.profiles.get(variable) is some(measured) and identical(measured, profile)
-  require every reading in profile.good { not (gap.top < reading.depth < gap.bottom) }
-  require 0 <= band < search.bands.limits.size
-  require search.bands.top(band) <= depth < search.bands.bottom(band)
-  require gap.top <= depth < gap.bottom and search.range.top <= depth < search.range.bottom
-  claim gap.bottom - gap.top <= search.bands.limits[band]
-}
-
-pub proof fn raising_a_limit_loses_no_cast(search: Search, raised: Bands, cast: Cast) {
-  require raised.splits == search.bands.splits
-  require every band in 0..raised.limits.size { raised.limits[band] >= search.bands.limits[band] }
-  require search.judge(cast) is :qualifies(_)
-  claim Search { ..search, bands: raised }.judge(cast) is :qualifies(_)
-}
-
-// Each end of the wider years is empty, or at least as far out as it was.
-pub proof fn widening_the_years_loses_no_cast(search: Search, wider: Period, cast: Cast) {
-  require if wider.first is some(first) { search.years.first is some(was) and first <= was }
-  require if wider.last is some(last) { search.years.last is some(was) and last >= was }
-  require search.judge(cast) is :qualifies(_)
-  claim Search { ..search, years: wider }.judge(cast) is :qualifies(_)
-}
-
-pub proof fn with_no_years_only_the_month_counts(search: Search, cast: Cast) {
-  require search.years.first is none and search.years.last is none
-  claim search.is_in_season(cast) == search.season.has(cast.date.month)
-}
-
-pub proof fn other_seasons_go_by_the_calendar(search: Search, cast: Cast) {
-  require not (search.season.has(12) and search.season.has(1))
-    or every month: Month { search.season.has(month) }
-  claim search.is_in_season(cast)
-    == (search.season.has(cast.date.month) and search.years.has(cast.date.year))
-}
-
-// One harm is that she gets half a winter. So her years take both of two casts or neither, if every
-// month from the one to the other is chosen. All twelve have to be cut somewhere.
-pub proof fn years_never_cut_a_run_of_months(
-  search: Search,
-  earlier: Cast,
-  later: Cast,
-  left_out: Month,
-) {
-  require not search.season.has(left_out) and months_between(earlier, later) >= 0
-  require every month: Month {
-    if (month - earlier.date.month).floor_mod(12) <= months_between(earlier, later) {
-      search.season.has(month)
-    }
-  }
-
-  claim search.is_in_season(earlier) == search.is_in_season(later)
-}
-
-// The other is that she asks for one year, and gets casts from two winters, or from long before.
-pub proof fn one_year_is_one_season(search: Search, year: Year, one: Cast, other: Cast) {
-  require search.years.first == year and search.years.last == year
-  require search.judge(one) is :qualifies(_) and search.judge(other) is :qualifies(_)
-  claim -12 < months_between(one, other) < 12
-  claim year <= one.date.year <= year + 1
-}
-
-// A run's first month is in its own calendar year. No run is cut, so the rest go with it.
-pub proof fn a_run_is_in_the_year_in_which_it_begins(search: Search, cast: Cast) {
-  require search.season.has(cast.date.month)
-    and not search.season.has(month_before(cast.date.month))
-  claim search.is_in_season(cast) == search.years.has(cast.date.year)
-}
-
-// Another harm is that she adds a month, and casts that it has nothing to do with change their
-// year.
-pub proof fn choosing_a_month_moves_no_other_run(search: Search, added: Month, cast: Cast) {
-  require search.season.has(cast.date.month) and search.season.are_apart(added, cast.date.month)
-
-  spec wider = Search { ..search, season: search.season.including(added) }
-  claim wider.season.year_of(cast.date) == search.season.year_of(cast.date)
-    and wider.judge(cast) == search.judge(cast)
-}
-
-// The searches differ only in their bands, which give each meter between her depths the same limit.
-// That's so after `add_split`, and after any change to the limit of an unused band.
-pub spec fn Search.asks_as_much_as(self, other: Search) -> Bool {
-  identical(other, Search { ..self, bands: other.bands })
-    and every depth in @range.top..@range.bottom {
-      @bands.limit_at(depth) == other.bands.limit_at(depth)
-    }
-}
-
-pub proof fn same_limits_give_the_same_verdict(search: Search, other: Search, cast: Cast) {
-  require search.asks_as_much_as(other)
-  claim search.judge(cast) == other.judge(cast)
 }
