@@ -4,16 +4,9 @@ import ./findings { Findings, find }
 import ./search { Search, Verdict }
 import ./thinning { Thinning }
 
-// These are in order of how far the cast got.
-pub table Outcome | label: Str {
-  elsewhere       | "Outside the region"
-  out_of_season   | "Out of season"
-  unlisted        | "Not measured, or too shallow"
-  falls_short     | "Falls short"
-  gappy           | "Gap too wide"
-  thinned         | "Thinned out"
-  kept            | "Qualifies"
-}
+// These are in order of how far the cast got. The map and the funnel show other months and other
+// years alike, as `out_of_season`.
+pub type Outcome = elsewhere | out_of_season | unlisted | falls_short | gappy | thinned | kept
 
 pub fn Outcome.got_as_far_as(self, other: Outcome) -> Bool { Int(self) >= Int(other) }
 
@@ -36,7 +29,7 @@ pub fn outcomes_of(found: Findings) -> List<Outcome> {
 fn unless_kept(verdict: Verdict) -> Outcome {
   match verdict {
     :elsewhere => :elsewhere
-    :out_of_season => :out_of_season
+    :other_months | :other_years => :out_of_season
     :unlisted => :unlisted
     :falls_short => :falls_short
     :gappy(_) => :gappy

@@ -17,12 +17,13 @@ pub data Search {
   bands: Bands,
 } where not variables.is_empty()
 
-// A verdict names the first test that a cast fails. `out_of_season` is for other months or years.
-// `unlisted` is all that a catalog would have told you: a variable wasn't measured, or the cast
-// didn't go deep enough. The last two hold the worst gap in any requested variable.
+// A verdict names the first test that a cast fails. `unlisted` is all that a catalog would have
+// told you: a variable wasn't measured, or the cast didn't go deep enough. The last two hold the
+// worst gap in any requested variable.
 pub type Verdict =
   | elsewhere
-  | out_of_season
+  | other_months
+  | other_years
   | unlisted
   | falls_short
   | gappy(Share)
@@ -30,10 +31,10 @@ pub type Verdict =
 
 // The brief's rule.
 pub spec fn Search.accepts(self, cast: Cast) -> Bool {
-  @region.encloses(cast.position) and @is_timely(cast) and @is_covered(cast, @bands)
+  @region.encloses(cast.position) and @accepts_date(cast) and @is_covered(cast, @bands)
 }
 
-pub spec fn Search.is_timely(self, cast: Cast) -> Bool {
+pub spec fn Search.accepts_date(self, cast: Cast) -> Bool {
   @season.has(cast.date.month) and @years.has(@season.year_begun(cast.date.year, cast.date.month))
 }
 
@@ -82,31 +83,36 @@ pub fn Search.judge(self, cast: Cast) -> Verdict {
   claim if result is :qualifies(gap) { @worst_gap(cast) == gap }
 
   // The reason that's given for turning a cast away is true.
-  spec is_in_season = @region.encloses(cast.position) and @is_timely(cast)
+  spec is_in_region = @region.encloses(cast.position)
+  spec is_in_place_and_time = is_in_region and @accepts_date(cast)
   spec is_offered = cast.lowered_to >= @range.bottom
     and every variable in @variables { cast.profiles.has(variable) }
   claim match result {
-    :elsewhere => not @region.encloses(cast.position)
-    :out_of_season => @region.encloses(cast.position) and not is_in_season
-    :unlisted => is_in_season and not is_offered
-    :falls_short => is_in_season
+    :elsewhere => not is_in_region
+    :other_months => is_in_region and not @season.has(cast.date.month)
+    :other_years => is_in_region and @season.has(cast.date.month) and not @accepts_date(cast)
+    :unlisted => is_in_place_and_time and not is_offered
+    :falls_short => is_in_place_and_time
       and is_offered
       and every bands: Bands { not @is_covered(cast, bands) }
-    :gappy(gap) =>
-      is_in_season and @is_spanned(cast) and gap.width > gap.limit and @worst_gap(cast) == gap
+    :gappy(gap) => is_in_place_and_time
+      and @is_spanned(cast)
+      and gap.width > gap.limit
+      and @worst_gap(cast) == gap
     :qualifies(gap) => gap.width <= gap.limit
   }
 
   if not @region.has(cast.position) { return :elsewhere }
-  if not @is_in_season(cast) { return :out_of_season }
+  if not @season.has(cast.date.month) { return :other_months }
+  if not @is_in_months_and_years(cast) { return :other_years }
   match @worst_gap(cast) {
     some(gap) => if gap.breaks_limit() { :gappy(gap) } else { :qualifies(gap) }
     none => if @is_listed(cast) { :falls_short } else { :unlisted }
   }
 }
 
-pub fn Search.is_in_season(self, cast: Cast) -> Bool {
-  claim result == @is_timely(cast)
+pub fn Search.is_in_months_and_years(self, cast: Cast) -> Bool {
+  claim result == @accepts_date(cast)
 
   @season.has(cast.date.month) and @years.has(@season.year_of(cast.date))
 }

@@ -4,7 +4,10 @@ import ./season { all_months }
 test "a verdict names the first test that the cast fails" {
   search = winter_search()
   expect search.judge(sample_cast(longitude: 0, date: "2020-07-01")) == :elsewhere
-  expect search.judge(sample_cast(date: "2020-03-01", oxygen: [])) == :out_of_season
+  expect search.judge(sample_cast(date: "2020-03-01", oxygen: [])) == :other_months
+  from_2020 = Search { ..search, years: years_of(2020, none) }
+  expect from_2020.judge(sample_cast(date: "2019-03-01", oxygen: [])) == :other_months
+  expect from_2020.judge(sample_cast(date: "2019-12-01", oxygen: [])) == :other_years
   expect search.judge(sample_cast(oxygen: [100, 150], lowered_to: 150)) == :unlisted
   expect search.judge(sample_cast(oxygen: [100, 150], bad: [200], lowered_to: 200)) == :falls_short
   expect search.judge(sample_cast(oxygen: [100, 200], bad: [150])) == :gappy(share(100, 50))
@@ -73,7 +76,7 @@ test "the worst gap is the largest share of its limit, and of two equal shares, 
 }
 
 fn dates_taken(search: Search, dates: [Str]) -> List<Text> {
-  dates.filter(date => search.judge(sample_cast(date: date)) != :out_of_season).map(it => Text(it))
+  dates.filter(date => search.judge(sample_cast(date: date)) is :qualifies(_)).map(it => Text(it))
 }
 
 test "one year is one winter, and not the end of one and the start of the next" {

@@ -63,7 +63,7 @@ pub fn years_with_casts(casts: [Cast], asked: Search) -> List<Int> {
 spec fn would_qualify_at(cast: Cast, asked: Search, band: Int, limit: Int) -> Bool {
   (range, bands) = (asked.range, asked.bands)
   asked.region.encloses(cast.position)
-    and asked.is_timely(cast)
+    and asked.accepts_date(cast)
     and asked.is_spanned(cast)
     and every depth in range.top..range.bottom {
       is_in_band = bands.top(band) <= depth < bands.bottom(band)
@@ -99,7 +99,7 @@ fn limit_needed(cast: Cast, asked: Search, band: Int) -> Int? {
     would_qualify_at(cast, asked, band, limit) == (result is some(needed) and needed <= limit)
   }
 
-  if not asked.region.has(cast.position) or not asked.is_in_season(cast) { return none }
+  if not asked.region.has(cast.position) or not asked.is_in_months_and_years(cast) { return none }
   for other, limit in asked.bands.limits {
     invariant every seen in 0..other {
       seen == band

@@ -5,7 +5,7 @@ import ./cast { Variable }
 import ./period { Period }
 import ./profile { Span }
 import ./region { Position, Region, wrap }
-import ./search { Search }
+import ./search { Search, Verdict }
 import ./season { Crossing, Month, Season, month_after, month_before }
 import ./share { Share }
 
@@ -116,6 +116,18 @@ pub fn gap(share: Share, bands: Bands) -> Text {
     "{share.width.with_commas()} of {meters(share.limit)}"
   } else {
     meters(share.width)
+  }
+}
+
+pub fn verdict(given: Verdict, is_kept: Bool) -> Str {
+  match given {
+    :elsewhere => "Outside the region"
+    :other_months => "Out of season"
+    :other_years => "Outside your years"
+    :unlisted => "Not measured, or too shallow"
+    :falls_short => "Falls short"
+    :gappy(_) => "Gap too wide"
+    :qualifies(_) => if is_kept { "Qualifies" } else { "Thinned out" }
   }
 }
 

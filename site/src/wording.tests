@@ -44,3 +44,14 @@ test "the question gives the limits of just the bands that are in use" {
   asked = Search { ..winter_search(), bands: banded(splits.map(it => Split(it)), [10, 20, 30, 40]) }
   expect question(asked) == "{question(winter_search())} · Gaps up to {ending}"
 }
+
+test verdict {
+  :elsewhere, false                => "Outside the region"
+  :other_months, false             => "Out of season"
+  :other_years, false              => "Outside your years"
+  :unlisted, false                 => "Not measured, or too shallow"
+  :falls_short, false              => "Falls short"
+  :gappy(share(51, 50)), false     => "Gap too wide"
+  :qualifies(share(50, 50)), false => "Thinned out"
+  :qualifies(share(50, 50)), true  => "Qualifies"
+}

@@ -14,13 +14,13 @@ pub proof fn widening_the_years_loses_no_cast(search: Search, wider: Period, cas
 
 pub proof fn with_no_years_only_the_month_counts(search: Search, cast: Cast) {
   require search.years.first is none and search.years.last is none
-  claim search.is_in_season(cast) == search.season.has(cast.date.month)
+  claim search.is_in_months_and_years(cast) == search.season.has(cast.date.month)
 }
 
 pub proof fn other_seasons_go_by_the_calendar(search: Search, cast: Cast) {
   require not (search.season.has(12) and search.season.has(1))
     or every month: Month { search.season.has(month) }
-  claim search.is_in_season(cast)
+  claim search.is_in_months_and_years(cast)
     == (search.season.has(cast.date.month) and search.years.has(cast.date.year))
 }
 
@@ -39,7 +39,7 @@ pub proof fn years_never_cut_a_run_of_months(
     }
   }
 
-  claim search.is_in_season(earlier) == search.is_in_season(later)
+  claim search.is_in_months_and_years(earlier) == search.is_in_months_and_years(later)
 }
 
 // The other is that she asks for one year, and gets casts from two winters, or from long before.
@@ -54,7 +54,7 @@ pub proof fn one_year_is_one_season(search: Search, year: Year, one: Cast, other
 pub proof fn a_run_is_in_the_year_in_which_it_begins(search: Search, cast: Cast) {
   require search.season.has(cast.date.month)
     and not search.season.has(month_before(cast.date.month))
-  claim search.is_in_season(cast) == search.years.has(cast.date.year)
+  claim search.is_in_months_and_years(cast) == search.years.has(cast.date.year)
 }
 
 // Another harm is that she adds a month, and casts that it has nothing to do with change their

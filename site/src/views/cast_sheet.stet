@@ -29,7 +29,7 @@ pub view CastSheet() {
       "RV {cast.ship} · {wording.date(cast.date)} · {wording.position(cast.position)} · "
       "lowered to {wording.meters(cast.lowered_to)}"
     </p>
-    <Verdict index={index}/>
+    <VerdictBanner index={index}/>
     <div class="records">
       for variable in finder.asked.variables {
         profile = cast.profiles.get(variable) else continue
@@ -46,14 +46,9 @@ pub view CastSheet() {
   </dialog.Dialog>
 }
 
-view Verdict(index: Size) {
+view VerdictBanner(index: Size) {
   live outcome = finder.cast_outcomes[index]
-  live is_in_her_months = finder.asked.season.has(finder.casts[index].date.month)
-  live label = if @outcome == :out_of_season and @is_in_her_months {
-    "Outside your years"
-  } else {
-    @outcome.label
-  }
+  live label = wording.verdict(finder.found.verdicts[index], @outcome == :kept)
 
   // This takes the focus when its control goes, as that does for another cast or after Back.
   <div class="verdict is-{@outcome.name}" tabindex="-1">
