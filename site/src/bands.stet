@@ -1,25 +1,26 @@
 // The water is split into bands of depth, and each has its own limit on gaps.
 import ./profile { Depth, Span }
 
-pub const largest_gap = 11_000
+pub const largest_limit = 11_000
 pub const most_splits = 3
 pub const deepest_split = 1999
 
 const sea_floor: Depth = 11_000
 
-pub type Gap = Int where 1 <= it <= largest_gap
+// A band's limit is the widest gap that it allows, in meters.
+pub type Limit = Int where 1 <= it <= largest_limit
 pub type Split = Int where 1 <= it <= deepest_split
 
 pub type Refusal = too_many | already_there
 
 // Bands and splits are numbered from the surface down, so a split has the number of the band above.
-pub type Bands { pub readonly splits: List<Split>, pub readonly limits: List<Gap> }
+pub type Bands { pub readonly splits: List<Split>, pub readonly limits: List<Limit> }
   claim @splits.size <= most_splits and @limits.size == @splits.size + 1
   claim every lower in 0..@splits.size {
     every upper in 0..lower { @splits[upper] < @splits[lower] }
   }
 
-pub fn Bands.new(limit: Gap) -> Bands {
+pub fn Bands.new(limit: Limit) -> Bands {
   claim result.splits.is_empty() and result.limits[0] == limit
 
   Bands { splits: [], limits: [limit] }
@@ -45,7 +46,7 @@ pub spec fn Bands.band_at(self, depth: Int) -> Int {
   @splits.find_where(split => depth < split) else @splits.size
 }
 
-pub spec fn Bands.limit_at(self, depth: Int) -> Gap { @limits[@band_at(depth)] }
+pub spec fn Bands.limit_at(self, depth: Int) -> Limit { @limits[@band_at(depth)] }
 
 // Returns the part of the span that's in the band, or none if they only touch, or don't meet.
 pub fn Bands.part_of(self, span: Span, band: Int) -> Span? {
@@ -60,17 +61,17 @@ pub fn Bands.part_of(self, span: Span, band: Int) -> Span? {
 }
 
 // Returns the smallest limit of the bands that the span reaches into.
-pub fn Bands.limit_across(self, span: Span) -> Gap {
+pub fn Bands.limit_across(self, span: Span) -> Limit {
   claim every depth in span.top..span.bottom { result <= @limit_at(depth) }
   claim any depth in span.top..span.bottom { result == @limit_at(depth) }
 
-  var least: Gap = largest_gap
+  var least: Limit = largest_limit
   for band, limit in @limits {
     invariant every depth in span.top..span.bottom {
       if @band_at(depth) < band { least <= @limit_at(depth) }
     }
 
-    invariant least == largest_gap
+    invariant least == largest_limit
       or any depth in span.top..span.bottom { least == @limit_at(depth) }
 
     prove if @part_of(span, band) is some(part) { @limit_at(part.top) == limit }
@@ -80,7 +81,7 @@ pub fn Bands.limit_across(self, span: Span) -> Gap {
   least
 }
 
-pub fn Bands.set_limit(edit self, band: Int, limit: Gap) {
+pub fn Bands.set_limit(edit self, band: Int, limit: Limit) {
   require 0 <= band < @limits.size
   claim @splits == old @splits
   claim every other in 0..@limits.size {

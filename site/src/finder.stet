@@ -1,6 +1,6 @@
 // The page's state: the search in its address, and all that follows from that.
 import router
-import ./bands { Gap, Split }
+import ./bands { Limit, Split }
 import ./cast { Variable }
 import ./cruises
 import ./examples
@@ -61,7 +61,7 @@ pub fn set_range(range: Span, gesture: Str = "") {
   ask(Search { ..@asked, range }, gesture: gesture)
 }
 
-pub fn set_limit(band: Int, limit: Gap, gesture: Str = "") {
+pub fn set_limit(band: Int, limit: Limit, gesture: Str = "") {
   var next = copy @asked
   next.bands.set_limit(band, limit)
   ask(next, gesture: gesture)

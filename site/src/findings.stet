@@ -2,6 +2,7 @@
 import ./band_proofs { ask_as_much, same_limits_give_the_same_verdict }
 import ./cast { Cast }
 import ./search { Search, Verdict }
+import ./share { Share }
 import ./thinning { Match, Merit, Thinning, thin }
 
 // There's a verdict for each cast of the catalog. `kept` is what's listed, plotted and downloaded.
@@ -44,6 +45,11 @@ spec fn matches_among(count: Size, casts: [Cast], search: Search, thinning: Thin
   } else {
     earlier
   }
+}
+
+// The worst gap comes from the cast's verdict, so that it isn't worked out twice.
+pub fn merit_of(cast: Cast, search: Search, worst_gap: Share) -> Merit {
+  Merit { worst_gap, good_readings: search.count_good(cast), date: cast.date }
 }
 
 pub fn find(casts: [Cast], search: Search, thinning: Thinning) -> Findings {
@@ -111,8 +117,7 @@ pub fn find(casts: [Cast], search: Search, thinning: Thinning) -> Findings {
 
     :qualifies(worst_gap) = verdicts[index] else continue
     area_year = thinning.area_year(cast, search.season)
-    merit = Merit { worst_gap, good_readings: search.count_good(cast), date: cast.date }
-    matches.push(Match { index, area_year, merit })
+    matches.push(Match { index, area_year, merit: merit_of(cast, search, worst_gap) })
   }
 
   Findings { verdicts, kept: if thinning.is_on { thin(matches) } else { matches } }

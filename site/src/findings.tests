@@ -1,5 +1,5 @@
 import random { Rng }
-import ./bands { Bands, Gap, Split }
+import ./bands { Bands, Limit, Split }
 import ./cast { Variable }
 import ./period { Year }
 import ./plain { Wish }
@@ -114,9 +114,9 @@ fn crowded_cast(edit rng: Rng, name: Str) -> Cast {
 }
 
 // Splits are often on a reading or an end of the range, and shares are often equal.
-fn crowded_bands(edit rng: Rng) -> (List<Split>, List<Gap>) {
+fn crowded_bands(edit rng: Rng) -> (List<Split>, List<Limit>) {
   depths: List<Split> = [90, 100, 101, 120, 139, 140, 150, 160, 199, 200, 210]
-  limits: List<Gap> = [19, 20, 40, 40, 60, 80, 80, 120]
+  limits: List<Limit> = [19, 20, 40, 40, 60, 80, 80, 120]
   splits = rng.sample(depths, rng.between(1, 3)).sorted()
   (splits, List.filled_by(splits.size + 1, _ => limits[rng.below(limits.size)]))
 }

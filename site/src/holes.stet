@@ -1,5 +1,5 @@
 // Where a cast's record lets a search down. This explains a verdict, and doesn't decide it.
-import ./bands { Bands, Gap }
+import ./bands { Bands, Limit }
 import ./cast { Cast, Variable }
 import ./profile { Depth, Profile, Span }
 import ./search { Search }
@@ -11,7 +11,7 @@ pub type Fault =
   | starts_at(Depth)
   | stops_at(Depth)
   | skips(Span)
-  | gap(Span, limit: Gap)
+  | gap(Span, limit: Limit)
 
 // `span` is the part of the depth range that the fault leaves uncovered.
 pub data Hole { variable: Variable, fault: Fault, span: Span }

@@ -1,4 +1,4 @@
-import ./bands { Bands, Gap, Split }
+import ./bands { Bands, Limit, Split }
 import ./plain { Wish }
 import ./samples { banded, sample_cast, span, winter_search }
 
@@ -22,7 +22,7 @@ test "holes are cut to the depth range" {
 test "a cast has holes just when the search and the plain finder turn it away" (
   good: List<u8>,
   bad: List<u8>,
-  max_gap: Gap,
+  max_gap: Limit,
 ) {
   cast = sample_cast(oxygen: good.map(it => Depth(it)), bad: bad.map(it => Depth(it)))
   asked = Search { ..winter_search(), bands: Bands(max_gap) }
@@ -52,7 +52,7 @@ test "with any bands, the gaps that are marked are just those that break their o
   limits: (u8, u8, u8, u8),
 ) {
   splits = Set.of([depths.0, depths.1, depths.2].map(it => Split(1 + Int(it)))).keys().sorted()
-  gaps = [limits.0, limits.1, limits.2, limits.3].map(it => Gap(1 + Int(it) / 2))
+  gaps = [limits.0, limits.1, limits.2, limits.3].map(it => Limit(1 + Int(it) / 2))
   cast = sample_cast(oxygen: good.map(it => Depth(it)))
   asked = Search { ..winter_search(), bands: banded(splits, gaps[..splits.size + 1]) }
   wish = Wish {

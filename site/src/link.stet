@@ -1,6 +1,6 @@
 // A search and its picks are kept in the page's address, so they can be shared, reloaded, and
 // undone with Back.
-import ./bands { Bands, Gap, Split }
+import ./bands { Bands, Limit, Split }
 import ./cast { Variable }
 import ./cruises { catalog_size, deepest }
 import ./period { Period, Year, all_years }
@@ -142,12 +142,12 @@ fn read_range(text: Str) -> Span? {
 
 fn read_bands(text: Str) -> Bands? {
   numbers = try read_numbers(text)
-  var bands = Bands(try Gap.of(try numbers.first()))
+  var bands = Bands(try Limit.of(try numbers.first()))
   for pair in numbers[1..].chunks(2) {
     [split, limit] = pair else return none
     if split <= bands.top(bands.splits.size) { return none }
     bands.add_split(try Split.of(split)) catch _ { return none }
-    bands.set_limit(bands.splits.size, try Gap.of(limit))
+    bands.set_limit(bands.splits.size, try Limit.of(limit))
   }
 
   bands

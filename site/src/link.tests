@@ -24,7 +24,7 @@ fn read_address(address: Str) -> Link? { Link.read(name => part_of(address, name
 data Depths { top: Int, bottom: Int } where 0 <= top < bottom <= 2000
 
 // Makes each split that can be made, and gives the band above it the limit that comes with it.
-fn bands_from(max_gap: Gap, splits: [(Split, Gap)]) -> Bands {
+fn bands_from(max_gap: Limit, splits: [(Split, Limit)]) -> Bands {
   var bands = Bands(max_gap)
   for (split, limit) in splits {
     bands.add_split(split) catch _ { continue }
@@ -45,8 +45,8 @@ test "any search and thinning read back the same" (
   variable: Variable,
   others: List<Variable>,
   depths: Depths,
-  max_gap: Gap,
-  splits: List<(Split, Gap)>,
+  max_gap: Limit,
+  splits: List<(Split, Limit)>,
   thinned_by: Thinning,
 ) {
   asked = Search {
@@ -129,8 +129,8 @@ test "a link that's cut short anywhere isn't read" {
 }
 
 test "bands are written from the top down, and a link with them is never read if it's cut short" (
-  max_gap: Gap,
-  splits: List<(Split, Gap)>,
+  max_gap: Limit,
+  splits: List<(Split, Limit)>,
 ) {
   two = Link { asked: Search { ..winter_search(), bands: banded([300], [50, 150]) } }
   expect part_of("{two.address()}", "gap") == "50_300_150"

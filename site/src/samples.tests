@@ -1,6 +1,6 @@
 // Small hand-made values that several files' tests share.
 import time
-import ./bands { Bands, Gap, Split }
+import ./bands { Bands, Limit, Split }
 import ./cast { Cast, Variable }
 import ./period { Period, Year }
 import ./profile { Depth, Flag, Profile, Reading, Span }
@@ -11,10 +11,10 @@ import ./share { Share }
 
 pub fn span(top: Depth, bottom: Depth) -> Span { Span { top, bottom } }
 
-pub fn share(width: Depth, limit: Gap) -> Share { Share { width, limit } }
+pub fn share(width: Depth, limit: Limit) -> Share { Share { width, limit } }
 
 // There's one more limit than there are splits.
-pub fn banded(splits: [Split], limits: [Gap]) -> Bands {
+pub fn banded(splits: [Split], limits: [Limit]) -> Bands {
   var bands = Bands(limits[0])
   for split in splits {
     bands.add_split(split) catch _ { panic("the splits are too many, or alike") }

@@ -1,8 +1,8 @@
 // A gap between good readings, as a share of the limit that it has to meet.
-import ./bands { Gap }
+import ./bands { Limit }
 import ./profile { Depth }
 
-pub data Share { width: Depth, limit: Gap }
+pub data Share { width: Depth, limit: Limit }
 
 pub fn Share.breaks_limit(self) -> Bool { @width > @limit }
 

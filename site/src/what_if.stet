@@ -1,7 +1,7 @@
 // What a search would find if one of its settings were different.
-import ./bands { Bands, Gap }
+import ./bands { Bands, Limit }
 import ./cast { Cast }
-import ./findings { is_better }
+import ./findings { is_better, merit_of }
 import ./search { Search }
 import ./season { all_months }
 import ./thinning { Merit }
@@ -72,7 +72,7 @@ spec fn would_qualify_at(cast: Cast, asked: Search, band: Int, limit: Int) -> Bo
 }
 
 // Returns how many casts would qualify with each of these limits in the band.
-pub fn count_by_limit(casts: [Cast], asked: Search, band: Int, limits: [Gap]) -> List<Int> {
+pub fn count_by_limit(casts: [Cast], asked: Search, band: Int, limits: [Limit]) -> List<Int> {
   require 0 <= band < asked.bands.limits.size
   claim result.size == limits.size
   claim every i, limit in limits {
@@ -95,7 +95,7 @@ pub fn count_by_limit(casts: [Cast], asked: Search, band: Int, limits: [Gap]) ->
 // Returns the smallest limit in this band with which the cast would qualify, if any would do.
 fn limit_needed(cast: Cast, asked: Search, band: Int) -> Int? {
   require 0 <= band < asked.bands.limits.size
-  claim every limit: Gap {
+  claim every limit: Limit {
     would_qualify_at(cast, asked, band, limit) == (result is some(needed) and needed <= limit)
   }
 
@@ -153,7 +153,7 @@ fn best_gappy(casts: [Cast], asked: Search) -> (Size, Merit)? {
   var best: (Size, Merit)? = none
   for index, cast in casts {
     :gappy(worst_gap) = asked.judge(cast) else continue
-    merit = Merit { worst_gap, good_readings: asked.count_good(cast), date: cast.date }
+    merit = merit_of(cast, asked, worst_gap)
     if best is some((_, holder)) and not merit.beats(holder) { continue }
     best = (index, merit)
   }

@@ -1,7 +1,7 @@
 // The limit on gaps for each band of depth, and the splits between the bands.
 import icons { Icon }
 import widgets/toasts
-import ../bands { Gap, deepest_split, largest_gap, most_splits }
+import ../bands { Limit, deepest_split, largest_limit, most_splits }
 import ../finder
 import ../presses
 import ../what_if
@@ -9,7 +9,7 @@ import ../wording
 import ./number_field { NumberField, read_or_refuse }
 
 // A band's slider has a stop, and a bar above it, for each of these.
-const gap_stops: List<Gap> = List.filled_by(30, i => 10 * (i + 1))
+const limit_stops: List<Limit> = List.filled_by(30, i => 10 * (i + 1))
 
 live chosen = finder.asked.bands
 
@@ -43,9 +43,9 @@ view BandLimit(band: Int) {
     "Largest gap"
   }
 
-  live counts = what_if.count_by_limit(finder.casts, finder.asked, band, gap_stops)
+  live counts = what_if.count_by_limit(finder.casts, finder.asked, band, limit_stops)
 
-  action slide(to: Gap) {
+  action slide(to: Limit) {
     queue if running
 
     await presses.enter_now()
@@ -64,13 +64,13 @@ view BandLimit(band: Int) {
       label={@label}
       number={@limit}
       least={1}
-      most={largest_gap}
+      most={largest_limit}
       unit={:meters}
       on.enter={finder.set_limit(band, value)}
     />
     <div>
       <div class="yields" role="img" aria-label="How many casts qualify at each limit">
-        for i, stop in gap_stops key i {
+        for i, stop in limit_stops key i {
           <div
             title="{stop} m: {@counts[i]}"
             class.allowed={stop <= @limit}
