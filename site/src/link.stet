@@ -1,5 +1,6 @@
 // A search and its picks are kept in the page's address, so they can be shared, reloaded, and
 // undone with Back.
+import web
 import ./bands { Bands, Limit, Split }
 import ./cast { Variable }
 import ./cruises { catalog_size, deepest }
@@ -21,29 +22,39 @@ pub data Link { asked: Search, thinned_by: Thinning = Thinning {}, slots: Slots 
 
 pub fn Link.address(self) -> Href {
   (box, range) = (@asked.region, @asked.range)
-  edges = "{box.west}_{box.east()}_{box.south}_{box.north}"
-  months = @asked.season.months().map(month => "{month}").join("_")
-  names = @asked.variables.map(variable => variable.name).join("_")
-  depths = "{range.top}_{range.bottom}"
-  gap = write_bands(@asked.bands)
-  thin = "{if @thinned_by.is_on { "on" } else { "off" }}_{@thinned_by.area_size}_{@thinned_by.year_kind.name}"
+  parts: List<(Text, Text?)> = [
+    // A link can do without these two, so they come first, where cutting it short can't lose just
+    // them.
+    ("picks", write_slots(@slots)),
+    ("years", write_years(@asked.years)),
+    ("region", "{box.west}_{box.east()}_{box.south}_{box.north}"),
+    ("months", @asked.season.months().map(month => "{month}").join("_")),
+    ("vars", @asked.variables.map(variable => variable.name).join("_")),
+    ("depths", "{range.top}_{range.bottom}"),
+    ("gap", write_bands(@asked.bands)),
+    ("thin", write_thinning(@thinned_by)),
+  ]
 
-  // A link can do without these, so they come first, where cutting it short can't lose just them.
-  picks = @slots.map(slot => slot.map(index => "{index}") else "").join("_")
-  years = "{write_year(@asked.years.first)}_{write_year(@asked.years.last)}"
-  match (@slots != no_picks, @asked.years != all_years) {
-    (false, false) =>
-      "?region={edges}&months={months}&vars={names}&depths={depths}&gap={gap}&thin={thin}"
-    (false, true) => "?years={years}&region={edges}&months={months}&vars={names}&depths={depths}&gap={gap}&thin={thin}"
-    (true, false) => "?picks={picks}&region={edges}&months={months}&vars={names}&depths={depths}&gap={gap}&thin={thin}"
-    (true, true) => "?picks={picks}&years={years}&region={edges}&months={months}&vars={names}&depths={depths}&gap={gap}&thin={thin}"
+  var address: Href = "?"
+  for (name, part) in parts {
+    if part is some(text) { address = web.with_query_param(address, name, text) }
   }
+
+  address
+}
+
+fn write_slots(slots: Slots) -> Text? {
+  if slots == no_picks { return none }
+  slots.map(slot => slot.map(index => "{index}") else "").join("_")
 }
 
 // An empty end is spelled out, so that a year which has gone missing isn't taken for one.
 const no_limit = "any"
 
-fn write_year(end: Year?) -> Text { end.map(year => "{year}") else no_limit }
+fn write_years(years: Period) -> Text? {
+  if years == all_years { return none }
+  [years.first, years.last].map(end => end.map(year => "{year}") else no_limit).join("_")
+}
 
 // Limits and splits take turns, from the top down. They're all in one part, so that a link can't
 // lose its splits and keep a limit.
@@ -51,6 +62,10 @@ fn write_bands(bands: Bands) -> Text {
   var text = "{bands.limits[0]}"
   for i, split in bands.splits { text.add("_{split}_{bands.limits[i + 1]}") }
   text
+}
+
+fn write_thinning(thinning: Thinning) -> Text {
+  "{if thinning.is_on { "on" } else { "off" }}_{thinning.area_size}_{thinning.year_kind.name}"
 }
 
 const part_names: List<Text> = [
