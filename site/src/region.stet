@@ -19,8 +19,6 @@ pub type Longitude = Int where -180 <= it <= 180
 pub data Region { west: Longitude, width: Int, south: Latitude, north: Latitude }
   where west < 180 and 1 <= width <= 360 and south < north
 
-pub const whole_world = Region { west: -180, width: 360, south: -90, north: 90 }
-
 // Gives the usual name of a longitude that has run past the date line.
 pub fn wrap(longitude: Int) -> Longitude { (longitude + 180).floor_mod(360) - 180 }
 

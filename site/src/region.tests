@@ -18,7 +18,7 @@ test "edges on one meridian make a belt round the world" {
   belt = box(30, 30, -60, -50)
   expect belt.has(place(-5500, each(2999, 3000, 3001, -18_000)))
   expect not belt.has(place(each(-4999, -6001), 0))
-  expect box(-180, 180, -90, 90) == whole_world
+  expect box(-180, 180, -90, 90) == Region { west: -180, width: 360, south: -90, north: 90 }
 }
 
 expect Region.between(0, 10, 20, 20) is none

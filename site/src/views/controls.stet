@@ -4,6 +4,7 @@ import widgets/dialog
 import widgets/range_slider { Range }
 import ../cast { Variable }
 import ../cruises { deepest }
+import ../ends { Ends }
 import ../finder
 import ../presses
 import ../profile { Span }
@@ -14,10 +15,9 @@ import ./number_field { NumberField }
 import ./thinning_controls { ThinningControls }
 import ./year_fields { YearFields }
 
-type Top = Int where 0 <= it < deepest
-type Bottom = Int where 0 < it <= deepest
-
 const depth_step = 10
+
+live depths = Ends { low: finder.asked.range.top, high: finder.asked.range.bottom }
 
 // A phone has no room beside the map, so there the controls are in a sheet.
 pub view Controls() {
@@ -68,8 +68,8 @@ view Variables() {
 }
 
 view DepthRange() {
-  live top: Top = finder.asked.range.top
-  live bottom: Bottom = finder.asked.range.bottom
+  live top = finder.asked.range.top
+  live bottom = finder.asked.range.bottom
   live stops = Range {
     low: @top / depth_step * depth_step,
     high: @bottom.ceil_div(depth_step) * depth_step,
@@ -109,7 +109,7 @@ view DepthRange() {
         least={0}
         most={deepest - 1}
         unit={:meters}
-        on.enter={set_top(value)}
+        on.enter={set_depths(@depths.with_low(value, deepest))}
       />
       <NumberField
         caption="To"
@@ -118,7 +118,7 @@ view DepthRange() {
         least={1}
         most={deepest}
         unit={:meters}
-        on.enter={set_bottom(value)}
+        on.enter={set_depths(@depths.with_high(value, 0))}
       />
     </div>
     <range_slider.Slider
@@ -133,19 +133,4 @@ view DepthRange() {
   </fieldset>
 }
 
-// An end that's typed past the other takes it along, so that they can be typed in either order.
-fn set_top(top: Top) {
-  range = finder.asked.range
-  finder.set_range(Span {
-    top,
-    bottom: if top < range.bottom { range.bottom } else { min(deepest, top + range.size()) },
-  })
-}
-
-fn set_bottom(bottom: Bottom) {
-  range = finder.asked.range
-  finder.set_range(Span {
-    top: if range.top < bottom { range.top } else { max(0, bottom - range.size()) },
-    bottom,
-  })
-}
+fn set_depths(ends: Ends) { finder.set_range(Span { top: ends.low, bottom: ends.high }) }

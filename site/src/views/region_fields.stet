@@ -1,10 +1,12 @@
 // The region's edges as numbers, for exact work and for the keyboard.
+import ../ends { Ends }
 import ../finder
-import ../region { Latitude, Longitude, Region }
+import ../region { Longitude, Region }
 import ./number_field { NumberField }
 
 pub view RegionFields() {
   live box = finder.asked.region
+  live parallels = Ends { low: @box.south, high: @box.north }
 
   <div class="edges" role="group" aria-label="Region">
     <NumberField
@@ -32,7 +34,7 @@ pub view RegionFields() {
       least={-90}
       most={90}
       unit={:degrees_north}
-      on.enter={set_south(value)}
+      on.enter={set_parallels(@parallels.with_low(value, 90))}
     />
     <NumberField
       caption="North"
@@ -41,7 +43,7 @@ pub view RegionFields() {
       least={-90}
       most={90}
       unit={:degrees_north}
-      on.enter={set_north(value)}
+      on.enter={set_parallels(@parallels.with_high(value, -90))}
     />
   </div>
 }
@@ -53,15 +55,6 @@ fn set_meridians(west: Longitude, east: Longitude) {
   )
 }
 
-// An edge that's typed past the other takes it along, so that they can be typed in either order.
-fn set_south(south: Latitude) {
-  box = finder.asked.region
-  north = if south < box.north { box.north } else { min(90, south + box.north - box.south) }
-  finder.set_region(Region { ..box, south: min(south, north - 1), north })
-}
-
-fn set_north(north: Latitude) {
-  box = finder.asked.region
-  south = if box.south < north { box.south } else { max(-90, north - box.north + box.south) }
-  finder.set_region(Region { ..box, south, north: max(north, south + 1) })
+fn set_parallels(ends: Ends) {
+  finder.set_region(Region { ..finder.asked.region, south: ends.low, north: ends.high })
 }
