@@ -122,6 +122,6 @@ The limits on values, such as that a range's top is above its bottom, that a sea
 
 ## The code
 
-It's all in `site/src`. The files named above are the rules, and have no state or views. `cruises.stet` and `water.stet` make up the casts, `finder.stet` and `comparison.stet` hold the state, and `views/` draws it. `presses.stet` holds back a field's entry during a press, so a field that's entered by leaving it should be an `Entry`.
+It's all in `site/src`. The files named above are the rules, and have no state or views. `cruises.stet` and `water.stet` make up the casts, `finder.stet` and `comparison.stet` hold the state, and `views/` draws it. `presses.stet` holds back a field's entry during a press, so a field that's entered by leaving it should be a `NumberField`.
 
 The page uses Stet's look, data table, pagination, gestures, range slider, dialogs, tabs, toasts, tooltips and icons. It leaves out extra/zoomable, which is for a picture with edges, since this map wraps round and a drag on it draws. It leaves out the combobox's MultiSelect, since twelve months and four variables are better all in sight, and extra/panes, since the page scrolls as one and its controls need no resizing.

@@ -7,17 +7,23 @@ pub type Unit = meters | years | degrees_east | degrees_north
 
 // It's given text and reads that itself. Outside a form, a field that's given a number says only
 // "This isn't valid.", and inside one it stops following the search once she has typed in it.
+//
+// Emptying it is refused like any other bad entry, unless it `is_optional`. It then calls
+// `on.clear`.
 pub view NumberField(
   caption: Str,
   label: Str,
-  number: Int,
+  number: Int?,
   least: Int,
   most: Int,
   unit: Unit,
   why: Str = "",
+  is_optional: Bool = false,
   on.enter: Int,
+  on.clear,
 ) {
   fn submit(typed: Str) {
+    if is_optional and typed.is_blank() { return on.clear() }
     if read_or_refuse(label, typed, unit, least, most, why: why) is some(entered) {
       on.enter(entered)
     }
@@ -29,7 +35,7 @@ pub view NumberField(
     <Entry
       inputmode={if least < 0 { "text" } else { "numeric" }}
       aria-label={label}
-      text={unit.write(number)}
+      text={number.map(it => unit.write(it)) else ""}
       on.enter={submit(value)}
     />
     if unit == :meters { "m" }
@@ -37,7 +43,7 @@ pub view NumberField(
 }
 
 // What's typed is entered by Enter or by leaving. If a press leaves it, it waits for that to end.
-pub view Entry(text: Str, on.enter: Text, ...input) {
+view Entry(text: Str, on.enter: Text, ...input) {
   var waiting: Text? = none
 
   fn submit(typed: Text) {

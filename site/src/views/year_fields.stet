@@ -3,7 +3,7 @@ import widgets/toasts
 import ../finder
 import ../period { Period, Year, earliest_year, latest_year }
 import ../wording
-import ./number_field { Entry, read_or_refuse }
+import ./number_field { NumberField }
 
 live chosen = finder.asked.years
 
@@ -26,16 +26,17 @@ pub view YearFields() {
 }
 
 view YearField(label: Str, year: Year?, on.enter: Year?) {
-  fn submit(typed: Str) {
-    if typed.is_blank() { return on.enter(none) }
-    entered = read_or_refuse(label, typed, :years, earliest_year, latest_year) else return
-    on.enter(Year(entered))
-  }
-
-  <label class="input">
-    {label}
-    <Entry inputmode="numeric" text={year.map(it => "{it}") else ""} on.enter={submit(value)}/>
-  </label>
+  <NumberField
+    caption={label}
+    label={label}
+    number={year}
+    least={earliest_year}
+    most={latest_year}
+    unit={:years}
+    is_optional={true}
+    on.enter={on.enter(Year(value))}
+    on.clear={on.enter(none)}
+  />
 }
 
 fn set_first(first: Year?) {
