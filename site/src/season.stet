@@ -57,11 +57,20 @@ pub fn Season.crossing(self) -> Crossing? {
     }
   }
 
+  last = try @crossing_last()
+  first =
+    all_months.first_where(month => month > last and @has(month)) else panic("December is chosen")
+  Crossing { first, last }
+}
+
+// This is all that a date's year needs, and a search works that out for thousands of casts.
+fn Season.crossing_last(self) -> Month? {
   if not (@has(12) and @has(1)) { return none }
-  left_out = try all_months.first_where(month => not @has(month))
-  first = all_months.first_where(month => month > left_out and @has(month))
-    else panic("December is chosen")
-  Crossing { first, last: left_out - 1 }
+  for month in 1..12 {
+    if not @has(month + 1) { return month }
+  }
+
+  none
 }
 
 pub fn Season.crosses_new_year(self) -> Bool { @crossing() is not none }
@@ -70,7 +79,7 @@ pub fn Season.crosses_new_year(self) -> Bool { @crossing() is not none }
 pub fn Season.year_of(self, date: time.Date) -> Int {
   claim result == @year_begun(date.year, date.month)
 
-  if @crossing() is some(months) and date.month <= months.last { date.year - 1 } else { date.year }
+  if @crossing_last() is some(last) and date.month <= last { date.year - 1 } else { date.year }
 }
 
 // A date is counted with the year before if its run of months began then, and all twelve have no
