@@ -1,58 +1,121 @@
 # Ocean Profiles Worth Downloading
 
-A catalog says that a cast measured oxygen and went down to 2,000 m. It doesn't say that the good readings stop at 139 m. This page searches 6,000 made-up casts for those whose good readings really cover the depths that you need. It runs in the browser, with no server. It's written in Stet, whose pages are experimental, and has only been tried in Chromium.
+This page helps an oceanographer find the ocean measurements that are worth downloading. A *cast* is one lowering of instruments from a ship. A catalog may say that a cast measured oxygen and went down to 2,000 m, and not that its good readings stop at 139 m. The page searches 6,000 made-up casts for those whose good readings really cover the depths that you need, and gives you those readings as a CSV file.
 
-    stet run --watch    # serves the page
-    stet prove          # proves the claims
-    stet test           # runs the tests, and needs Chromium for those of the page
+It runs in the browser, with no server. It's written in Stet, whose pages are experimental, and has only been tried in Chromium.
 
-## Using it
+## Running it
 
-1. Drag out a region on the map, pull one of its corners, or type its edges. Escape abandons a drag.
-2. Pick months, variables, a depth range and the largest gap that you can tolerate. Give a first or a last year if you want only some. Split the water at up to three depths if you want a different limit in each band. The dial and the bars say what other choices would find.
-3. See where the other casts were lost. Each stripe under the map is a cast that a catalog would have offered, with its holes marked. Click one for its readings.
-4. Thin the casts to the best one per area and year, and pick out up to six profiles to compare with the median.
-5. Download the good readings as CSV. The search and your picks are in the address, so you can share them, and Back undoes a change.
+You need Stet, and node 22.15 or later. Run this in the project's top folder, and open the address that it prints, which is http://127.0.0.1:8080.
+
+    stet run
+
+### An example
+
+Say that you need winter oxygen and temperature in the North Pacific since 2021, from 100 to 900 m, with no gap over 100 m between good readings.
+
+1. The page opens on that search, for all years. Its headline says "The catalog lists 204 casts. 67 hold up."
+2. Type 2021 in "First year", and press Enter. The headline now says "The catalog lists 68 casts. 18 hold up."
+3. Read the funnel beside the map to see where the others were lost. Of the 1,194 casts in the region, 127 are in season, 68 are listed in the catalog, 52 are good at the ends and between, and 18 have no gap over 100 m.
+4. Turn on "Keep the best per area and year", which thins the 18 casts to 13.
+5. Click "Download 13 casts".
+
+The browser saves `made-up-ocean-profiles.csv`, which has a heading and 503 readings. It begins like this:
+
+    cast,date,latitude,longitude,variable,depth_m,value,unit
+    TER451-06,2021-12-29,36.94,176.88,oxygen,75,269.3,umol/kg
+    TER451-06,2021-12-29,36.94,176.88,oxygen,104,269.3,umol/kg
+    TER451-06,2021-12-29,36.94,176.88,oxygen,136,251.1,umol/kg
+
+The reading at 75 m is there because this cast has none at exactly 100 m.
+
+### Your own search
+
+- To choose a region, drag one out on the map, pull one of its corners, or type its edges. Escape abandons a drag.
+- Pick months, years, variables, depths and the largest gap in the side panel, which on a phone is behind "Change the search". The dial of months and the bars above the gap's slider say what other choices would find.
+- If you want a different limit on gaps at different depths, split the water into bands.
+- Each stripe under the map is a cast that a catalog would have offered, with its holes marked. Click one to open a sheet of its readings.
+- Pick out up to six casts, in the charts or the table, to compare their profiles with the median.
+- The search and your picks are in the address, so "Copy link" shares them, and Back undoes a change.
 
 ## Its rules
 
-The brief leaves some things open, and these are the answers that the page gives.
+The brief, SPEC.md, demands three things.
 
-- **Only a reading that's flagged good counts.** Suspect, bad and unchecked ones don't.
-- **A variable covers the range** if it has a good reading at or above the top, one at or below the bottom, at least one in the range, and no gap over its limit on the way. A gap equal to its limit is allowed, and one that straddles an end or a split counts in full.
-- **The water can be split into bands** at up to three depths, in whole meters from 1 to 1,999, no two alike. Each band has its own limit, and its bars count the casts that would qualify if only that limit changed.
-- **A gap's limit** is the smallest of the bands that it reaches into between your depths. Touching a band at a split isn't reaching into it, and a band needs no reading of its own. So splitting a band never changes which casts are kept, and raising a limit never stops a cast from qualifying.
-- **Both halves of a split band start with its limit.** A split moves anywhere strictly between its neighbors, and removing it joins its bands under the smaller limit. A bad entry is refused with the reason, and changes nothing.
-- **Changing your depths leaves the splits alone.** A band with no thickness between them is marked as unused. It can still be edited, and affects nothing. Choosing an example removes the splits.
-- **A cast's worst gap** is the one that's the largest share of its limit, and of two with equal shares, the wider. With no splits, that's its widest. Once there's a split, the table and the sentences give it with its limit.
-- **A split is drawn** on the stripes, the charts and the sheet if it's strictly between your depths.
-- **A cast needs a good reading between your depths.** Two readings just outside a narrow range don't cover it, however close they are, so a very narrow range finds few casts or none.
+1. **A cast qualifies only if every requested variable covers the depth range with good readings and no oversized gap.**
+2. **Regions that cross the date line, and seasons that cross New Year, work like any others.**
+3. **Thinning never empties an area and year that had a qualifying cast.**
+
+The rest are the page's answers to what the brief leaves open.
+
+### Which casts qualify
+
 - **A cast qualifies** if it's in the region, the months and the years, and each requested variable covers the range by itself. At least one variable is always requested.
-- **The years include both the first and the last,** and an empty field sets no limit at its end. So widening them never stops a cast from qualifying, and with both empty the answers, wording and links are those of a page with no years. Choosing an example empties both.
-- **Each unbroken run of your months belongs to the year in which it begins,** whichever years thinning counts. So the winter of 2021 begins in 2021, and choosing a month never changes the year of a run that it doesn't join. All twelve months are a calendar year.
-- **When a run crosses New Year, the line under the headline names both calendar years,** as in "2021–22" or "from 2021–22". While a year is set, a note above the fields gives the first and last of your months in it, as in "2021 is Dec 2021 to Feb 2022". Fields, links and suggested years are plain years.
-- **A year is from 1900 to 2100,** and is shown with no comma. Anything else, or a first year after the last, is refused with the reason, and changes nothing.
-- **Casts from other years are lost at "In season",** and look on the map like those from other months. If that loses all the casts in your region and months, the advice lists the years that have some. The sheet of such a cast says "Outside your years".
-- **The dial's count for a month** is of that month's casts that would qualify once it's chosen, with the years counted as they would be then.
+- **Only a reading that's flagged good counts.** Suspect, bad and unchecked ones don't.
+- **A variable covers the range** if it has a good reading at or above the top, one at or below the bottom, at least one in the range, and no gap over its limit on the way. Two readings just outside a narrow range don't cover it, however close they are, so a very narrow range finds few casts or none.
+
+### Gaps and bands
+
+- **The water can be split into bands** at up to three depths, in whole meters from 1 to 1,999, no two alike. Each band has its own limit on gaps.
+- **A gap's limit** is the smallest of the bands that it reaches into between your depths. A gap equal to its limit is allowed, and one that straddles an end or a split counts in full. Touching a band at a split isn't reaching into it, and a band needs no reading of its own. Raising a limit never stops a cast from qualifying.
+- **Both halves of a split band start with its limit,** so splitting never changes which casts are kept. A split moves anywhere strictly between its neighbors, and removing it joins its bands under the smaller limit.
+- **Changing your depths leaves the splits alone.** A band with no thickness between your depths is marked as unused. It can still be edited, and affects nothing.
+- **A cast's worst gap** is the one that's the largest share of its limit, and of two with equal shares, the wider. With no splits, that's its widest. Once there's a split, the table and the sentences give it with its limit.
+
+### Regions
+
 - **A region** is a box in whole degrees that includes its edges. It runs eastward from its west edge, and all the way round if both edges are the same meridian.
 - **If a region goes all the way round,** pulling a corner east moves its west edge, and pulling one west moves its east edge, however the map is panned.
-- **An area** is a square of 1°, 2°, 5° or 10° on a fixed grid. The best cast is the one whose worst gap is the smallest share of its limit, compared exactly. Equal shares go to the most good readings in the range, and then the earliest date.
+
+### Years
+
+- **Your years include both the first and the last,** and an empty field sets no limit at its end. So widening them never stops a cast from qualifying.
+- **Each unbroken run of your months belongs to the year in which it begins,** and all twelve months are a calendar year. So the winter of 2021 begins in 2021, and choosing a month never changes the year of a run that it doesn't join. When a run crosses New Year, the line under the headline names both calendar years, as in "2021–22" or "from 2021–22". While a year is set, a note above the fields then gives the first and last of your months in it, as in "2021 is Dec 2021 to Feb 2022". Fields, links and suggested years are plain years.
+- **Casts from other years are lost at "In season",** and look on the map like those from other months. The sheet of such a cast says "Outside your years".
+
+### Thinning
+
+- **An area** is a square of 1°, 2°, 5° or 10° on a fixed grid.
+- **Thinning counts years as the search does,** so December 2019 competes with January 2020, and with July 2019 if that's chosen too. You can choose calendar years instead, which doesn't change the search's own years. Thinning never empties an area's year of the kind that's chosen, but it may empty one of the other kind.
+- **The best cast** is the one whose worst gap is the smallest share of its limit, compared exactly. Equal shares go to the most good readings in the range, and then to the earliest date.
+
+### Counts and advice
+
+- **The dial's count for a month** is of that month's casts that would qualify once it's chosen, with the years counted as they would be then.
+- **A band's bars** count the casts that would qualify if only its limit changed.
 - **When gaps alone leave nothing,** "Allow …" takes the best cast that's good at the ends and between. It raises only the limits that this cast breaks, each just enough, in one step.
-- **Thinning counts years by season,** unless you choose calendar years. Each run is then in the year in which it begins, so December 2019 competes with January 2020, and with July 2019 if that's chosen too.
-- **Thinning never empties an area's year of the kind that's chosen.** It may empty one of the other kind.
+- **When your years lose all the casts in your region and months,** the advice lists the years that have some.
+
+### The stripes, the charts, the table and the download
+
+- **A split is drawn** on the stripes, the charts and the sheet if it's strictly between your depths.
 - **Every calendar year on a page of stripes has a mark** at its first stripe there, and its label is only ever at that mark. Labels never overlap or leave the screen. Where there's no room, the years with fewest stripes give up their labels, and of two with as many, the later one does.
-- **Any change to the search or to thinning returns the table and the stripes to their first page,** by Back too. The table's order, rows per page and tab stay. Picking or opening a cast leaves both pages alone.
-- **The download** has the good readings in the range, and the nearest one beyond an end that has none exactly on it.
 - **A click on the stripes or a chart takes the cast that's highlighted,** at any screen scale. A finger takes the one that it lands on.
-- **Back undoes one change,** such as a click, a typed number, a drag or a pick. Key presses in a row on one slider's thumb count as one, apart from any drag before them.
+- **Any change to the search or to thinning returns the table and the stripes to their first page,** by Back too. The table's order, rows per page and tab stay. Picking or opening a cast leaves both pages alone.
 - **Changing the search or thinning keeps your picks.** One whose cast isn't kept is hidden, and comes back in its color when the cast does. If a new pick needs its color, it's dropped, and the page says so.
-- **A button that vanishes hands on the focus.** "Allow … m" leaves it on the headline. Removing a split leaves it on the next split's button, or else on the group of bands. "… was kept instead" leaves it in the sheet, and closing that returns it to where it was before a sheet was opened.
-- **A link is read whole or not at all.** If any part of its search is missing or unreadable, or its picks or years are unreadable, the page says so and shows the first example. Other parameters are ignored. The bands are written from the top down, as in `gap=50_300_150` for 50 m down to 300 m and 150 m below, so a link with no splits is as it always was. The years are written as `years=2021_2024` or `years=2021_any`, and left out if neither is set. They come before the parts that a link needs, so cutting it short can't lose just them.
-- **A field takes a whole number within its limits,** written as 1500 or 1,500. Only a year's field can be left empty. Given anything else, it names those limits and goes back to its last value. A new split is only made by Enter or its button, and not by leaving its field. It needn't take other scripts' digits, or other ways to group them.
-- **Pressing something while a field is half typed** gives the same result as Enter and then that control, at any window size. Nothing moves under the press, since the entry is made as you let go, or as a slider first moves. If the entry removes or disables the control, the press does nothing more.
-- **On the map, places are those that it showed as you pressed.** A corner that you saw is the one that you pull, and a typed edge shows once you let go. After a drag the map stays where it is.
+- **The download** has the good readings in the range, and the nearest one beyond an end that has none exactly on it.
+
+### Links, examples and Back
+
+- **A link is read whole or not at all.** If any part of its search is missing or unreadable, or its picks or years are unreadable, the page says so and shows the first example. Other parameters are ignored.
+- **A link writes the bands from the top down,** as in `gap=50_300_150` for 50 m down to 300 m and 150 m below. It writes the years as `years=2021_2024` or `years=2021_any`, and leaves them out if neither is set. The picks and the years come before the parts that a link needs, so cutting it short can't lose just them.
+- **Choosing an example** replaces the whole search, so it removes the splits and empties both years.
+- **Back undoes one change,** such as a click, a typed number, a drag or a pick. Key presses in a row on one slider's thumb count as one, apart from any drag before them.
+
+### Fields
+
+- **A field takes a whole number within its limits,** written as 1500 or 1,500. It needn't take other scripts' digits, or other ways to group them. Whatever a field shows, typing it back leaves the search as it was.
+- **A bad entry is refused with the reason, and changes nothing.** The field goes back to its last value. If the entry wasn't a number that the field takes, the refusal names its limits.
+- **A year is from 1900 to 2100,** and is shown with no comma. The first can't be after the last. Only a year's field can be left empty.
 - **An edge is written as on the rest of the page,** such as 155°W, 72°S, 0° or 180°. Its field takes that in either case, with or without the degree sign or a space. A number with no letter is east or north, unless it has a minus. A sign together with a letter is refused, as is a letter of the other axis, and the refusal shows both forms.
-- **Whatever a field shows, typing it back leaves the search as it was.**
+- **Leaving a field enters it, as Enter does.** The exception is a new split, which is only made by Enter or its button.
+
+### Presses and the focus
+
+- **Pressing something while a field is half typed** gives the same result as Enter and then that control, at any window size. Nothing moves under the press, since the entry is made as you let go, or as a slider first moves. If the entry removes or disables the control, the press does nothing more.
+- **The corner, thumb or stripe that you pressed is the one that you get,** even if your entry moves it. If the entry takes the stripe away, nothing opens.
+- **On the map, places are those that it showed as you pressed.** A typed edge shows once you let go, and after a drag the map stays where it is.
+- **A button that vanishes hands on the focus.** "Allow … m" leaves it on the headline. Removing a split leaves it on the next split's button, or else on the group of bands. "… was kept instead" leaves it in the sheet, and closing that returns it to where it was before a sheet was opened.
 
 ## Known limits
 
@@ -63,7 +126,7 @@ The brief leaves some things open, and these are the answers that the page gives
 
 ## What's proved
 
-These hold for every catalog and search. They're about the answers that the code works out, and don't promise that it finishes without a panic. Reading your controls and showing the answers are only tested, as the next section says.
+`stet prove` proves that these hold for every catalog and search. They're about the answers that the code works out, and don't promise that it finishes without a panic. Reading your controls and showing the answers are only tested, as the next section says.
 
 **Which casts are kept** (`findings.stet`, `search.stet`, `hole_proofs.stet`, `profile.stet`, `region.stet`)
 
@@ -84,7 +147,7 @@ These hold for every catalog and search. They're about the answers that the code
 **Years** (`period.stet`, `season.stet`, `year_proofs.stet`)
 
 - Your years include both ends, and the first is never after the last.
-- Widening them never stops a cast from qualifying. With both empty, no cast is turned away for its year. That the wording and links are then those of a page with no years is only tested.
+- Widening them never stops a cast from qualifying. With both empty, no cast is turned away for its year.
 - Each unbroken run of chosen months is in the year in which it begins, and all twelve are a calendar year. So with June, December and January, "2021" is June 2021, December 2021 and January 2022.
 - Choosing a month never changes the year of a run that it doesn't join, or the verdict on any cast in that run.
 - Your years never cut an unbroken run of chosen months in two, unless all twelve are chosen. The casts of a single year are less than twelve months apart.
@@ -110,10 +173,10 @@ These hold for every catalog and search. They're about the answers that the code
 
 ## What's only tested
 
-No proof covers the controls or the screen.
+No proof covers the controls or the screen. `stet test` runs the tests, which need Chromium and take several minutes. One of them follows the example above.
 
-- **Going in:** gestures and the regions that they draw, links, picks, Back, paging, the focus, and each field's forms, its limits and what it says when it refuses. Presses that leave a typed field are compared with Enter and then the same press, by mouse and finger, and clicks are compared with the highlight at four screen scales.
-- **Coming out:** the funnel's other totals, the medians, all labels and sentences, which advice is shown, the map, the stripes and their marked gaps, the charts, and the table and its order. Page tests read these back, and compare their figures with a slow, separate finder in `plain.tests`. That finder also checks the search on generated catalogs, seasons, years and bands.
+- **What you do** is tested in a browser. That covers gestures and the regions that they draw, links, picks, Back, paging, the focus, and each field's forms, its limits and what it says when it refuses. Presses that leave a typed field are compared with Enter and then the same press, by mouse and finger, and clicks are compared with the highlight at four screen scales.
+- **What the page shows** is read back, and its figures are compared with a slow, separate finder in `plain.tests`. That covers the funnel's other totals, the medians, all labels and sentences, which advice is shown, the map, the stripes and their marked gaps, the charts, and the table and its order. The slow finder also checks the search on generated catalogs, seasons, years and bands.
 - **The download** is compared line for line with that finder's, and with lines written by hand for each variable and hemisphere.
 
 The toy ocean is only checked for plausible values, and the coasts are sketched by hand. The sums for zooming by Ctrl and the wheel are tested, but the event itself has only been tried by hand, since the test browser's wheel carries no held keys.
@@ -122,6 +185,11 @@ The limits on values, such as that a range's top is above its bottom, that a sea
 
 ## The code
 
-It's all in `site/src`. The files named above are the rules, and have no state or views. `cruises.stet` and `water.stet` make up the casts, `finder.stet` and `comparison.stet` hold the state, and `views/` draws it. `presses.stet` holds back a field's entry during a press, so a field that's entered by leaving it should be a `NumberField`.
+It's all in `site/src`, and `stet run --watch` reloads the page as you edit it.
+
+- The files that "What's proved" names are the rules, and have no state or views. `cruises.stet` and `water.stet` make up the casts, `finder.stet` and `comparison.stet` hold the state, and `views/` draws it.
+- `presses.stet` holds back a field's entry during a press, so a field that's entered by leaving it should be a `NumberField`.
+- A file's tests are beside it. Those of Back, paging and the focus cut across files, and are in `back.tests`, `views/paging.tests` and `views/focus.tests`. The page tests share the helpers in `views/steps.tests`, `views/readouts.tests` and `views/addresses.tests`.
+- The spec functions and the slow finder look like copies of the code on purpose. Keep them apart from the code that they check, or one slip would change both.
 
 The page uses Stet's look, data table, pagination, gestures, range slider, dialogs, tabs, toasts, tooltips and icons. It leaves out extra/zoomable, which is for a picture with edges, since this map wraps round and a drag on it draws. It leaves out the combobox's MultiSelect, since twelve months and four variables are better all in sight, and extra/panes, since the page scrolls as one and its controls need no resizing.

@@ -16,6 +16,25 @@ test "the page opens on a winter search across the date line" {
   expect tab.is_visible("Oxygen + Temperature · 100–900 m · Dec–Feb · 28°N to 53°N, 155°E to 155°W")
 }
 
+test "README.md's example gives the counts and the file that it shows" {
+  set_time_limit(2m)
+  tab = open_tab("/")
+  expect tab.texts(css(".headline h2")) == ["The catalog lists 204 casts. 67 hold up."]
+  enter(tab, "First year", "2021")
+  expect tab.texts(css(".headline h2")) == ["The catalog lists 68 casts. 18 hold up."]
+  expect tab.texts(css(".funnel b")) == ["1,194", "127", "68", "52", "18"]
+  tab.click("Keep the best per area and year")
+  tab.click("Download 13 casts")
+  file = tab.downloads()[0]
+  expect file.name == "made-up-ocean-profiles.csv" and file.text().lines().size == 1 + 503
+  expect file.text().lines()[..4] == [
+    "cast,date,latitude,longitude,variable,depth_m,value,unit",
+    "TER451-06,2021-12-29,36.94,176.88,oxygen,75,269.3,umol/kg",
+    "TER451-06,2021-12-29,36.94,176.88,oxygen,104,269.3,umol/kg",
+    "TER451-06,2021-12-29,36.94,176.88,oxygen,136,251.1,umol/kg",
+  ]
+}
+
 test "the funnel accounts for each of the 6,000 casts" {
   tab = open_tab("/")
   var left = 6000
