@@ -15,6 +15,9 @@ import ./number_field { NumberField }
 import ./thinning_controls { ThinningControls }
 import ./year_fields { YearFields }
 
+type Top = Int where 0 <= it < deepest
+type Bottom = Int where 0 < it <= deepest
+
 const depth_step = 10
 
 live depths = Ends { low: finder.asked.range.top, high: finder.asked.range.bottom }
@@ -68,8 +71,8 @@ view Variables() {
 }
 
 view DepthRange() {
-  live top = finder.asked.range.top
-  live bottom = finder.asked.range.bottom
+  live top: Top = finder.asked.range.top
+  live bottom: Bottom = finder.asked.range.bottom
   live stops = Range {
     low: @top / depth_step * depth_step,
     high: @bottom.ceil_div(depth_step) * depth_step,
@@ -133,4 +136,6 @@ view DepthRange() {
   </fieldset>
 }
 
-fn set_depths(ends: Ends) { finder.set_range(Span { top: ends.low, bottom: ends.high }) }
+fn set_depths(ends: Ends) {
+  finder.set_range(Span { top: Top(ends.low), bottom: Bottom(ends.high) })
+}

@@ -25,7 +25,7 @@ type Gesture =
   | idle
   // One pointer is down, and hasn't moved yet.
   | pressed(Press)
-  // It has moved, and isn't drawing. A second finger or Escape loses the press, so it never will.
+  // It has moved without drawing. After a second finger or Escape, it has no press to draw from.
   | dragging(from: Press?)
   | drawing(Sketch)
   // These wait for what follows the lift, which is a click or the search's new region.
